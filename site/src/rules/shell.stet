@@ -1,0 +1,28 @@
+// What each step of the craft does to a spot on the shell. The plan is proved against this, and the
+// guide's pictures are drawn from it.
+import ./dye { Dye }
+
+pub type Step = pencil | wax(regions: List<Int>) | wash | dip(Dye) | melt
+
+pub fn Step.waxes(self, region: Int) -> Bool { self is :wax(regions) and regions.has(region) }
+
+// A spot is muddy once it has been dipped in a dye that's too light to cover the one before.
+pub data Spot { color: Dye = :white, is_waxed: Bool = false, is_muddy: Bool = false }
+
+pub fn Spot.after(self, step: Step, region: Int) -> Spot {
+  match step {
+    :pencil => self
+    :wax(_) => Spot { ..self, is_waxed: @is_waxed or step.waxes(region) }
+    :melt => Spot { ..self, is_waxed: false }
+    :wash | :dip(_) if @is_waxed => self
+    :wash => Spot {}
+    :dip(dye) if dye.is_darker_than(@color) => Spot { ..self, color: dye }
+    :dip(_) => Spot { ..self, is_muddy: true }
+  }
+}
+
+// How a region of a fresh egg looks once these steps have been taken.
+pub fn spot_after(steps: [Step], region: Int) -> Spot {
+  last = steps.last() else return Spot {}
+  spot_after(steps[..steps.size - 1], region).after(last, region)
+}

@@ -1,0 +1,12 @@
+test "wax keeps the color that's under it, through a bath and a wash" {
+  steps: List<Step> = [:dip(:yellow), :wax([0]), :dip(:black), :wash]
+  expect spot_after(steps, 0) == Spot { color: :yellow, is_waxed: true }
+  expect spot_after(steps, 1) == Spot { color: :white }
+}
+
+test "a light dye over a dark one makes mud, unless the shell is washed between them" {
+  expect spot_after([:dip(:scarlet), :dip(:yellow)], 0).is_muddy
+  expect spot_after([:dip(:scarlet), :wash, :dip(:yellow)], 0) == Spot { color: :yellow }
+}
+
+expect spot_after([:dip(:green), :wax([0]), :melt], 0) == Spot { color: :green }
