@@ -1,0 +1,87 @@
+// The motifs, and which form of each a tool can draw in the room that it has.
+import json { Json }
+import ./tool { Microns, Tool }
+
+// An emblem keeps its shape, and sits in the middle of its field. A border is stretched from edge
+// to edge, so it joins up with its neighbors. A mesh is tiled over the field and cut off at its
+// edges.
+pub type Kind = emblem | border | mesh
+
+// `needs` is the least room that a motif can be drawn in, in widths of the wax line. `simpler` is
+// the form that takes its place when it has less.
+pub table Motif | title: Str     | kind: Kind | needs: u8 | simpler: Motif {
+  plain         | "Plain"        | :emblem    | 0         | :plain
+  dot           | "Dot"          | :emblem    | 3         | :plain
+  cross         | "Cross"        | :emblem    | 5         | :dot
+  ring          | "Ring"         | :emblem    | 6         | :dot
+  spark         | "Spark"        | :emblem    | 7         | :cross
+  star          | "Star"         | :emblem    | 12        | :spark
+  rose          | "Rose star"    | :emblem    | 24        | :star
+  windmill      | "Windmill"     | :emblem    | 11        | :cross
+  sun           | "Sun"          | :emblem    | 20        | :ring
+  clover        | "Clover"       | :emblem    | 10        | :cross
+  flower        | "Flower"       | :emblem    | 18        | :clover
+  twig          | "Twig"         | :emblem    | 11        | :cross
+  sprig         | "Sprig"        | :emblem    | 20        | :twig
+  wheat         | "Wheat"        | :emblem    | 20        | :twig
+  tulip         | "Tulip"        | :emblem    | 18        | :twig
+  fir           | "Fir"          | :emblem    | 15        | :twig
+  horns         | "Ram's horns"  | :emblem    | 20        | :twig
+  ripple        | "Ripple"       | :border    | 4         | :plain
+  wave          | "Wave"         | :border    | 10        | :ripple
+  zigzag        | "Zigzag"       | :border    | 4         | :plain
+  teeth         | "Wolf's teeth" | :border    | 6         | :zigzag
+  rope          | "Rope"         | :border    | 7         | :zigzag
+  leaf          | "Leaf"         | :border    | 4         | :plain
+  petal         | "Petal"        | :border    | 8         | :leaf
+  lattice       | "Lattice"      | :mesh      | 6         | :plain
+  net           | "Net"          | :mesh      | 12        | :lattice
+  sieve         | "Sieve"        | :mesh      | 21        | :net
+  checker       | "Checker"      | :mesh      | 12        | :lattice
+}
+
+pub Motif is Json
+
+// A simpler form is placed in the same way, so it has the same room, and it needs less of it.
+claim every motif: Motif { motif == :plain or motif.simpler.needs < motif.needs }
+claim every motif: Motif { motif.simpler == :plain or motif.simpler.kind == motif.kind }
+
+pub fn Motif.is_too_fine(self, room: Microns, tool: Tool) -> Bool {
+  room < Int(@needs) * tool.line_width
+}
+
+// The first of a motif's forms that a line of this width can draw.
+spec fn first_drawable(motif: Motif, room: Int, line_width: Int) -> Motif {
+  decreases motif.needs
+
+  if motif == :plain or room >= motif.needs * line_width { return motif }
+  first_drawable(motif.simpler, room, line_width)
+}
+
+// What will really be drawn in a field. Only `fit` makes one, and the painter takes nothing else.
+pub type Fit {
+  pub readonly chosen: Motif,
+  pub readonly drawn: Motif,
+  pub readonly room: Microns,
+  pub readonly tool: Tool,
+}
+  claim @room >= Int(@drawn.needs) * @tool.line_width
+
+pub fn fit(chosen: Motif, room: Microns, tool: Tool) -> Fit {
+  claim result.chosen == chosen and result.room == room and result.tool == tool
+
+  // No detail is given up without need.
+  claim result.drawn == first_drawable(chosen, room, tool.line_width)
+
+  var drawn = chosen
+  while drawn.is_too_fine(room, tool) {
+    invariant first_drawable(drawn, room, tool.line_width)
+      == first_drawable(chosen, room, tool.line_width)
+
+    drawn = drawn.simpler
+  }
+
+  Fit { chosen, drawn, room, tool }
+}
+
+pub fn Fit.is_simplified(self) -> Bool { @drawn != @chosen }
