@@ -46,7 +46,9 @@ pub Motif is Json
 claim every motif: Motif { motif == :plain or motif.simpler.needs < motif.needs }
 claim every motif: Motif { motif.simpler == :plain or motif.simpler.kind == motif.kind }
 
-pub fn Motif.is_too_fine(self, room: Microns, tool: Tool) -> Bool {
+pub fn Motif.is_plant(self) -> Bool { self is :twig | :sprig | :wheat | :tulip | :fir }
+
+fn Motif.is_too_fine(self, room: Microns, tool: Tool) -> Bool {
   room < Int(@needs) * tool.line_width
 }
 

@@ -1,0 +1,107 @@
+// Lays a design out on its egg: where each band lies, how often it repeats, and what fits in each
+// of its fields.
+import ./design { Band, Cut, Design, Slot }
+import ./egg { Egg }
+import ./field { Field, Outline, Oval }
+import ./motif { Fit, Motif, fit }
+import ./repeats { Repeats, fitted_repeats }
+import ./tool { Tool, to_microns, to_millimeters }
+
+// A field with the motif that's drawn in it. Only an emblem has an oval.
+pub data Placed { field: Field, fit: Fit, oval: Oval? }
+
+// A band in its place on the egg. `fields` has those of one repeat.
+pub data Ring { band: Band, top: F64, bottom: F64, repeats: Repeats, fields: List<Placed> }
+
+pub fn lay_out(design: Design) -> List<Ring> {
+  bands = design.bands_on_egg()
+  unit = design.egg.tip_to_base() / F64(bands.sum(band => Int(band.height)))
+  var rings = List<Ring>(), above = 0
+  for band in bands {
+    top = F64(above) * unit
+    above += band.height
+    rings.push(ring_of(band, top, F64(above) * unit, design.egg, design.tool))
+  }
+
+  rings
+}
+
+fn ring_of(band: Band, top: F64, bottom: F64, egg: Egg, tool: Tool) -> Ring {
+  girth = egg.girth_at((top + bottom) / 2.0)
+  width = (bottom - top) * stride(band.cut, band.first.motif)
+  repeats = band.repeats else fitted_repeats(to_microns(girth), to_microns(width))
+  fields = pieces_of(band.cut).map(upright => {
+    piece = if band.is_flipped { upright.flipped() } else { upright }
+    field = Field {
+      egg,
+      slot: piece.slot,
+      outline: piece.outline,
+      top: top + piece.from * (bottom - top),
+      bottom: top + piece.to * (bottom - top),
+      middle: if piece.slot == :first { 0.0 } else { 0.5 },
+      share: piece.span / F64(repeats),
+    }
+
+    place(band.fill(piece.slot).motif, field, tool)
+  })
+
+  Ring { band, top, bottom, repeats, fields }
+}
+
+// How wide a repeat would like to be, for each millimeter of the band's height.
+table stride(cut: Cut, motif: Motif) -> F64 {
+  :ribbon    | :leaf or :petal            => 0.4
+  :ribbon    | :twig or :sprig or :wheat or :tulip or :fir => 0.7
+  :ribbon    | :ripple or :wave           => 1.6
+  :ribbon    | :zigzag or :teeth or :rope => 1.1
+  :ribbon    | _                          => 1.0
+  :panels    | _                          => 1.8
+  :triangles | _                          => 1.3
+  :diamonds  | _                          => 1.0
+}
+
+// A field as a cut describes it. It's `span` of a repeat wide, and `from` and `to` are shares of
+// the band's height.
+data Piece { slot: Slot, outline: Outline, span: F64 = 1.0, from: F64 = 0.0, to: F64 = 1.0 }
+
+fn pieces_of(cut: Cut) -> List<Piece> {
+  match cut {
+    :ribbon => [Piece { slot: :first, outline: :box }]
+    :panels => Slot.all.map(slot => Piece { slot, outline: :box, span: 0.5 })
+    :triangles => [
+      Piece { slot: :first, outline: :peak },
+      Piece { slot: :second, outline: :valley },
+    ]
+    :diamonds => [
+      Piece { slot: :first, outline: :diamond },
+      Piece { slot: :second, outline: :valley, to: 0.5 },
+      Piece { slot: :second, outline: :peak, from: 0.5 },
+    ]
+  }
+}
+
+fn Piece.flipped(self) -> Piece {
+  outline: Outline = match @outline {
+    :peak => :valley
+    :valley => :peak
+    else => @outline
+  }
+
+  Piece { ..self, outline, from: 1.0 - @to, to: 1.0 - @from }
+}
+
+// An emblem leaves this much of its oval bare, so that it doesn't look cramped.
+const emblem_scale = 0.94
+
+fn place(motif: Motif, field: Field, tool: Tool) -> Placed {
+  line = to_millimeters(tool.line_width)
+  if motif.kind != :emblem {
+    room = min(field.height(), field.narrow_width()) - line
+    return Placed { field, fit: fit(motif, to_microns(room), tool), oval: none }
+  }
+
+  // Half of the field's own edge, and half of the emblem's outline, lie between the two.
+  oval = field.oval_for(motif)
+  radius = max(oval.radius - line, 0.0) * emblem_scale
+  Placed { field, fit: fit(motif, to_microns(2.0 * radius), tool), oval: Oval { ..oval, radius } }
+}

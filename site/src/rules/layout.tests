@@ -1,0 +1,61 @@
+import math { tau }
+import ./samples { band_of, design_from, design_of }
+
+// A hen's egg is 79.3 mm from tip to base, and 135.3 mm round at half that depth.
+fn belted(belt: Band) -> Design { design_of([band_of(18, :plain), belt, band_of(18, :plain)]) }
+
+test "the bands share the shell in proportion to their heights" {
+  rings = lay_out(design_of([band_of(10, :plain), band_of(20, :plain), band_of(10, :plain)]))
+  expect rings.map(ring => ring.bottom.to_fixed(1)) == ["19.8", "59.4", "79.3"]
+}
+
+test "a belt 7.9 mm tall holds sixteen stars, unless she asks for another number" {
+  expect lay_out(belted(band_of(4, :star)))[1].repeats == 16
+  expect lay_out(belted(Band { ..band_of(4, :star), repeats: 7 }))[1].repeats == 7
+}
+
+test "the same band holds fewer motifs where the egg is narrower" {
+  rings = lay_out(design_of(List.filled(9, band_of(4, :dot))))
+  expect rings.map(ring => Int(ring.repeats)) == [4, 8, 12, 16, 16, 16, 12, 8, 4]
+}
+
+test "a rose star is simplified by a heavier tool, a smaller egg or a crowded band" {
+  design = belted(band_of(8, :rose))
+  expect lay_out(design)[1].fields[0].fit.drawn == :rose
+  expect lay_out(Design { ..design, tool: :medium })[1].fields[0].fit.drawn == :star
+  expect lay_out(Design { ..design, egg: :quail })[1].fields[0].fit.drawn == :star
+  expect lay_out(belted(Band { ..band_of(8, :rose), repeats: 28 }))[1].fields[0].fit.drawn == :spark
+}
+
+test "a ring's fields fill it, and the rings fill the egg" (
+  bands: List<Band>,
+  egg: Egg,
+  tool: Tool,
+) {
+  var depth = 0.0
+  for ring in lay_out(design_from(bands, egg, tool)) {
+    expect ring.top == depth
+    depth = ring.bottom
+    for down in [0.1, 0.4, 0.8] {
+      at = ring.top + down * (ring.bottom - ring.top)
+      crossed = ring.fields.filter(it => it.field.top <= at < it.field.bottom)
+      width = math.sum_of(crossed, it => it.field.width_at(at))
+      expect (width * F64(ring.repeats)).is_near(egg.girth_at(at), 0.001)
+    }
+  }
+
+  expect depth.is_near(egg.tip_to_base(), 0.001)
+}
+
+test "an emblem stays inside its field" (bands: List<Band>, egg: Egg, tool: Tool) {
+  for placed in lay_out(design_from(bands, egg, tool)).flat_map(ring => ring.fields) {
+    oval = placed.oval else continue
+    if placed.fit.drawn == :plain { continue }
+    for step in 0..24 {
+      angle = F64(step) * tau / 24.0
+      depth = oval.depth + oval.radius * oval.stretch * angle.sin()
+      expect placed.field.top < depth < placed.field.bottom
+      expect oval.radius * angle.cos() < placed.field.width_at(depth) / 2.0
+    }
+  }
+}
