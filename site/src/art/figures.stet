@@ -85,8 +85,8 @@ fn windmill() -> List<Mark> {
 }
 
 fn sun() -> List<Mark> {
-  ray = patch(:main, [polar(0.5, -0.05), polar(1.0, 0.0), polar(0.5, 0.05)])
-  around(10, [ray]) + [patch(:accent, circle(center, 0.5)), patch(:main, circle(center, 0.22))]
+  ray = patch(:main, [polar(0.5, -0.0625), polar(1.0, 0.0), polar(0.5, 0.0625)])
+  around(8, [ray]) + [patch(:accent, circle(center, 0.5)), patch(:main, circle(center, 0.22))]
 }
 
 fn clover() -> List<Mark> {

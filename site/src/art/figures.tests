@@ -1,5 +1,6 @@
 // The prover takes each motif's `needs` on trust, so these measure the figures to check them.
 import ./marks { tiled }
+import ./scan
 
 fn whole_figure(motif: Motif) -> List<Mark> {
   tiles = Size(tiles_across(motif))
@@ -46,4 +47,39 @@ test "at its smallest, the end of a line either joins another mark or stands cle
       }
     }
   }
+}
+
+// Each point that's inside the mark, on a grid this many to the unit.
+const grid = 40.0
+
+fn points_in(mark: Mark) -> List<Point> {
+  var points = List<Point>()
+  for span in scan.inside(mark.path().map(it => at(it.x * grid, it.y * grid))) {
+    for column in scan.row_from(span.left)..scan.row_from(span.right) {
+      points.push(at((F64(column) + 0.5) / grid, (F64(span.row) + 0.5) / grid))
+    }
+  }
+
+  points
+}
+
+test "at its smallest, each of a motif's patches has room for the tool between its outlines" {
+  var too_narrow = List<Motif>()
+  for motif in Motif.all {
+    marks = whole_figure(motif)
+    for index, mark in marks {
+      if mark.style != :patch { continue }
+
+      // The outlines of later patches lie over this one. Half of each outline is inside it.
+      outlines = marks[index..].filter(it => it.style == :patch).map(it => it.path())
+      line_width = 2.0 / F64(motif.needs)
+      has_room = points_in(mark).any(point => {
+        outlines.all(path => distance_to_path(point, path) >= line_width)
+      })
+
+      if not has_room and not too_narrow.has(motif) { too_narrow.push(motif) }
+    }
+  }
+
+  expect too_narrow == []
 }

@@ -34,6 +34,15 @@ pub fn Field.width_at(self, depth: F64) -> F64 {
   taper * @box_width_at(depth)
 }
 
+// How far its edge leans from the egg's meridians, for each millimeter of depth.
+pub fn Field.slant_at(self, depth: F64) -> F64 {
+  match @outline {
+    :box => 0.0
+    :peak | :valley => @box_width_at(depth) / 2.0 / @height()
+    :diamond => @box_width_at(depth) / @height()
+  }
+}
+
 // The width that a pattern can count on, which is at the field's narrow end. A field that comes to
 // a point has no width there, so it's measured no further than where it's half as wide as its
 // widest.

@@ -1,0 +1,124 @@
+// Paints a layout onto the map of the shell.
+import ../rules/design { Design }
+import ../rules/field { Field }
+import ../rules/layout { Placed, Ring }
+import ../rules/tool { to_millimeters }
+import ./figures { marks_of, tiles_across }
+import ./marks { Mark, Point, at, tiled }
+import ./scan { Span, row_from }
+import ./surface { Surface, code_of, outline_code }
+
+// `row_count` rows reach from the tip to the base, and the cells are about as wide as they're tall.
+pub fn paint(design: Design, rings: [Ring], row_count: Int) -> Surface {
+  scale = F64(row_count) / design.egg.tip_to_base()
+  var map = Surface()
+  for index, ring in rings {
+    widest = max(design.egg.girth_at(ring.top), design.egg.girth_at(ring.bottom))
+    girth = max(widest, design.egg.girth_at((ring.top + ring.bottom) / 2.0))
+
+    // An even width puts the edge of a ribbon's field between two cells.
+    width = 2 * (girth * scale / F64(2 * ring.repeats)).ceil().to_int_clamped(1, 8192)
+    while map.rows.size < row_from(ring.bottom * scale) { map.add_row(u16(width), ring.repeats) }
+
+    // There's no dividing line round a pole.
+    half_line = to_millimeters(design.tool.line_width) / 2.0
+    top = if index == 0 { ring.top } else { ring.top + half_line }
+    bottom = if index == rings.size - 1 { ring.bottom } else { ring.bottom - half_line }
+    for placed in ring.fields {
+      paint_field(edit map, index, ring, placed, stencil_for(ring, placed, top, bottom, scale))
+    }
+  }
+
+  map
+}
+
+// The rows that a field may paint. In each, `reach` is how far it may go either way from its center
+// line, and `repeat` is the length of the whole repeat. Those are in rows, as a span's ends are.
+data Stencil { scale: F64, middle: F64, first_row: Int, rows: List<StencilRow> }
+data StencilRow { reach: F64, repeat: F64 }
+
+fn stencil_for(ring: Ring, placed: Placed, top: F64, bottom: F64, scale: F64) -> Stencil {
+  field = placed.field
+  line_width = if ring.band.cut == :ribbon {
+    0.0
+  } else {
+    to_millimeters(placed.fit.tool.line_width)
+  }
+
+  first_row = row_from(max(top, field.top) * scale)
+  var rows = List<StencilRow>()
+  for row in first_row..row_from(min(bottom, field.bottom) * scale) {
+    depth = (F64(row) + 0.5) / scale
+
+    // A row cuts across more of a dividing line that slants.
+    divider = line_width * field.slant_at(depth).hypot(1.0)
+    rows.push(StencilRow {
+      reach: (field.width_at(depth) - divider) / 2.0 * scale,
+      repeat: field.egg.girth_at(depth) / F64(ring.repeats) * scale,
+    })
+  }
+
+  Stencil { scale, middle: field.middle, first_row, rows }
+}
+
+fn Stencil.paint(self, edit map: Surface, spans: [Span], code: u8) {
+  for span in spans {
+    row = @rows.get(span.row - @first_row) else continue
+    (left, right) = (max(span.left, -row.reach), min(span.right, row.reach))
+    if left < right {
+      map.paint(span.row, @middle + left / row.repeat, @middle + right / row.repeat, code)
+    }
+  }
+}
+
+fn paint_field(edit map: Surface, index: Int, ring: Ring, placed: Placed, stencil: Stencil) {
+  slot = placed.field.slot
+  ground = List.filled_by(stencil.rows.size, down => {
+    Span { row: stencil.first_row + down, left: -F64.infinity(), right: F64.infinity() }
+  })
+
+  stencil.paint(edit map, ground, code_of(index, slot, :ground))
+
+  tip = to_millimeters(placed.fit.tool.line_width) / 2.0 * stencil.scale
+  way_up = if ring.band.is_flipped { -1.0 } else { 1.0 }
+  for mark in marks_in(placed) {
+    path = mark.path().map(point => {
+      place = on_shell(at(point.x, point.y * way_up), placed)
+      at(place.x * stencil.scale, place.y * stencil.scale)
+    })
+
+    spans = if mark.style == :line { scan.along(path, tip) } else { scan.inside(path) }
+    stencil.paint(edit map, spans, code_of(index, slot, mark.part))
+    if mark.style == :patch { stencil.paint(edit map, scan.along(path, tip), outline_code) }
+  }
+}
+
+fn marks_in(placed: Placed) -> List<Mark> {
+  motif = placed.fit.drawn
+  if motif.kind != :mesh { return marks_of(motif) }
+
+  // A mesh has as many whole tiles as fit each way, and they're stretched to fill the field's box.
+  tile = to_millimeters(placed.fit.room) / F64(tiles_across(motif))
+  width = Field { ..placed.field, outline: :box }.narrow_width()
+  columns = (width / tile).floor().to_int_clamped(1, 200)
+  rows = (placed.field.height() / tile).floor().to_int_clamped(1, 200)
+  tiled(marks_of(motif), columns, rows)
+}
+
+// Where a point of a motif lands, as its distance from the field's center line and its depth.
+fn on_shell(point: Point, placed: Placed) -> Point {
+  field = placed.field
+  if placed.oval is some(oval) {
+    stretch = if placed.fit.drawn.is_plant() { oval.stretch } else { 1.0 }
+    return at(point.x * oval.radius, oval.depth + point.y * oval.radius * stretch)
+  }
+
+  depth = field.top + (point.y + 1.0) / 2.0 * field.height()
+  width = if placed.fit.drawn.kind == :mesh {
+    field.box_width_at(depth)
+  } else {
+    field.width_at(depth)
+  }
+
+  at(point.x * width / 2.0, depth)
+}

@@ -1,0 +1,59 @@
+import ../rules/design { Band, Cut }
+import ../rules/layout { lay_out }
+import ../rules/repeats { Repeats, full_turn }
+import ../rules/samples { band_of, design_of }
+import ./surface { divider_code }
+
+const test_rows = 800
+
+fn belted(belt: Band) -> Design { design_of([band_of(15, :plain), belt, band_of(15, :plain)]) }
+
+fn painted(design: Design) -> Surface { paint(design, lay_out(design), test_rows) }
+
+// How many separate stretches of a region someone would meet, going once round the egg.
+fn stretches(map: Surface, row: u16, code: u8) -> Int {
+  codes = List.filled_by(full_turn / 8, step => map.code_at(row, u16(step * 8)))
+  var count = 0
+  for step, here in codes {
+    if here == code and codes[(step + 1) % codes.size] != code { count += 1 }
+  }
+
+  count
+}
+
+test "going round a band meets each motif whole" (repeats: Repeats) {
+  map = painted(belted(Band { ..band_of(2, :dot), repeats }))
+  expect stretches(map, 400, code_of(1, :first, :main)) == repeats
+  expect stretches(map, 400, divider_code) == 0
+}
+
+test "each cut takes turns with its two fills, with a line between them" (cut: Cut) {
+  if cut == :ribbon { return }
+  map = painted(belted(Band { ..band_of(10, :plain), cut, repeats: 5 }))
+  expect stretches(map, 350, code_of(1, :first, :ground)) == 5
+  expect stretches(map, 350, code_of(1, :second, :ground)) == 5
+  expect stretches(map, 350, divider_code) == 10
+}
+
+test "the line between two bands is as wide as the tool" {
+  map = painted(Design { ..design_of([band_of(5, :plain), band_of(5, :plain)]), tool: :heavy })
+  lined =
+    List.filled_by(test_rows, row => map.code_at(u16(row), 0)).count(code => code == divider_code)
+
+  // A row is a tenth of a millimeter.
+  expect lined == 10
+}
+
+test "a flipped band has its teeth pointing down" (is_flipped: Bool) {
+  map = painted(belted(Band { ..band_of(10, :teeth), is_flipped }))
+  tooth = code_of(1, :first, :main)
+  (upper, lower) =
+    (map.cells_of(330).count(it => it == tooth), map.cells_of(470).count(it => it == tooth))
+  expect (upper > lower) == is_flipped
+}
+
+test "a motif that's too fine is painted just as its simpler form would be" {
+  rose = painted(belted(Band { ..band_of(4, :rose), repeats: 8 }))
+  expect rose == painted(belted(Band { ..band_of(4, :star), repeats: 8 }))
+  expect rose != painted(belted(Band { ..band_of(4, :spark), repeats: 8 }))
+}

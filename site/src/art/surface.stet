@@ -1,0 +1,48 @@
+// A map of the whole shell, which says what region each point of it is in. Since a point is in just
+// one, a picture of any stage only has to choose a color for each region.
+import ../rules/design { Part, Slot, most_bands }
+import ../rules/repeats { Repeats, full_turn, phase }
+
+// A region is one part of one fill of a ring, all the way round the egg. The dividing lines and the
+// outlines are two more.
+pub const divider_code: u8 = 0
+pub const outline_code: u8 = 1
+pub const code_count = 2 + most_bands * 6
+
+pub fn code_of(ring: Int, slot: Slot, part: Part) -> u8 {
+  u8(2 + ring * 6 + Int(slot) * 3 + Int(part))
+}
+
+// A row goes round the egg at one depth, and holds the cells of just one repeat.
+pub data Row { start: u32, width: u16, repeats: Repeats }
+
+pub type Surface { pub readonly rows: List<Row> = [], cells: List<u8> = [] }
+
+pub fn Surface.new() -> Surface { Surface {} }
+
+// A new row is all dividing line, so whatever its fields leave bare lies between them.
+pub fn Surface.add_row(edit self, width: u16, repeats: Repeats) {
+  @rows.push(Row { start: u32(@cells.size), width, repeats })
+  @cells.grow_by(width, divider_code)
+}
+
+// The ends are shares of the repeat, and wrap round it.
+pub fn Surface.paint(edit self, row: Int, from: F64, to: F64, code: u8) {
+  (start, width) = (Int(@rows[row].start), Int(@rows[row].width))
+  first = (from * F64(width)).round().to_int_clamped(-width, width)
+  last = (to * F64(width)).round().to_int_clamped(first, first + width)
+  column = first.floor_mod(width)
+  end = column + last - first
+  @cells[start + column..start + min(end, width)].fill(code)
+  if end > width { @cells[start..start + end - width].fill(code) }
+}
+
+pub fn Surface.code_at(self, row: u16, angle: u16) -> u8 {
+  line = @rows[row]
+  @cells[Int(line.start) + phase(angle, line.repeats) * Int(line.width) / full_turn]
+}
+
+pub fn Surface.cells_of(self, row: Int) -> [u8] {
+  start = Int(@rows[row].start)
+  @cells[start..start + Int(@rows[row].width)]
+}
