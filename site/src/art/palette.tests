@@ -1,0 +1,22 @@
+import ../rules/samples { band_of, design_of }
+import ./surface { code_of }
+
+test "each stage shows the lines, the dots and the ground as they are by then" {
+  pattern = Pattern(design_of([band_of(10, :dot), band_of(10, :plain)]), 200)
+  codes = [divider_code, code_of(0, :first, :main), code_of(0, :first, :ground)]
+  (white, red, black) = (Dye.white.rgb, Dye.scarlet.rgb, Dye.black.rgb)
+  (dark, pale) = (0x1d1209, 0xffe2a0)
+  (waxed_white, waxed_red) = (under_wax(:white), under_wax(:scarlet))
+  shown = List.filled_by(7, step => codes.map(code => palette_after(pattern, step)[code]))
+  expect shown == [
+    [graphite, white, white],
+    [dark, white, white],
+    [waxed_white, red, red],
+    [waxed_white, dark, red],
+    [waxed_white, waxed_red, black],
+    [waxed_white, waxed_red, pale],
+    [white, red, black],
+  ]
+}
+
+expect mix(0x000000, 0xff8040, 0.5) == 0x804020
