@@ -1,0 +1,12 @@
+import ./rules/layout { lay_out }
+
+test "every starter can be drawn as it's designed, with its own tool" {
+  var simplified = List<(Starter, Motif)>()
+  for starter in Starter.all {
+    for placed in lay_out(starter.design()).flat_map(ring => ring.fields) {
+      if placed.fit.is_simplified() { simplified.push((starter, placed.fit.chosen)) }
+    }
+  }
+
+  expect simplified == []
+}
