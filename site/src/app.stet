@@ -1,26 +1,27 @@
-import browser
-import ./art/camera { Camera, Coat, Framing }
-import ./art/palette { palette_after }
-import ./art/pattern { Pattern }
-import ./starters { Starter }
-import ./views/canvas { show_pixels }
-
-fn draw(canvas: HTMLCanvasElement, starter: Starter) {
-  pattern = Pattern(starter.design(), 1200)
-  camera = Camera(Framing { height: 780, tilt: 0.25, row_count: 1200 })
-  coat = Coat { inside: palette_after(pattern, pattern.last_step()) }
-  show_pixels(canvas, camera.shoot(pattern.surface, coat, 0.0), camera.framing.width())
-}
+import icons { Icon }
+import ./state/studio
+import ./views/stage { Stage }
+import ./views/start { Start }
 
 view Page() {
-  <main>
-    for starter in Starter.all {
-      <canvas
-        role="img"
-        aria-label={starter.title}
-        style.height="390px"
-        on.mount={draw(element, starter)}
-      ></canvas>
-    }
-  </main>
+  <div class="page">
+    <header class="masthead">
+      <hgroup>
+        <h1>"Wax and Dye Eggs"</h1>
+        <p>"Design an egg, and get every step of making it."</p>
+      </hgroup>
+      <div class="tools">
+        <button class="ghost" disabled={not studio.can_undo} on.click={studio.undo()}>
+          <Icon name={icons.undo_2}/><span>"Undo"</span>
+        </button>
+        <button class="ghost" disabled={not studio.can_redo} on.click={studio.redo()}>
+          <Icon name={icons.redo_2}/><span>"Redo"</span>
+        </button>
+      </div>
+    </header>
+    <main class="workshop">
+      <Stage/>
+      <div class="bench"><div class="sheet"><Start/></div></div>
+    </main>
+  </div>
 }

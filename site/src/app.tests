@@ -1,7 +1,87 @@
-import test_tabs { open_tab, role }
+import test_tabs { css, open_tab, wait }
+import ./looking { egg_shows, open_with, saved_design }
+import ./rules/design { Design }
+import ./rules/samples { design_of }
+import ./starters { Starter, divided, fill, ribbon }
 
-test "an egg is drawn on a clear ground" with test_tabs {
+with test_tabs
+
+// The front is yellow and the sides are blue, under a green cap.
+fn quartered() -> Design {
+  design_of([
+    ribbon(4, fill(:plain, :green, :white, :white)),
+    divided(
+      20,
+      :panels,
+      fill(:plain, :yellow, :white, :white),
+      fill(:plain, :blue, :white, :white),
+      repeats: 2,
+    ),
+  ])
+}
+
+test "the egg turns until it's told to hold still" {
+  tab = open_with(quartered())
+  tab.set_frame_rate(10)
+  wait(200ms)
+  expect egg_shows(tab, 0.5, 0.5, :yellow)
+  tab.click("Turn")
+  wait(6500ms)
+  tab.click("Hold still")
+  expect egg_shows(tab, 0.5, 0.5, :blue)
+  wait(6500ms)
+  expect egg_shows(tab, 0.5, 0.5, :blue)
+}
+
+test "dragging turns the egg, and tips it to show its top" {
+  tab = open_with(quartered())
+  tab.point_at(css("#egg"), 50.0, 200.0)
+  tab.pointer_down()
+  tab.point_at(css("#egg"), 380.0, 200.0)
+  expect egg_shows(tab, 0.5, 0.5, :blue)
+  tab.point_at(css("#egg"), 380.0, 550.0)
+  tab.pointer_up()
+  expect egg_shows(tab, 0.5, 0.5, :green)
+}
+
+test "the arrow keys turn it too" {
+  tab = open_with(quartered())
+  for _ in 0..6 { tab.press_in(css("#egg"), "left") }
+  expect egg_shows(tab, 0.5, 0.5, :blue)
+}
+
+test "a touch that's interrupted lets go of the egg" {
+  tab = open_with(quartered())
+  tab.finger_down(css("#egg"), 200.0, 200.0)
+  tab.finger_move(css("#egg"), 240.0, 200.0)
+  expect tab.count(css("#egg.held")) == 1
+  tab.cancel_touch()
+  expect tab.count(css("#egg.held")) == 0
+}
+
+test "choosing a starter replaces the egg, and Undo brings hers back" {
+  tab = open_with(quartered())
+  expect tab.is_disabled("Undo")
+  tab.click("Start from Blank egg")
+  tab.click("Start from Blank egg")
+  expect egg_shows(tab, 0.5, 0.5, :white)
+  tab.click("Undo")
+  expect egg_shows(tab, 0.5, 0.5, :yellow) and tab.is_disabled("Undo")
+  tab.click("Redo")
+  expect saved_design(tab) == Starter.blank.design()
+}
+
+test "the egg and the tool are kept after a reload" {
   tab = open_tab("/")
-  expect tab.color_at(role(:img, "Blank egg"), 150.0, 200.0).r > 200
-  expect tab.color_at(role(:img, "Blank egg"), 5.0, 5.0).a == 0
+  tab.click("Goose egg")
+  tab.click("Heavy tool")
+  tab.reload()
+  expect tab.texts(css("[aria-pressed=true].tile")) == ["Goose 86 mm", "Heavy 1 mm"]
+}
+
+test "another tab's change is shown, and can't be undone from here" {
+  first = open_with(quartered())
+  first.click("Quail egg")
+  open_tab("/").click("Start from Blank egg")
+  expect egg_shows(first, 0.5, 0.5, :white) and first.is_disabled("Undo")
 }
