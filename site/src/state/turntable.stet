@@ -3,6 +3,9 @@
 const seconds_a_turn = 26.0
 const most_tilt = 1.45
 
+// In seconds. A slow turn looks smooth at thirty pictures a second, and more only drain a battery.
+const shortest_move = 0.03
+
 pub var turns = 0.0
 pub var tilt = 0.2
 pub var is_turning = not Window.matches_media("(prefers-reduced-motion: reduce)")
@@ -10,8 +13,14 @@ pub var is_turning = not Window.matches_media("(prefers-reduced-motion: reduce)"
 // The egg stands still while it's held.
 pub var is_held = false
 
+var seconds_waiting = 0.0
+
 pub fn advance(seconds: F64) {
-  if @is_turning and not @is_held { @turns += seconds / seconds_a_turn }
+  if @is_held or not @is_turning { return }
+  @seconds_waiting += seconds
+  if @seconds_waiting >= shortest_move {
+    @turns += replace(edit @seconds_waiting, 0.0) / seconds_a_turn
+  }
 }
 
 // The distances are shares of the picture's height, and the shell roughly follows them.

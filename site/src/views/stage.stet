@@ -10,7 +10,7 @@ import ../state/turntable
 import ./canvas { show_pixels }
 
 // The canvas has two pixels for each of the page's, which smooths its lines.
-const most_pixels_tall = 1280
+const most_pixels_tall = 1200
 
 // Everything that a frame depends on.
 data Shot { design: Design, framing: Framing, coat: Coat, turns: F64 }
