@@ -102,3 +102,42 @@ h2 { font-size: 1.15rem }
   box-shadow: 0 0 0 1px var(--thread);
   color: inherit;
 }
+
+.bench > [role="tablist"] {
+  flex: none;
+  margin: 0;
+  padding: 0.25rem 1.5rem 0;
+  counter-reset: tab;
+}
+
+.bench [role="tab"] { font-size: 1rem }
+
+/* The tabs are numbered in the order that the work is done. */
+.bench [role="tab"]::before {
+  counter-increment: tab;
+  content: counter(tab) / "";
+  color: var(--thread);
+  font-family: var(--font-heading);
+  font-weight: bold;
+}
+
+/* The rows of both sortable lists. */
+:is(.bands, .baths) {
+  display: grid;
+  grid-template-columns: minmax(0, 1fr);
+  gap: 2px;
+}
+
+:is(.bands, .baths) > li {
+  min-height: 0;
+  padding: 2px 0.5rem 2px 0;
+  border: 1px solid transparent;
+  border-radius: var(--radius);
+  background: var(--paper);
+  box-shadow: none;
+}
+
+.bands > li:has(.band[aria-pressed="true"]) {
+  border-color: var(--thread);
+  background: var(--chosen);
+}

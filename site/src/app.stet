@@ -1,5 +1,8 @@
 import icons { Icon }
+import widgets/tabs
+import ./state/bench { Tab }
 import ./state/studio
+import ./views/band_list { BandList }
 import ./views/stage { Stage }
 import ./views/start { Start }
 
@@ -21,7 +24,27 @@ view Page() {
     </header>
     <main class="workshop">
       <Stage/>
-      <div class="bench"><div class="sheet"><Start/></div></div>
+      <Bench/>
     </main>
+  </div>
+}
+
+view Bench() {
+  <div class="bench">
+    <tabs.Tabs
+      id="bench"
+      aria-label="Design"
+      items={Tab.all}
+      selected={bench.tab}
+      on.select={bench.open(value)}
+    >
+      view label(tab) { {tab.title} }
+    </tabs.Tabs>
+    <tabs.Panel id="bench" class="sheet" key={bench.tab}>
+      match bench.tab {
+        :start => <Start/>
+        :bands => <BandList/>
+      }
+    </tabs.Panel>
   </div>
 }

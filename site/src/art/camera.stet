@@ -1,6 +1,7 @@
 // Takes pictures of an egg. What each pixel looks at is worked out once, so that turning the egg or
 // changing its colors only takes a lookup for each.
 import ../rules/repeats { full_turn }
+import ./pattern { Pattern }
 import ./sight { Direction, brightness, gloss, hit, tilt_of }
 import ./surface { Surface }
 
@@ -84,6 +85,19 @@ pub fn Camera.shoot(self, map: Surface, coat: Coat, turns: F64) -> List<u32> {
   pixels
 }
 
-pub fn red_first(rgb: Int) -> u32 {
+// A ring as if it were peeled off and laid flat, with its proportions true along its middle.
+pub fn unrolled(pattern: Pattern, index: Int, colors: [Int], width: Int, height: Int) -> List<u32> {
+  ring = pattern.rings[index]
+  (first_row, end_row) = pattern.rows_of(ring)
+  girth = pattern.design.egg.girth_at((ring.top + ring.bottom) / 2.0)
+  pixel_angle = (ring.bottom - ring.top) / F64(height) / girth * F64(full_turn)
+  List.filled_by(width * height, pixel => {
+    row = first_row + (2 * (pixel / width) + 1) * (end_row - first_row) / (2 * height)
+    angle = u16.wrap((F64(pixel % width - width / 2) * pixel_angle).to_int_clamped())
+    0xff000000 | red_first(colors[pattern.surface.code_at(u16(row), angle)])
+  })
+}
+
+fn red_first(rgb: Int) -> u32 {
   u32(((rgb & 0xff) << 16) | (rgb & 0xff00) | ((rgb >> 16) & 0xff))
 }

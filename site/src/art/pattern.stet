@@ -5,6 +5,7 @@ import ../rules/layout { Ring, lay_out }
 import ../rules/plan { plan }
 import ../rules/shell { Step }
 import ./painter { paint }
+import ./scan { row_from }
 import ./surface { Surface, code_count, code_of, divider_code, outline_code }
 
 pub type Place = dividers | outlines | part(ring: Int, slot: Slot, part: Part)
@@ -71,3 +72,9 @@ pub fn Pattern.baths(self) -> List<Dye> {
 }
 
 pub fn Pattern.last_step(self) -> Int { @steps.size - 1 }
+
+// The first of the map's rows that's in this ring, and the first that's below it.
+pub fn Pattern.rows_of(self, ring: Ring) -> (Int, Int) {
+  scale = F64(@surface.rows.size) / @design.egg.tip_to_base()
+  (row_from(ring.top * scale), row_from(ring.bottom * scale))
+}

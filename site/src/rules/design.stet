@@ -115,6 +115,10 @@ fn unused_id(bands: [Band]) -> BandId {
   panic("an egg with room for a band has an id to spare")
 }
 
+pub fn Design.with_band(self, band: Band) -> Design {
+  Design { ..self, bands: @bands.map(other => if other.id == band.id { band } else { other }) }
+}
+
 // The last band stays, since an egg has to have one.
 pub fn Design.remove_band(edit self, id: BandId) {
   if @bands.size > 1 { @bands.retain(band => band.id != id) }

@@ -1,0 +1,41 @@
+// Which tab is open, and which band is being worked on.
+import ../rules/design { Band, BandId, Fill }
+import ./studio
+
+pub table Tab | title: Str {
+  start       | "Start"
+  bands       | "Bands"
+}
+
+pub var tab = Tab.start
+
+// The chosen band may have been removed or undone since. Then the last one stands in for it.
+var chosen: BandId? = none
+
+pub live place =
+  studio.design.bands.find_where(it => it.id == @chosen) else (studio.design.bands.size - 1)
+
+pub live band = studio.design.bands[@place]
+
+pub fn open(next: Tab) { @tab = next }
+
+pub fn choose(id: BandId) { @chosen = id }
+
+// The new band goes below the chosen one, unless that would push it out of the middle of the egg.
+pub fn add_band() {
+  is_middle = studio.design.is_mirrored and @place == studio.design.bands.size - 1
+  near = @band.first
+  first = Fill { motif: :teeth, ground: near.main, main: near.ground, accent: near.accent }
+  new_band = Band { height: 6, first, second: Fill { ..near, motif: :dot } }
+
+  var next = copy studio.design
+  id = next.add_band(if is_middle { @place } else { @place + 1 }, new_band) else return
+  studio.replace_design(next)
+  choose(id)
+}
+
+pub fn remove_band() {
+  (id, above) = (@band.id, studio.design.bands[max(@place - 1, 0)].id)
+  studio.change(design => design.remove_band(id))
+  choose(if above == id { studio.design.bands[0].id } else { above })
+}

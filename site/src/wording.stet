@@ -1,0 +1,35 @@
+// The words that describe a design.
+import ./rules/design { BandId }
+import ./rules/layout { Ring }
+import ./rules/motif { Motif }
+
+// As in "1, 2 and 3".
+pub fn listed(items: [Text]) -> Text {
+  last = items.last() else return ""
+  if items.size == 1 { last } else { "{items[..items.size - 1].join(", ")} and {last}" }
+}
+
+// Bands are numbered from 1 at the tip. A mirrored one is on the egg twice, and has two numbers.
+pub fn numbers_of(id: BandId, rings: [Ring]) -> List<Int> {
+  var numbers = List<Int>()
+  for index, ring in rings {
+    if ring.band.id == id { numbers.push(index + 1) }
+  }
+
+  numbers
+}
+
+pub fn bands_named(numbers: [Int]) -> Text {
+  "{if numbers.size == 1 { "Band" } else { "Bands" }} {listed(numbers.map(number => "{number}"))}"
+}
+
+// What's really drawn round a band, as in "4 × Star, 8 × Clover".
+pub fn contents(ring: Ring) -> Text {
+  var counts = Map<Motif, Int>()
+  for placed in ring.fields {
+    if placed.fit.drawn != :plain { counts.get_or_insert(placed.fit.drawn, 0) += ring.repeats }
+  }
+
+  if counts.size == 0 { return "Plain" }
+  counts.map((motif, count) => "{count} × {motif.title}").join(", ")
+}

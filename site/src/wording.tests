@@ -1,0 +1,12 @@
+import ./rules/design { Band }
+import ./rules/layout { lay_out }
+import ./rules/samples { band_of, design_of, fill_of }
+
+expect [bands_named([2]), bands_named([1, 9]), bands_named([1, 2, 3])]
+  == ["Band 2", "Bands 1 and 9", "Bands 1, 2 and 3"]
+
+test "a band of diamonds has two small fields for each diamond" {
+  belt = Band { ..band_of(20, :star), cut: :diamonds, repeats: 4, second: fill_of(:dot) }
+  rings = lay_out(design_of([band_of(20, :plain), belt, band_of(20, :plain)]))
+  expect rings.map(contents) == ["Plain", "4 × Star, 8 × Dot", "Plain"]
+}
