@@ -1,7 +1,9 @@
 import icons { Icon }
 import widgets/tabs
+import widgets/tooltips
 import ./state/bench { Tab }
 import ./state/studio
+import ./views/band_editor { BandEditor }
 import ./views/band_list { BandList }
 import ./views/stage { Stage }
 import ./views/start { Start }
@@ -26,6 +28,7 @@ view Page() {
       <Stage/>
       <Bench/>
     </main>
+    <tooltips.Tooltips/>
   </div>
 }
 
@@ -43,7 +46,10 @@ view Bench() {
     <tabs.Panel id="bench" class="sheet" key={bench.tab}>
       match bench.tab {
         :start => <Start/>
-        :bands => <BandList/>
+        :bands => {
+          <BandList/>
+          <BandEditor/>
+        }
       }
     </tabs.Panel>
   </div>

@@ -1,5 +1,5 @@
 // The words that describe a design.
-import ./rules/design { BandId }
+import ./rules/design { Band, BandId, Slot }
 import ./rules/layout { Ring }
 import ./rules/motif { Motif }
 
@@ -32,4 +32,17 @@ pub fn contents(ring: Ring) -> Text {
 
   if counts.size == 0 { return "Plain" }
   counts.map((motif, count) => "{count} × {motif.title}").join(", ")
+}
+
+// What to call the fields that have one of a band's fills.
+pub fn fields_named(band: Band, slot: Slot) -> Str {
+  match (band.cut, slot) {
+    (:ribbon, _) => "Ribbon"
+    (:panels, :first) => "First panels"
+    (:panels, :second) => "Second panels"
+    (:triangles, _) if (slot == :first) == band.is_flipped => "Down triangles"
+    (:triangles, _) => "Up triangles"
+    (:diamonds, :first) => "Whole diamonds"
+    (:diamonds, :second) => "Half diamonds"
+  }
 }

@@ -1,5 +1,6 @@
 // What each motif looks like.
 import math { pi, tau }
+import ../rules/design { Part }
 import ../rules/motif { Motif }
 import ./marks {
   Mark, Point, around, at, both_sides, bow, circle, curve, leaf, line, patch, polar, spot,
@@ -37,6 +38,11 @@ pub fn marks_of(motif: Motif) -> List<Mark> {
     :lattice | :net | :sieve => crossed_lines()
     :checker => [patch(:main, [at(0.0, -1.0), at(1.0, 0.0), at(0.0, 1.0), at(-1.0, 0.0)])]
   }
+}
+
+// Whether a field with this motif has anything in this part's color.
+pub fn has_part(motif: Motif, part: Part) -> Bool {
+  part == :ground or marks_of(motif).any(mark => mark.part == part)
 }
 
 // How many of a mesh's tiles lie across its room.

@@ -1,5 +1,5 @@
 // Which tab is open, and which band is being worked on.
-import ../rules/design { Band, BandId, Fill }
+import ../rules/design { Band, BandId, Fill, Slot }
 import ./studio
 
 pub table Tab | title: Str {
@@ -17,9 +17,28 @@ pub live place =
 
 pub live band = studio.design.bands[@place]
 
+var chosen_slot = Slot.first
+
+// A ribbon has only its first fill.
+pub live slot = if @band.cut == :ribbon { Slot.first } else { @chosen_slot }
+pub live fill = @band.fill(@slot)
+
 pub fn open(next: Tab) { @tab = next }
 
-pub fn choose(id: BandId) { @chosen = id }
+pub fn choose(id: BandId, slot_in_band: Slot = :first) {
+  @chosen = id
+  @chosen_slot = slot_in_band
+}
+
+pub fn replace_band(next: Band) { studio.replace_design(studio.design.with_band(next)) }
+
+pub fn slide_band(next: Band) { studio.slide_to(studio.design.with_band(next)) }
+
+pub fn change_fill(make_change: fn(edit Fill)) {
+  var next = copy @band
+  make_change(edit next.fill(@slot))
+  replace_band(next)
+}
 
 // The new band goes below the chosen one, unless that would push it out of the middle of the egg.
 pub fn add_band() {
