@@ -141,3 +141,19 @@ h2 { font-size: 1.15rem }
   border-color: var(--thread);
   background: var(--chosen);
 }
+
+.note {
+  display: grid;
+  justify-items: start;
+  gap: 0.2rem;
+  padding: 0.6rem 0.85rem;
+  border-radius: var(--radius);
+  background: light-dark(#fcf0cf, #3d3118);
+  font-size: 0.875rem;
+}
+
+.note ul {
+  margin: 0;
+  padding: 0;
+  list-style: none;
+}

@@ -85,3 +85,20 @@ test "another tab's change is shown, and can't be undone from here" {
   open_tab("/").click("Start from Blank egg")
   expect egg_shows(first, 0.5, 0.5, :white) and first.is_disabled("Undo")
 }
+
+test "a click on the egg chooses the band and the fill under it" {
+  tab = open_with(quartered())
+  box = tab.bounding_box(css("#egg"))
+  for (x, y) in [(0.5, 0.08), (0.07, 0.6)] {
+    tab.point_at(css("#egg"), x * box.width, y * box.height)
+    tab.pointer_down()
+    tab.pointer_up()
+    expect tab.texts(css(".band[aria-pressed=true] strong"))
+      == [if x == 0.5 { "Band 1" } else { "Band 2" }]
+  }
+
+  expect tab.attribute("Second panels", "aria-pressed") == "true"
+  expect egg_shows(tab, 0.5, 0.5, :yellow) and not egg_shows(tab, 0.6, 0.1, :green)
+  wait(1s)
+  expect egg_shows(tab, 0.6, 0.1, :green)
+}

@@ -1,7 +1,7 @@
 // The words that describe a design.
 import ./rules/design { Band, BandId, Slot }
 import ./rules/layout { Ring }
-import ./rules/motif { Motif }
+import ./rules/motif { Fit, Motif }
 
 // As in "1, 2 and 3".
 pub fn listed(items: [Text]) -> Text {
@@ -46,3 +46,29 @@ pub fn fields_named(band: Band, slot: Slot) -> Str {
     (:diamonds, :second) => "Half diamonds"
   }
 }
+
+// A mirrored band's reflection is on the blunt end, where it may hold something else.
+pub fn band_contents(id: BandId, rings: [Ring]) -> Text {
+  each = rings.filter(ring => ring.band.id == id).map(contents)
+  if each.all(it => it == each[0]) { each.first() else "" } else { each.join("; below, ") }
+}
+
+// A sentence for each motif that's too fine in a ring. Of two fields that lose the same detail, the
+// one with less room speaks for both.
+pub fn simplifications(number: Int, ring: Ring) -> List<Text> {
+  var told = List<Fit>()
+  for fit in ring.fields.map(placed => placed.fit).sorted_by(it => it.room) {
+    is_told = told.any(it => it.chosen == fit.chosen and it.drawn == fit.drawn)
+    if fit.is_simplified() and not is_told { told.push(fit) }
+  }
+
+  told.map(fit => {
+    // They're rounded away from each other, so that they never look equal.
+    needs = tenths((Int(fit.chosen.needs) * fit.tool.line_width).ceil_div(100))
+    has = tenths(fit.room / 100)
+    outcome = if fit.drawn == :plain { "it's left out" } else { "it becomes {fit.drawn.title}" }
+    "Band {number}: {fit.chosen.title} needs {needs} mm and has {has}, so {outcome}."
+  })
+}
+
+fn tenths(count: Int) -> Text { "{count / 10}.{count % 10}" }

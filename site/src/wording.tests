@@ -1,4 +1,4 @@
-import ./rules/design { Band }
+import ./rules/design { Band, Design, numbered }
 import ./rules/layout { lay_out }
 import ./rules/samples { band_of, design_of, fill_of }
 
@@ -9,4 +9,14 @@ test "a band of diamonds has two small fields for each diamond" {
   belt = Band { ..band_of(20, :star), cut: :diamonds, repeats: 4, second: fill_of(:dot) }
   rings = lay_out(design_of([band_of(20, :plain), belt, band_of(20, :plain)]))
   expect rings.map(contents) == ["Plain", "4 × Star, 8 × Dot", "Plain"]
+}
+
+// The band is 4 mm tall, and the egg is 106 mm round there at the tip end and 113 at the other.
+test "a mirrored band names both of its counts if the blunt end holds more" {
+  rings = lay_out(Design {
+    bands: numbered([band_of(10, :plain), band_of(2, :dot), band_of(16, :plain)]),
+  })
+
+  expect band_contents(1, rings) == "24 × Dot; below, 32 × Dot"
+  expect band_contents(0, rings) == "Plain"
 }

@@ -3,10 +3,10 @@
 import ../rules/repeats { full_turn }
 import ./pattern { Pattern }
 import ./sight { Direction, brightness, gloss, hit, tilt_of }
-import ./surface { Surface }
+import ./surface { Rows, Surface }
 
 // The picture's height, in egg lengths.
-pub const frame_height = 1.02
+const frame_height = 1.02
 
 pub data Framing { height: Int, tilt: F64, row_count: Int }
 
@@ -40,10 +40,7 @@ pub fn Camera.new(framing: Framing) -> Camera {
       // The egg is the same on both sides, so each line of sight serves two pixels.
       seen =
         hit((F64(x) + 0.5) * pixel, (F64(height) / 2.0 - F64(y) - 0.5) * pixel, tilt) else break
-      row = u16(
-        (seen.depth * F64(framing.row_count)).floor().to_int_clamped(0, framing.row_count - 1)
-      )
-      angle = u16.wrap((seen.turns * F64(full_turn)).to_int_clamped(0, full_turn))
+      (row, angle) = (row_at(seen.depth, framing), angle_of(seen.turns))
       camera.aim(middle + x, row, angle, seen.normal)
       camera.aim(middle - x - 1, row, 0 -% angle, Direction { ..seen.normal, x: -seen.normal.x })
     }
@@ -60,20 +57,23 @@ fn Camera.aim(edit self, pixel: Int, row: u16, angle: u16, normal: Direction) {
   @glazes[pixel] = 0xff000000 | (u32(white) *% 0x010101)
 }
 
-// The rows from `from` up to `to` have the `inside` palette, and the rest have `outside`. That's
-// how the egg is shown part of the way through a step.
-pub data Coat { inside: List<Int>, outside: List<Int> = [], from: u16 = 0, to: u16 = 65_535 }
+// The egg has `colors`, except that each of the `belts` has `belt_colors`. That's how a band is
+// picked out, or a step is shown part of the way through.
+pub data Coat { colors: List<Int>, belt_colors: List<Int> = [], belts: List<Rows> = [] }
 
 // Gives each pixel's red, green, blue and opacity, from the low byte up, as a canvas wants them.
 pub fn Camera.shoot(self, map: Surface, coat: Coat, turns: F64) -> List<u32> {
-  (inside, outside) = (coat.inside.map(red_first), coat.outside.map(red_first))
-  turn = u16.wrap((turns.floor_mod(1.0) * F64(full_turn)).to_int_clamped(0, full_turn))
+  colors = (coat.colors + coat.belt_colors).map(red_first)
+  var first_color = List.filled(map.rows.size, u8(0))
+  for belt in coat.belts { first_color[belt.from..belt.to].fill(u8(coat.colors.size)) }
+
+  turn = angle_of(turns)
   var pixels = List.filled(@glazes.size, u32(0))
   for pixel, glaze in @glazes {
     if glaze == 0 { continue }
     row = @rows[pixel]
     code = map.code_at(row, @angles[pixel] +% turn)
-    color = if coat.from <= row < coat.to { inside[code] } else { outside[code] }
+    color = colors[Int(first_color[row]) + code]
 
     // Red and blue are far enough apart to be multiplied together.
     shade = u32(@shades[pixel])
@@ -85,15 +85,28 @@ pub fn Camera.shoot(self, map: Surface, coat: Coat, turns: F64) -> List<u32> {
   pixels
 }
 
+// The row and the angle of the map that a point of the picture shows. `x` and `y` are from its
+// center, in shares of its height, with y going down.
+pub fn point_under(framing: Framing, x: F64, y: F64, turns: F64) -> (u16, u16)? {
+  seen = try hit(x * frame_height, -y * frame_height, tilt_of(framing.tilt))
+  (row_at(seen.depth, framing), angle_of(seen.turns + turns))
+}
+
+fn row_at(depth: F64, framing: Framing) -> u16 {
+  u16((depth * F64(framing.row_count)).to_int_clamped(0, framing.row_count - 1))
+}
+
+fn angle_of(turns: F64) -> u16 { u16.wrap((turns * F64(full_turn)).to_int_clamped()) }
+
 // A ring as if it were peeled off and laid flat, with its proportions true along its middle.
 pub fn unrolled(pattern: Pattern, index: Int, colors: [Int], width: Int, height: Int) -> List<u32> {
   ring = pattern.rings[index]
-  (first_row, end_row) = pattern.rows_of(ring)
+  rows = pattern.rows_of(ring)
   girth = pattern.design.egg.girth_at((ring.top + ring.bottom) / 2.0)
-  pixel_angle = (ring.bottom - ring.top) / F64(height) / girth * F64(full_turn)
+  pixel_turns = (ring.bottom - ring.top) / F64(height) / girth
   List.filled_by(width * height, pixel => {
-    row = first_row + (2 * (pixel / width) + 1) * (end_row - first_row) / (2 * height)
-    angle = u16.wrap((F64(pixel % width - width / 2) * pixel_angle).to_int_clamped())
+    row = rows.from + (2 * (pixel / width) + 1) * (rows.to - rows.from) / (2 * height)
+    angle = angle_of(F64(pixel % width - width / 2) * pixel_turns)
     0xff000000 | red_first(colors[pattern.surface.code_at(u16(row), angle)])
   })
 }

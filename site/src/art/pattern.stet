@@ -1,12 +1,12 @@
 // A design, worked out in full: its layout, the map of its shell, its regions and its steps.
-import ../rules/design { Design, Part, Slot }
+import ../rules/design { BandId, Design, Part, Slot }
 import ../rules/dye { Dye }
 import ../rules/layout { Ring, lay_out }
 import ../rules/plan { plan }
 import ../rules/shell { Step }
 import ./painter { paint }
 import ./scan { row_from }
-import ./surface { Surface, code_count, code_of, divider_code, outline_code }
+import ./surface { Rows, Surface, code_count, code_of, divider_code, outline_code }
 
 pub type Place = dividers | outlines | part(ring: Int, slot: Slot, part: Part)
 
@@ -73,8 +73,15 @@ pub fn Pattern.baths(self) -> List<Dye> {
 
 pub fn Pattern.last_step(self) -> Int { @steps.size - 1 }
 
-// The first of the map's rows that's in this ring, and the first that's below it.
-pub fn Pattern.rows_of(self, ring: Ring) -> (Int, Int) {
+pub fn Pattern.rows_of(self, ring: Ring) -> Rows {
   scale = F64(@surface.rows.size) / @design.egg.tip_to_base()
-  (row_from(ring.top * scale), row_from(ring.bottom * scale))
+  Rows { from: row_from(ring.top * scale), to: row_from(ring.bottom * scale) }
+}
+
+// The band and the fill at a point of the map. A line counts as part of the band's first fill.
+pub fn Pattern.fill_at(self, row: u16, angle: u16) -> (BandId, Slot) {
+  ring = @rings.first_where(it => row < @rows_of(it).to) else panic("the rings cover the map")
+  code = @surface.code_at(row, angle)
+  is_second = @regions.any(region => region.code == code and region.place is :part(_, :second, _))
+  (ring.band.id, if is_second { :second } else { :first })
 }

@@ -16,6 +16,9 @@ pub fn code_of(ring: Int, slot: Slot, part: Part) -> u8 {
 // A row goes round the egg at one depth, and holds the cells of just one repeat.
 pub data Row { start: u32, width: u16, repeats: Repeats }
 
+// A run of rows, which stops just before `to`.
+pub data Rows { from: Int, to: Int }
+
 pub type Surface { pub readonly rows: List<Row> = [], cells: List<u8> = [] }
 
 pub fn Surface.new() -> Surface { Surface {} }

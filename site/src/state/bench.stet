@@ -30,6 +30,15 @@ pub fn choose(id: BandId, slot_in_band: Slot = :first) {
   @chosen_slot = slot_in_band
 }
 
+// The other bands are dimmed while this runs, to show which one was chosen.
+pub action point_out(id: BandId, slot_in_band: Slot) {
+  restart if running
+
+  choose(id, slot_in_band: slot_in_band)
+  open(:bands)
+  await sleep(700ms)
+}
+
 pub fn replace_band(next: Band) { studio.replace_design(studio.design.with_band(next)) }
 
 pub fn slide_band(next: Band) { studio.slide_to(studio.design.with_band(next)) }

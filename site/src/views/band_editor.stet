@@ -6,6 +6,7 @@ import ../state/bench
 import ../state/studio
 import ../wording { fields_named }
 import ./pickers { DyePicker, MotifPicker }
+import ./too_fine { TooFine }
 
 // A mirrored band has two rings, and the sliders describe the upper one.
 live rings = studio.pattern.rings.filter(ring => ring.band.id == bench.band.id)
@@ -68,6 +69,7 @@ pub view BandEditor() {
         on.pick={bench.change_fill(fill => fill.paint(part, value))}
       />
     }
+    <TooFine only={bench.band.id}/>
   </section>
 }
 

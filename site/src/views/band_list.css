@@ -11,6 +11,7 @@ header label { margin-inline-end: auto }
   display: grid;
   flex: 1;
   grid-template-columns: 7rem 168px minmax(0, 1fr);
+  grid-auto-flow: column;
   align-items: center;
   gap: 0.6rem;
   padding: 0;

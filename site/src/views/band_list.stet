@@ -7,7 +7,7 @@ import ../art/palette { palette_after }
 import ../rules/design { Band }
 import ../state/bench
 import ../state/studio
-import ../wording { bands_named, contents, numbers_of }
+import ../wording { band_contents, bands_named, numbers_of }
 import ./canvas { show_pixels }
 
 fn name_of(band: Band) -> Text { bands_named(numbers_of(band.id, studio.pattern.rings)) }
@@ -46,16 +46,20 @@ pub view BandList() {
 
 view BandRow(band: Band) {
   index = studio.pattern.rings.find_where(ring => ring.band.id == band.id) else return
+  is_simplified = studio.pattern.rings.any(ring => {
+    ring.band.id == band.id and ring.fields.any(placed => placed.fit.is_simplified())
+  })
 
   <button
     class="band plain"
     aria-label={name_of(band)}
     aria-pressed={bench.band.id == band.id}
-    on.click={bench.choose(band.id)}
+    on.click={bench.point_out(band.id, :first)}
   >
     <strong>{name_of(band)}</strong>
     <Swatch ring={index}/>
-    <span class="contents">{contents(studio.pattern.rings[index])}</span>
+    <span class="contents">{band_contents(band.id, studio.pattern.rings)}</span>
+    if is_simplified { <span class="badge warning">"Simpler"</span> }
   </button>
 }
 

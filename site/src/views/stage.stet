@@ -2,8 +2,9 @@
 import browser
 import icons { Icon }
 import extra/gestures
-import ../art/camera { Camera, Coat, Framing }
-import ../art/palette { palette_after }
+import ../art/camera { Camera, Coat, Framing, point_under }
+import ../art/palette { mix, palette_after }
+import ../state/bench
 import ../rules/design { Design }
 import ../state/studio
 import ../state/turntable
@@ -15,7 +16,27 @@ const most_pixels_tall = 1200
 // Everything that a frame depends on.
 data Shot { design: Design, framing: Framing, coat: Coat, turns: F64 }
 
-live coat = Coat { inside: palette_after(studio.pattern, studio.pattern.last_step()) }
+live coat = {
+  colors = palette_after(studio.pattern, studio.pattern.last_step())
+  if bench.point_out.running { spotlit(colors) } else { Coat { colors } }
+}
+
+fn spotlit(colors: [Int]) -> Coat {
+  rings = studio.pattern.rings.filter(ring => ring.band.id == bench.band.id)
+  Coat {
+    colors: colors.map(color => mix(color, 0xd9cdb8, 0.72)),
+    belt_colors: colors,
+    belts: rings.map(ring => studio.pattern.rows_of(ring)),
+  }
+}
+
+fn choose_band_under(event: PointerEvent) {
+  framing = Framing { height: 0, tilt: turntable.tilt, row_count: studio.map_rows }
+  (x, y) = ((event.x - event.width / 2.0) / event.height, event.y / event.height - 0.5)
+  (row, angle) = point_under(framing, x, y, turntable.turns) else return
+  (id, slot) = studio.pattern.fill_at(row, angle)
+  bench.point_out(id, slot)
+}
 
 fn animate(canvas: HTMLCanvasElement) {
   var camera = Camera(framing_for(canvas))
@@ -94,7 +115,7 @@ view TurningEgg() {
       turntable.push(motion.dx / event.height, motion.dy / event.height)
     }
     on.pointerup={
-      @pointers.lift(event)
+      if @pointers.lift(event) { choose_band_under(event) }
       turntable.hold(false)
     }
     on.pointercancel={

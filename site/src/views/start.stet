@@ -6,6 +6,7 @@ import ../rules/tool { Tool, to_millimeters }
 import ../starters { Starter }
 import ../state/studio
 import ./still { Still }
+import ./too_fine { TooFine }
 
 live examples = Starter.all.map(starter => Frozen.of(Pattern(starter.design(), 480)))
 
@@ -61,5 +62,6 @@ pub view Start() {
         </button>
       }
     </div>
+    <TooFine/>
   </section>
 }

@@ -25,7 +25,7 @@ pub view Still(pattern: Frozen<Pattern>, step: Int, height: Int, label: Str) {
 
     target = @canvas else return
     camera = camera_for(Framing { height, tilt: 0.2, row_count: pattern.surface.rows.size })
-    coat = Coat { inside: palette_after(pattern, step) }
+    coat = Coat { colors: palette_after(pattern, step) }
     show_pixels(target, camera.shoot(pattern.surface, coat, 0.0), camera.framing.width())
   }
 

@@ -1,0 +1,26 @@
+// Tells her which motifs were replaced by simpler forms, and what she can do about it.
+import ../rules/design { BandId }
+import ../state/studio
+import ../wording { simplifications }
+
+// With `only`, it covers just that band.
+pub view TooFine(only: BandId? = none) {
+  live notes = {
+    var all = List<Text>()
+    for index, ring in studio.pattern.rings {
+      if only is none or only == ring.band.id { all.append(simplifications(index + 1, ring)) }
+    }
+
+    all
+  }
+
+  if not @notes.is_empty() {
+    <aside class="note too-fine" aria-label="Too fine for your tool">
+      <strong>"Too fine for your tool"</strong>
+      <ul>
+        for note in @notes { <li>{note}</li> }
+      </ul>
+      <small>"A finer tool, a larger egg, a taller band or fewer repeats would make room."</small>
+    </aside>
+  }
+}
