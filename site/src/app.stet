@@ -5,6 +5,7 @@ import ./state/bench { Tab }
 import ./state/studio
 import ./views/band_editor { BandEditor }
 import ./views/band_list { BandList }
+import ./views/dyes { Dyes }
 import ./views/stage { Stage }
 import ./views/start { Start }
 
@@ -50,6 +51,7 @@ view Bench() {
           <BandList/>
           <BandEditor/>
         }
+        :dyes => <Dyes/>
       }
     </tabs.Panel>
   </div>

@@ -72,3 +72,10 @@ pub fn simplifications(number: Int, ring: Ring) -> List<Text> {
 }
 
 fn tenths(count: Int) -> Text { "{count / 10}.{count % 10}" }
+
+// A share of the shell. A little isn't rounded to nothing, or nearly all of it to all.
+pub fn percent(share: F64) -> Text {
+  if share < 0.01 { return "under 1%" }
+  if 0.99 < share < 0.999999 { return "over 99%" }
+  "{(share * 100.0).to_fixed(0)}%"
+}

@@ -20,3 +20,5 @@ test "a mirrored band names both of its counts if the blunt end holds more" {
   expect band_contents(1, rings) == "24 × Dot; below, 32 × Dot"
   expect band_contents(0, rings) == "Plain"
 }
+
+expect [0.002, 0.126, 0.996, 1.0].map(percent) == ["under 1%", "13%", "over 99%", "100%"]

@@ -1,4 +1,5 @@
 // A design, worked out in full: its layout, the map of its shell, its regions and its steps.
+import math
 import ../rules/design { BandId, Design, Part, Slot }
 import ../rules/dye { Dye }
 import ../rules/layout { Ring, lay_out }
@@ -69,6 +70,15 @@ fn shares_of(map: Surface, design: Design) -> List<F64> {
 
 pub fn Pattern.baths(self) -> List<Dye> {
   @steps.filter_map(step => if step is :dip(dye) { some(dye) } else { none })
+}
+
+pub fn Pattern.is_washed_before(self, dye: Dye) -> Bool {
+  @steps.find(:dip(dye)) is some(at) and @steps[at - 1] == :wash
+}
+
+// How much of the finished shell has this color, from 0 to 1.
+pub fn Pattern.share_of(self, color: Dye) -> F64 {
+  math.sum_of(@regions.filter(region => region.color == color), region => region.share)
 }
 
 pub fn Pattern.last_step(self) -> Int { @steps.size - 1 }

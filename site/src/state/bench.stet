@@ -5,6 +5,7 @@ import ./studio
 pub table Tab | title: Str {
   start       | "Start"
   bands       | "Bands"
+  dyes        | "Dyes"
 }
 
 pub var tab = Tab.start

@@ -1,0 +1,54 @@
+import test_tabs { BrowserTab, css }
+import ../looking { egg_shows, open_with }
+import ../rules/samples { design_of }
+import ../starters { Starter, divided, fill }
+
+with test_tabs
+
+// Half of the egg is yellow and half is blue, but for four white lines that take 2% of it.
+fn open_dyes() -> BrowserTab {
+  (yellow, blue) = (fill(:plain, :yellow, :pink, :pink), fill(:plain, :blue, :pink, :pink))
+  tab = open_with(design_of([divided(10, :panels, yellow, blue, repeats: 2)]))
+  tab.click("Dyes")
+  tab
+}
+
+test "only the colors that show get a bath, from light to dark" {
+  expect open_dyes().texts(css(".bath .name")) == ["Yellow 49% of the egg", "Blue 49% of the egg"]
+}
+
+test "a light dye after a dark one needs a wash, and the egg comes out the same" {
+  tab = open_dyes()
+  tab.drag("Move Yellow", "Move Blue")
+  expect tab.texts(css(".bath strong, .bath .badge")) == ["Blue", "Yellow", "Wash first"]
+  expect tab.has_text(css(".note"), "needs 1 wash.") and egg_shows(tab, 0.5, 0.5, :yellow)
+  tab.click("Sort from light to dark")
+  expect tab.texts(css(".bath strong, .bath .badge")) == ["Yellow", "Blue"]
+  expect tab.count(css(".note")) == 0
+}
+
+test "swapping a dye recolors the egg, and its bath finds its own place" {
+  tab = open_dyes()
+  tab.type("Swap Yellow", "Black")
+  expect tab.texts(css(".bath strong")) == ["Blue", "Black"] and egg_shows(tab, 0.5, 0.5, :black)
+}
+
+test "two dyes that the egg has trade places, and can trade back" {
+  tab = open_dyes()
+  tab.type("Swap Yellow", "Blue")
+  expect egg_shows(tab, 0.5, 0.5, :blue) and tab.value("Swap Yellow") == "yellow"
+  tab.type("Swap Yellow", "Blue")
+  expect egg_shows(tab, 0.5, 0.5, :yellow)
+}
+
+test "colored lines need a bath too" {
+  tab = open_dyes()
+  tab.click("Lines: Green")
+  expect tab.texts(css(".bath .name"))[1] == "Green 2% of the egg"
+}
+
+test "a white egg has no baths" {
+  tab = open_with(Starter.blank.design())
+  tab.click("Dyes")
+  expect tab.count(css(".bath")) == 0 and tab.has_text(css(".sheet"), "needs no dye")
+}
