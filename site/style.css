@@ -72,7 +72,10 @@ h2 { font-size: 1.15rem }
 
 .still {
   display: block;
+  flex: none;
+  max-width: 100%;
   aspect-ratio: 0.8;
+  object-fit: contain;
 }
 
 /* A button that's one of several choices. */
@@ -156,4 +159,13 @@ h2 { font-size: 1.15rem }
   margin: 0;
   padding: 0;
   list-style: none;
+}
+
+/* On paper, the open tab has the whole sheet. */
+@media print {
+  .page, .workshop, .bench { display: block; height: auto }
+  .tools, .stage, .bench > [role="tablist"], .screen-only { display: none !important }
+  .sheet { display: block; padding-inline: 0; overflow: visible }
+  .masthead { padding-inline: 0 }
+  body { background: none }
 }

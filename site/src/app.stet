@@ -6,6 +6,7 @@ import ./state/studio
 import ./views/band_editor { BandEditor }
 import ./views/band_list { BandList }
 import ./views/dyes { Dyes }
+import ./views/guide { Guide }
 import ./views/stage { Stage }
 import ./views/start { Start }
 
@@ -52,6 +53,7 @@ view Bench() {
           <BandEditor/>
         }
         :dyes => <Dyes/>
+        :guide => <Guide/>
       }
     </tabs.Panel>
   </div>

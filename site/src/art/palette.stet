@@ -6,7 +6,7 @@ import ./surface { code_count, divider_code }
 
 // Colors are written 0xRRGGBB.
 const graphite = 0x8d8a88
-const old_wax = 0x8a6234
+const old_wax = 0x63401e
 
 // New wax has to stand out, so it's shown dark on a light egg and pale on a dark one.
 pub fn new_wax(open_color: Dye) -> Int {
@@ -14,7 +14,7 @@ pub fn new_wax(open_color: Dye) -> Int {
 }
 
 // Wax that's already on the egg is brown, with a hint of the color that it's keeping.
-pub fn under_wax(color: Dye) -> Int { mix(old_wax, color.rgb, 0.25) }
+pub fn under_wax(color: Dye) -> Int { mix(old_wax, color.rgb, 0.18) }
 
 // There's a color for each of the map's codes.
 pub fn palette_after(pattern: Pattern, step: Int) -> List<Int> {

@@ -56,7 +56,7 @@ fn hit_half(x: F64, y: F64, tilt: Tilt, half: F64, side: F64) -> Hit? {
 pub fn brightness(normal: Direction) -> F64 {
   lamp = max(-0.36 * normal.x + 0.44 * normal.y + 0.82 * normal.z + 0.2, 0.0) / 1.2
   bounce = max(0.5 * normal.x - 0.86 * normal.y, 0.0)
-  min(0.34 + 0.72 * lamp + 0.16 * bounce * bounce, 1.0)
+  min(0.43 + 0.63 * lamp + 0.16 * bounce * bounce, 1.0)
 }
 
 // How much white the varnish adds, from 0 to 1.

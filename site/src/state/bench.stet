@@ -6,6 +6,7 @@ pub table Tab | title: Str {
   start       | "Start"
   bands       | "Bands"
   dyes        | "Dyes"
+  guide       | "Guide"
 }
 
 pub var tab = Tab.start

@@ -5,8 +5,6 @@
   gap: 0.5rem;
 }
 
-.starters :global(.still) { width: min(100%, 88px) }
-
 .choices .tile {
   flex-direction: row;
   justify-content: start;

@@ -8,7 +8,7 @@ import ../state/studio
 import ./still { Still }
 import ./too_fine { TooFine }
 
-live examples = Starter.all.map(starter => Frozen.of(Pattern(starter.design(), 480)))
+live examples = Starter.all.map(starter => Frozen.of(Pattern(starter.design(), 640)))
 
 pub view Start() {
   <section>
@@ -22,7 +22,7 @@ pub view Start() {
           aria-pressed={studio.design == example.design}
           on.click={studio.replace_design(example.design)}
         >
-          <Still pattern={example} step={example.last_step()} height={240} label={starter.title}/>
+          <Still pattern={example} step={example.last_step()} height={100} label={starter.title}/>
           {starter.title}
         </button>
       }

@@ -3,7 +3,7 @@ import browser
 import ../art/camera { Camera, Coat, Framing }
 import ../art/palette { palette_after }
 import ../art/pattern { Pattern }
-import ./canvas { show_pixels }
+import ./canvas { show_halved }
 
 // Many pictures have the same framing, and a camera takes longer to make than to use.
 var cameras = List<Frozen<Camera>>()
@@ -15,19 +15,25 @@ fn camera_for(framing: Framing) -> Frozen<Camera> {
   camera
 }
 
-// `height` is in the canvas's own pixels, and the style sheet should show it at half of that or
-// less.
-pub view Still(pattern: Frozen<Pattern>, step: Int, height: Int, label: Str) {
+// `height` is the picture's on the page. It's taken at four times that, so that fine lines survive.
+pub view Still(pattern: Frozen<Pattern>, step: Int, height: Int, label: Str, turns: F64 = 0.0) {
   var canvas: HTMLCanvasElement? = none
 
   task draw {
-    restart on @canvas is none, pattern.design, step
+    restart on @canvas is none, pattern.design, step, turns
 
     target = @canvas else return
-    camera = camera_for(Framing { height, tilt: 0.2, row_count: pattern.surface.rows.size })
+    camera =
+      camera_for(Framing { height: 4 * height, tilt: 0.2, row_count: pattern.surface.rows.size })
     coat = Coat { colors: palette_after(pattern, step) }
-    show_pixels(target, camera.shoot(pattern.surface, coat, 0.0), camera.framing.width())
+    show_halved(target, camera.shoot(pattern.surface, coat, turns), camera.framing.width())
   }
 
-  <canvas class="still" role="img" aria-label={label} on.mount={@canvas = element}></canvas>
+  <canvas
+    class="still"
+    role="img"
+    aria-label={label}
+    style.height="{height}px"
+    on.mount={@canvas = element}
+  ></canvas>
 }

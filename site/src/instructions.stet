@@ -1,0 +1,146 @@
+// The words of the guide, for each step of a pattern.
+import ./art/figures { has_part }
+import ./art/pattern { Pattern, Place }
+import ./rules/design { Part }
+import ./rules/dye { Dye }
+import ./rules/layout { Ring }
+import ./rules/motif { Motif }
+import ./wording { bands_named, fields_named, listed }
+
+pub data Instruction { title: Text, advice: Text, items: List<Text> = [] }
+
+pub fn instruction_for(pattern: Pattern, step: Int) -> Instruction {
+  match pattern.steps[step] {
+    :pencil => Instruction {
+      title: "Pencil the guidelines",
+      advice: "Start with a clean white egg. Measure along the shell from its pointed end.",
+      items: guidelines(pattern),
+    }
+    :wax(regions) => waxing(pattern, regions, step == pattern.last_step() - 1)
+    :wash => Instruction {
+      title: "Wash back to white",
+      advice: "The next dye is too light to cover this one. Wash the bare shell in cool, soapy water.",
+    }
+    :dip(dye) => Instruction {
+      title: "Dip in {name_of(dye)}",
+      advice: "Leave it until the color is even, and pat it dry.",
+    }
+    :melt => Instruction {
+      title: "Melt off the wax",
+      advice: "Warm the egg beside a flame, a little at a time, and wipe it clean.",
+    }
+  }
+}
+
+fn name_of(dye: Dye) -> Text { dye.title.lower_ascii() }
+
+fn guidelines(pattern: Pattern) -> List<Text> {
+  depths = pattern.rings[1..].map(ring => ring.top.to_fixed(1))
+  circles = if depths.is_empty() { [] } else { ["Circle the egg at {listed(depths)} mm"] }
+  circles + by_band(pattern.rings.map(spacing))
+}
+
+fn spacing(ring: Ring) -> Text {
+  match ring.band.cut {
+    :ribbon if ring.fields[0].fit.drawn == :plain => ""
+    :ribbon => "{ring.repeats} equal parts"
+    :panels => "{2 * ring.repeats} panels"
+    :triangles => "{ring.repeats} triangles up and {ring.repeats} down"
+    :diamonds => "{ring.repeats} diamonds"
+  }
+}
+
+fn waxing(pattern: Pattern, regions: [Int], is_last: Bool) -> Instruction {
+  places = regions.map(region => pattern.regions[region].place)
+  var items = List<Text>()
+  if places.has(:dividers) { items.push("All the dividing lines") }
+  if places.has(:outlines) { items.push("The outlines of the motifs") }
+  in_bands = List.filled_by(pattern.rings.size, index => {
+    things_in(pattern.rings[index], index, places).join("; ")
+  })
+
+  Instruction {
+    title: "Wax what stays {name_of(pattern.regions[regions[0]].color)}",
+    advice: if is_last { "That's all of the shell that's still bare." } else { "" },
+    items: items + by_band(in_bands),
+  }
+}
+
+// Names each of `places` that's in this ring.
+fn things_in(ring: Ring, index: Int, places: [Place]) -> List<Text> {
+  var things = List<Text>()
+  for placed in ring.fields {
+    (slot, motif) = (placed.field.slot, placed.fit.drawn)
+    for part in Part.all {
+      if not places.has(:part(index, slot, part)) or not has_part(motif, part) { continue }
+      name = part_name(motif, part)
+
+      // If the other fill has something of that name that isn't waxed now, this says which is
+      // meant.
+      is_unclear = ring.fields.any(other => {
+        part_name(other.fit.drawn, part) == name
+          and not places.has(:part(index, other.field.slot, part))
+      })
+
+      thing = if is_unclear {
+        "{name} in the {fields_named(ring.band, slot).lower_ascii()}"
+      } else {
+        name
+      }
+
+      if not things.has(thing) { things.push(thing) }
+    }
+  }
+
+  things
+}
+
+// Takes a text for each band, and says it once for all the bands that share it.
+fn by_band(texts: [Text]) -> List<Text> {
+  var numbers = Map<Text, List<Int>>()
+  for index, text in texts {
+    if not text.is_empty() { numbers.get_or_insert(text, []).push(index + 1) }
+  }
+
+  numbers.map((text, bands) => "{bands_named(bands)}: {text}")
+}
+
+fn part_name(motif: Motif, part: Part) -> Str {
+  match part {
+    :ground => "the ground"
+    :main => names_of(motif).0
+    :accent => names_of(motif).1
+  }
+}
+
+// What to call a motif's main part, and its accent.
+table names_of(motif: Motif) -> (Str, Str) {
+  :plain    => ("", "")
+  :dot      => ("the dots", "")
+  :cross    => ("the crosses", "")
+  :ring     => ("the rings", "the rings' centers")
+  :spark    => ("the sparks", "")
+  :star     => ("the stars' main points", "the stars' accent points")
+  :rose     => ("the roses' outer points", "the roses' hearts and rays")
+  :windmill => ("the upright sails", "the level sails")
+  :sun      => ("the suns' rays and centers", "the suns' rings")
+  :clover   => ("the clover leaves", "the clovers' dots")
+  :flower   => ("the flowers' petals", "the flowers' centers and dots")
+  :twig     => ("the twigs' leaves", "the twigs' stems")
+  :sprig    => ("the sprigs' leaves", "the sprigs' stems and buds")
+  :wheat    => ("the grains", "the wheat's stalks and whiskers")
+  :tulip    => ("the tulips' outer petals", "the tulips' hearts, stems and leaves")
+  :fir      => ("the firs", "")
+  :horns    => ("the horns", "the horns' dots")
+  :ripple   => ("the ripple", "")
+  :wave     => ("the wave", "the wave's drops")
+  :zigzag   => ("the zigzag", "")
+  :teeth    => ("the teeth", "")
+  :rope     => ("the rope's main strands", "the rope's accent strands")
+  :leaf     => ("the leaves", "")
+  :petal    => ("the petals", "the petals' hearts")
+  :lattice  => ("the lattice", "")
+  :net      => ("the net", "")
+  :sieve    => ("the sieve", "")
+  :checker  => ("the checks", "")
+}

@@ -1,0 +1,76 @@
+// The picture guide, with a card for each step.
+import icons { Icon }
+import ../art/palette { new_wax, under_wax }
+import ../instructions { instruction_for }
+import ../rules/tool { to_millimeters }
+import ../state/studio
+import ./pickers { Blot }
+import ./still { Still }
+import ./too_fine { TooFine }
+
+// The second picture is turned to the middle of the widest field that the first may hide.
+live second_view = {
+  divided = studio.pattern.rings.filter(ring => ring.band.cut != :ribbon)
+  0.5 / F64(divided.map(ring => Int(ring.repeats)).min() else 2)
+}
+
+pub view Guide() {
+  design = studio.design
+
+  <section>
+    <header>
+      <hgroup>
+        <h2>"How to make this egg"</h2>
+        <p class="needs">
+          "{design.egg.title} egg · {design.tool.title} tool, {to_millimeters(design.tool.line_width)} mm · "
+          {studio.pattern.baths().size.with_noun("bath", "baths")}
+        </p>
+      </hgroup>
+      <button class="screen-only" on.click={Window.print()}>
+        <Icon name={icons.printer}/>"Print"
+      </button>
+    </header>
+    <TooFine/>
+    <ol class="steps">
+      for step in 0..studio.pattern.steps.size { <Card step={step}/> }
+    </ol>
+  </section>
+}
+
+view Card(step: Int) {
+  kind = studio.pattern.steps.get(step) else return
+  words = instruction_for(studio.pattern, step)
+
+  <li class="step">
+    <div class="pictures">
+      <Still
+        pattern={studio.pattern}
+        step={step}
+        height={130}
+        label="Step {step + 1}, from the front"
+      />
+      <Still
+        pattern={studio.pattern}
+        step={step}
+        height={130}
+        turns={@second_view}
+        label="Step {step + 1}, from the side"
+      />
+    </div>
+    <div class="words">
+      <h3><span class="count">"{step + 1}"</span>" {words.title}"</h3>
+      if not words.advice.is_empty() { <p>{words.advice}</p> }
+      <ul>
+        for item in words.items { <li>{item}</li> }
+      </ul>
+      if kind is :wax(regions) {
+        <p class="key">
+          <Blot rgb={new_wax(studio.pattern.regions[regions[0]].color)}/>"Wax now"
+          if studio.pattern.steps[..step].any(earlier => earlier is :wax(_)) {
+            <Blot rgb={under_wax(:white)}/>"Already waxed"
+          }
+        </p>
+      }
+    </div>
+  </li>
+}

@@ -1,0 +1,71 @@
+import test_tabs { BrowserTab, css, role }
+import ../art/palette { under_wax }
+import ../looking { color_in, looks_like, open_with }
+import ../rules/design { Design }
+import ../rules/dye { Dye }
+import ../rules/samples { design_of }
+import ../starters { divided, fill }
+
+with test_tabs
+
+// The front is yellow, and the sides are blue.
+fn open_guide(dye_order: List<Dye>) -> BrowserTab {
+  (yellow, blue) = (fill(:plain, :yellow, :pink, :pink), fill(:plain, :blue, :pink, :pink))
+  tab = open_with(Design {
+    ..design_of([divided(10, :panels, yellow, blue, repeats: 2)]),
+    dye_order,
+  })
+
+  tab.click("Guide")
+  tab
+}
+
+fn shows(tab: BrowserTab, step: Int, side: Str, rgb: Int) -> Bool {
+  looks_like(color_in(tab, role(:img, "Step {step}, from the {side}"), 0.5, 0.5), rgb)
+}
+
+test "each step's pictures show the front and the side as they are by then" {
+  tab = open_guide([])
+  (white, yellow, blue) = (Dye.white.rgb, Dye.yellow.rgb, Dye.blue.rgb)
+  fronts = [white, white, yellow, 0x1d1209, under_wax(:yellow), under_wax(:yellow), yellow]
+  sides = [white, white, yellow, yellow, blue, 0xffe2a0, blue]
+  expect tab.count(css(".step")) == 7
+  for step in 1..=7 {
+    expect shows(tab, step, "front", fronts[step - 1]) and shows(tab, step, "side", sides[step - 1])
+  }
+
+  expect tab.texts(css(".needs")) == ["Hen egg · Fine tool, 0.45 mm · 2 baths"]
+}
+
+test "the guide follows her order of dyes" {
+  tab = open_guide([:blue, :yellow])
+  expect tab.texts(css(".step h3")) == [
+    "1 Pencil the guidelines",
+    "2 Wax what stays white",
+    "3 Dip in blue",
+    "4 Wax what stays blue",
+    "5 Wash back to white",
+    "6 Dip in yellow",
+    "7 Wax what stays yellow",
+    "8 Melt off the wax",
+  ]
+  expect shows(tab, 5, "front", Dye.white.rgb) and shows(tab, 5, "side", under_wax(:blue))
+}
+
+test "the guide follows an undo while it's open" {
+  tab = open_guide([])
+  tab.click("Start")
+  tab.click("Start from Highland")
+  tab.click("Guide")
+  expect tab.count(css(".step")) == 13
+  tab.click("Undo")
+  expect tab.count(css(".step")) == 7 and shows(tab, 7, "side", Dye.blue.rgb)
+}
+
+test "on paper, the guide has the whole sheet and isn't cut off" {
+  tab = open_guide([])
+  tab.set_printing(true)
+  expect not tab.is_visible(css("#egg")) and not tab.is_visible("Print")
+  (sheet, last) = (tab.bounding_box(css(".sheet")), tab.bounding_box(css(".step:last-child")))
+  expect last.y + last.height <= sheet.y + sheet.height
+}
