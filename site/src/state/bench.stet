@@ -1,5 +1,6 @@
 // Which tab is open, and which band is being worked on.
 import ../rules/design { Band, BandId, Fill, Slot }
+import ./player
 import ./studio
 
 pub table Tab | title: Str {
@@ -38,6 +39,7 @@ pub action point_out(id: BandId, slot_in_band: Slot) {
 
   choose(id, slot_in_band: slot_in_band)
   open(:bands)
+  player.show_finished_egg()
   await sleep(700ms)
 }
 

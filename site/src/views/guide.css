@@ -22,7 +22,11 @@ header {
   break-inside: avoid;
 }
 
+.step.current { background: var(--chosen) }
+
 .pictures {
+  width: auto;
+  padding: 0;
   display: flex;
   flex: none;
   gap: 0.4rem;

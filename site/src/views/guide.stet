@@ -3,6 +3,7 @@ import icons { Icon }
 import ../art/palette { new_wax, under_wax }
 import ../instructions { instruction_for }
 import ../rules/tool { to_millimeters }
+import ../state/player
 import ../state/studio
 import ./pickers { Blot }
 import ./still { Still }
@@ -41,8 +42,12 @@ view Card(step: Int) {
   kind = studio.pattern.steps.get(step) else return
   words = instruction_for(studio.pattern, step)
 
-  <li class="step">
-    <div class="pictures">
+  <li class="step" class.current={player.step == step and not player.is_finished_egg}>
+    <button
+      class="pictures plain"
+      aria-label="Show step {step + 1} on the large egg"
+      on.click={player.show(step)}
+    >
       <Still
         pattern={studio.pattern}
         step={step}
@@ -56,7 +61,7 @@ view Card(step: Int) {
         turns={@second_view}
         label="Step {step + 1}, from the side"
       />
-    </div>
+    </button>
     <div class="words">
       <h3><span class="count">"{step + 1}"</span>" {words.title}"</h3>
       if not words.advice.is_empty() { <p>{words.advice}</p> }

@@ -3,12 +3,14 @@ import browser
 import icons { Icon }
 import extra/gestures
 import ../art/camera { Camera, Coat, Framing, point_under }
-import ../art/palette { mix, palette_after }
+import ../art/coats { during, spotlit }
+import ../state/player
 import ../state/bench
 import ../rules/design { Design }
 import ../state/studio
 import ../state/turntable
 import ./canvas { show_pixels }
+import ./timeline { Timeline }
 
 // The canvas has two pixels for each of the page's, which smooths its lines.
 const most_pixels_tall = 1200
@@ -16,18 +18,10 @@ const most_pixels_tall = 1200
 // Everything that a frame depends on.
 data Shot { design: Design, framing: Framing, coat: Coat, turns: F64 }
 
-live coat = {
-  colors = palette_after(studio.pattern, studio.pattern.last_step())
-  if bench.point_out.running { spotlit(colors) } else { Coat { colors } }
-}
-
-fn spotlit(colors: [Int]) -> Coat {
-  rings = studio.pattern.rings.filter(ring => ring.band.id == bench.band.id)
-  Coat {
-    colors: colors.map(color => mix(color, 0xd9cdb8, 0.72)),
-    belt_colors: colors,
-    belts: rings.map(ring => studio.pattern.rows_of(ring)),
-  }
+live coat = if bench.point_out.running {
+  spotlit(studio.pattern, bench.band.id)
+} else {
+  during(studio.pattern, player.step, player.progress)
 }
 
 fn choose_band_under(event: PointerEvent) {
@@ -62,7 +56,9 @@ fn animate(canvas: HTMLCanvasElement) {
 
     // A hidden tab gets no frames, so a long gap counts as a short one.
     now = await Window.next_frame()
-    turntable.advance(min(now - last_frame, 100.0) / 1000.0)
+    seconds = min(now - last_frame, 100.0) / 1000.0
+    turntable.advance(seconds)
+    player.advance(seconds)
     last_frame = now
   }
 }
@@ -95,6 +91,7 @@ pub view Stage() {
         <Icon name={icons.rotate_cw}/>"Turn"
       }
     </button>
+    <Timeline/>
   </section>
 }
 

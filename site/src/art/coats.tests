@@ -1,0 +1,11 @@
+import ../rules/samples { band_of, design_of }
+
+test "dye rises from the base, and wax goes on from the tip" {
+  pattern = Pattern(design_of([band_of(10, :plain)]), 200)
+  dipping = during(pattern, 1, 0.25)
+  expect dipping.belts == [Rows { from: 150, to: 200 }]
+  expect dipping.colors == palette_after(pattern, 0)
+    and dipping.belt_colors == palette_after(pattern, 1)
+  expect during(pattern, 2, 0.25).belts == [Rows { from: 0, to: 50 }]
+  expect during(pattern, 2, 1.0) == Coat { colors: palette_after(pattern, 2) }
+}
