@@ -70,6 +70,8 @@ h2 { font-size: 1.15rem }
   gap: 0.55rem;
 }
 
+.sheet :is(h2, p) { margin: 0 }
+
 .still {
   display: block;
   flex: none;

@@ -76,7 +76,7 @@ test "the egg and the tool are kept after a reload" {
   tab.click("Goose egg")
   tab.click("Heavy tool")
   tab.reload()
-  expect tab.texts(css("[aria-pressed=true].tile")) == ["Goose 86 mm", "Heavy 1 mm"]
+  expect tab.texts(css("[aria-pressed=true].tile")) == ["Rose star", "Goose 86 mm", "Heavy 1 mm"]
 }
 
 test "another tab's change is shown, and can't be undone from here" {
@@ -101,4 +101,14 @@ test "a click on the egg chooses the band and the fill under it" {
   expect egg_shows(tab, 0.5, 0.5, :yellow) and not egg_shows(tab, 0.6, 0.1, :green)
   wait(1s)
   expect egg_shows(tab, 0.6, 0.1, :green)
+}
+
+test "a starter or a surprise changes the pattern, but not her egg or her tool" {
+  tab = open_with(Design { ..quartered(), egg: :goose, tool: :heavy })
+  tab.click("Start from Winter")
+  expect saved_design(tab) == Design { ..Starter.winter.design(), egg: :goose, tool: :heavy }
+  tab.click("Surprise me")
+  first = saved_design(tab)
+  tab.click("Surprise me")
+  expect saved_design(tab) != first and first.egg == :goose and first.tool == :heavy
 }

@@ -96,9 +96,8 @@ fn meadow() -> Design {
 }
 
 fn highland() -> Design {
-  net = fill(:net, :walnut, :yellow, :yellow)
+  net = fill(:lattice, :walnut, :yellow, :yellow)
   Design {
-    tool: :extra_fine,
     bands: numbered([
       divided(
         14,
@@ -107,10 +106,10 @@ fn highland() -> Design {
         fill(:leaf, :walnut, :green, :yellow),
         repeats: 6,
       ),
-      ribbon(4, fill(:rope, :walnut, :yellow, :scarlet)),
+      ribbon(5, fill(:rope, :walnut, :yellow, :scarlet)),
       divided(10, :triangles, net, fill(:dot, :green, :yellow, :yellow)),
-      ribbon(6, fill(:checker, :walnut, :orange, :yellow)),
-      ribbon(3, fill(:zigzag, :scarlet, :yellow, :yellow)),
+      ribbon(9, fill(:checker, :walnut, :orange, :yellow)),
+      ribbon(4, fill(:zigzag, :scarlet, :yellow, :yellow)),
       divided(
         20,
         :panels,
@@ -151,7 +150,6 @@ fn harvest() -> Design {
 
 fn clay() -> Design {
   Design {
-    tool: :medium,
     line: :black,
     bands: numbered([
       ribbon(14, fill(:leaf, :white, :wine, :orange)),

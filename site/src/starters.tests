@@ -1,6 +1,6 @@
 import ./rules/layout { lay_out }
 
-test "every starter can be drawn as it's designed, with its own tool" {
+test "every starter can be drawn as it's designed, on a hen's egg with a fine tool" {
   var simplified = List<(Starter, Motif)>()
   for starter in Starter.all {
     for placed in lay_out(starter.design()).flat_map(ring => ring.fields) {

@@ -1,3 +1,9 @@
+header {
+  display: flex;
+  align-items: center;
+  justify-content: space-between;
+}
+
 .starters,
 .choices {
   display: grid;

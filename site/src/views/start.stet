@@ -1,26 +1,41 @@
 // The first tab, which has the eggs to start from, and the choice of shell and tool.
+import icons { Icon }
 import ../art/pattern { Pattern }
 import ../rules/design { Design }
 import ../rules/egg { Egg }
 import ../rules/tool { Tool, to_millimeters }
 import ../starters { Starter }
 import ../state/studio
+import ../surprise { surprise }
 import ./still { Still }
 import ./too_fine { TooFine }
 
 live examples = Starter.all.map(starter => Frozen.of(Pattern(starter.design(), 640)))
 
+fn make_up_an_egg() {
+  seed = u64(Random.below(1_000_000_000))
+  studio.replace_design(surprise(seed, studio.design.egg, studio.design.tool))
+}
+
 pub view Start() {
   <section>
-    <h2>"Start from a pattern"</h2>
+    <p class="muted">
+      "Wax keeps whatever color is under it. So you draw in wax, dip the egg in a darker dye, and "
+      "draw again. Design your egg here, and the page works out what to wax before each bath."
+    </p>
+    <header>
+      <h2>"Start from a pattern"</h2>
+      <button on.click={make_up_an_egg()}><Icon name={icons.dices}/>"Surprise me"</button>
+    </header>
     <div class="starters">
       for index, starter in Starter.all key starter {
         example = @examples[index]
+        hers = Design { ..example.design, egg: studio.design.egg, tool: studio.design.tool }
         <button
           class="tile"
           aria-label="Start from {starter.title}"
-          aria-pressed={studio.design == example.design}
-          on.click={studio.replace_design(example.design)}
+          aria-pressed={studio.design == hers}
+          on.click={studio.replace_design(hers)}
         >
           <Still pattern={example} step={example.last_step()} height={100} label={starter.title}/>
           {starter.title}
