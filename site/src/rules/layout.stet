@@ -28,7 +28,10 @@ pub fn lay_out(design: Design) -> List<Ring> {
 
 fn ring_of(band: Band, top: F64, bottom: F64, egg: Egg, tool: Tool) -> Ring {
   girth = egg.girth_at((top + bottom) / 2.0)
-  width = (bottom - top) * stride(band.cut, band.first.motif)
+  is_at_pole = top == 0.0 or bottom.is_near(egg.tip_to_base(), 0.001)
+  is_rosette = is_at_pole and band.cut == :ribbon and band.first.motif.kind == :border
+  width =
+    (bottom - top) * (if is_rosette { rosette_stride } else { stride(band.cut, band.first.motif) })
   repeats = band.repeats else fitted_repeats(to_microns(girth), to_microns(width))
   fields = pieces_of(band.cut).map(upright => {
     piece = if band.is_flipped { upright.flipped() } else { upright }
@@ -47,6 +50,9 @@ fn ring_of(band: Band, top: F64, bottom: F64, egg: Egg, tool: Tool) -> Ring {
 
   Ring { band, top, bottom, repeats, fields }
 }
+
+// A border round a pole is a rosette, which needs narrow motifs to have enough of them.
+const rosette_stride = 0.4
 
 // How wide a repeat would like to be, for each millimeter of the band's height.
 table stride(cut: Cut, motif: Motif) -> F64 {

@@ -59,3 +59,8 @@ test "an emblem stays inside its field" (bands: List<Band>, egg: Egg, tool: Tool
     }
   }
 }
+
+test "teeth round either pole make an eight-pointed rosette" {
+  rings = lay_out(design_of([band_of(6, :teeth), band_of(28, :plain), band_of(6, :teeth)]))
+  expect rings[0].repeats == 8 and rings[2].repeats == 8
+}
