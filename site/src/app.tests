@@ -112,3 +112,12 @@ test "a starter or a surprise changes the pattern, but not her egg or her tool" 
   tab.click("Surprise me")
   expect saved_design(tab) != first and first.egg == :goose and first.tool == :heavy
 }
+
+test "the keys undo and redo" {
+  tab = open_with(quartered())
+  tab.click("Quail egg")
+  tab.press("ctrl+z")
+  expect saved_design(tab).egg == :hen
+  tab.press("ctrl+shift+z")
+  expect saved_design(tab).egg == :quail
+}

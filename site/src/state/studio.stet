@@ -15,6 +15,7 @@ live saved = storage.slot("egg", Starter.rose.design(), on.outside_change: forge
 
 pub live design = @saved.value
 pub live pattern = Frozen.of(Pattern(@design, map_rows))
+pub live is_untouched = @design == Starter.rose.design()
 pub live can_undo = @history.can_undo()
 pub live can_redo = @history.can_redo()
 

@@ -8,7 +8,7 @@ import ../rules/design { Band }
 import ../state/bench
 import ../state/studio
 import ../wording { band_contents, bands_named, numbers_of }
-import ./canvas { show_pixels }
+import ../canvas { show_pixels }
 
 fn name_of(band: Band) -> Text { bands_named(numbers_of(band.id, studio.pattern.rings)) }
 

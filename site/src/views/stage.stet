@@ -9,7 +9,7 @@ import ../state/bench
 import ../rules/design { Design }
 import ../state/studio
 import ../state/turntable
-import ./canvas { show_pixels }
+import ../canvas { show_pixels }
 import ./timeline { Timeline }
 
 // The canvas has two pixels for each of the page's, which smooths its lines.

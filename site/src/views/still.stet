@@ -3,7 +3,7 @@ import browser
 import ../art/camera { Camera, Coat, Framing }
 import ../art/palette { palette_after }
 import ../art/pattern { Pattern }
-import ./canvas { show_halved }
+import ../canvas { show_halved }
 
 // Many pictures have the same framing, and a camera takes longer to make than to use.
 var cameras = List<Frozen<Camera>>()

@@ -9,14 +9,28 @@ pub fn show_pixels(canvas: HTMLCanvasElement, pixels: [u32], width: Int) {
 
 // Shrinks the picture to half its width and height, which smooths it.
 pub fn show_halved(canvas: HTMLCanvasElement, pixels: [u32], width: Int) {
-  height = pixels.size / width
-  whole = OffscreenCanvas(width, height)
-  (whole.get_context("2d") else return).put_image_data(image_of(pixels, width), 0, 0)
-
   pen = canvas.get_context("2d") else return
-  resize(canvas, width / 2, height / 2)
-  pen.clear_rect(0, 0, width / 2, height / 2)
-  pen.draw_image(whole, 0, 0, width / 2, height / 2)
+  picture = halved(pixels, width)
+  resize(canvas, picture.width, picture.height)
+  pen.clear_rect(0, 0, picture.width, picture.height)
+  pen.draw_image(picture, 0, 0)
+}
+
+// This halves the picture too.
+pub fn png_of(pixels: [u32], width: Int) -> Blob {
+  await halved(pixels, width).convert_to_blob(type: "image/png")
+}
+
+fn halved(pixels: [u32], width: Int) -> OffscreenCanvas {
+  height = pixels.size / width
+  (whole, half) = (OffscreenCanvas(width, height), OffscreenCanvas(width / 2, height / 2))
+  pen_of(whole).put_image_data(image_of(pixels, width), 0, 0)
+  pen_of(half).draw_image(whole, 0, 0, half.width, half.height)
+  half
+}
+
+fn pen_of(canvas: OffscreenCanvas) -> OffscreenCanvasRenderingContext2D {
+  canvas.get_context("2d") else panic("a new canvas has a 2D context")
 }
 
 fn image_of(pixels: [u32], width: Int) -> ImageData {

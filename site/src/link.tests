@@ -1,0 +1,17 @@
+import ./rules/design { Band }
+import ./rules/dye { Dye }
+import ./rules/egg { Egg }
+import ./rules/samples { design_from }
+import ./rules/tool { Tool }
+
+test "a link gives back its egg, unless it's cut short" (
+  bands: List<Band>,
+  egg: Egg,
+  tool: Tool,
+  dye_order: List<Dye>,
+) {
+  design = Design { ..design_from(bands, egg, tool), dye_order }
+  fragment = fragment_for(design)
+  expect design_in(fragment) == design
+  expect design_in(fragment[..fragment.size - 4]) is none
+}
