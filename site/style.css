@@ -49,6 +49,7 @@ h2 { font-size: 1.15rem }
 }
 
 .bench {
+  container: bench / inline-size;
   display: flex;
   flex-direction: column;
 }
@@ -163,8 +164,31 @@ h2 { font-size: 1.15rem }
   list-style: none;
 }
 
+@media screen and (width < 1000px) {
+  .masthead p { display: none }
+}
+
+/* On a narrow screen the egg stays in view above the controls, which scroll under it. */
+@media screen and (width < 820px) and (orientation: portrait) {
+  .workshop { grid-template: minmax(15rem, 44%) minmax(0, 1fr) / minmax(0, 1fr) }
+}
+
+@media screen and (width < 820px) and (orientation: landscape) {
+  .workshop { grid-template-columns: minmax(0, 2fr) minmax(0, 3fr) }
+}
+
+@media screen and (width < 820px) {
+  .masthead { gap: 0; padding: 0.2rem 0.25rem calc(0.2rem + 7px) 0.9rem }
+  h1 { font-size: 1.2rem }
+  .tools span { display: none }
+  .tools button { padding-inline: 0.6rem }
+  .bench > [role="tablist"] { padding: 0 0.9rem }
+  .sheet { padding-inline: 0.9rem }
+}
+
 /* On paper, the open tab has the whole sheet. */
 @media print {
+  :root { color-scheme: light }
   .page, .workshop, .bench { display: block; height: auto }
   .tools, .stage, .bench > [role="tablist"], .screen-only { display: none !important }
   .sheet { display: block; padding-inline: 0; overflow: visible }

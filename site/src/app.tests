@@ -121,3 +121,18 @@ test "the keys undo and redo" {
   tab.press("ctrl+shift+z")
   expect saved_design(tab).egg == :quail
 }
+
+test "every tab fits a phone, with the egg in view" {
+  tab = open_with(Design {
+    ..Starter.highland.design(),
+    tool: :heavy,
+    dye_order: [:walnut, :yellow],
+  })
+
+  tab.resize(360, 700)
+  for name in ["Start", "Bands", "Dyes", "Guide"] {
+    tab.click(name)
+    expect not tab.overflows_horizontally(css("html, .sheet, .frames"))
+    expect tab.bounding_box(css("#egg")).height > 150.0
+  }
+}

@@ -29,6 +29,6 @@ section {
 
 output { font-variant-numeric: tabular-nums }
 
-@media (width < 560px) {
+@container bench (width < 32rem) {
   .segmented svg { display: none }
 }

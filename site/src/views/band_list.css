@@ -28,12 +28,14 @@ canvas {
 }
 
 .contents {
-  overflow: hidden;
   color: var(--muted-foreground);
-  text-overflow: ellipsis;
-  white-space: nowrap;
+  font-size: 0.8rem;
+  line-height: 1.15;
+  white-space: normal;
 }
 
-@media (width < 560px) {
-  .band { grid-template-columns: 6.6rem 4rem minmax(0, 1fr) }
+@container bench (width < 32rem) {
+  .band { grid-template-columns: 6.6rem 3rem minmax(0, 1fr); gap: 0.4rem }
+  .optional { display: none }
+  .badge { grid-area: 2 / 3; justify-self: start }
 }

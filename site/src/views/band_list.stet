@@ -19,10 +19,11 @@ pub view BandList() {
         <input
           type="checkbox"
           role="switch"
+          aria-label="Mirror top and bottom"
           checked={studio.design.is_mirrored}
           on.change={studio.replace_design(studio.design.with_mirroring(checked))}
         />
-        "Mirror top and bottom"
+        <span>"Mirror" <span class="optional">" top and bottom"</span></span>
       </label>
       <button class="small" disabled={not studio.design.can_add_band()} on.click={bench.add_band()}>
         <Icon name={icons.plus}/>"Add a band"

@@ -11,9 +11,11 @@
 
 .name { flex: 1 }
 
-select { width: 8.2rem }
+select { width: 7rem }
 
-@media (width < 560px) {
-  .bath { flex-wrap: wrap }
+@container bench (width < 32rem) {
+  .bath { gap: 0.4rem }
+  .badge :global(svg) { display: none }
+  select { width: 6.2rem }
   .name small { display: block }
 }

@@ -68,6 +68,6 @@ ul li { margin: 0 }
 
 .key :global(.blot:not(:first-child)) { margin-inline-start: 0.6rem }
 
-@media screen and (width < 560px) {
+@container bench (width < 30rem) {
   .step { flex-direction: column }
 }

@@ -65,11 +65,11 @@ polyline {
   print-color-adjust: exact;
 }
 
-@media (width < 1150px) {
+@container bench (width < 36rem) {
   .motifs { grid-template-columns: repeat(10, minmax(0, 1fr)) }
 }
 
-@media (width < 560px) {
+@container bench (width < 32rem) {
   .motifs { grid-template-columns: repeat(7, minmax(0, 1fr)) }
   .dyes { grid-template-columns: repeat(12, minmax(0, 1fr)) }
   .dyes > span { grid-column: 1 / -1 }

@@ -48,3 +48,9 @@ canvas.held { cursor: grabbing }
   top: 0.75rem;
   right: 0.75rem;
 }
+
+@media (width < 820px), (height < 520px) {
+  .stage { padding: 0.6rem 0.5rem 0.4rem }
+  .stand { margin-bottom: 0.3rem }
+  .spin { top: 0.3rem; right: 0.3rem }
+}

@@ -35,6 +35,6 @@ svg {
   stroke-linecap: round;
 }
 
-@media (width < 560px) {
+@container bench (width < 32rem) {
   .choices { grid-template-columns: 1fr 1fr }
 }

@@ -46,3 +46,13 @@ small {
   background: var(--paper);
   box-shadow: 0 0 0 2px var(--thread);
 }
+
+@media (width < 820px), (height < 520px) {
+  .timeline { gap: 0.2rem }
+  .caption p { margin: 0 }
+  .caption button { height: 2.1rem; min-height: 0; padding-block: 0; font-size: 0.875rem }
+  strong { font-size: 1rem }
+  small { display: none }
+  .frames button { flex-basis: 32px; min-height: 0 }
+  .frames :global(.still) { max-height: 34px }
+}
