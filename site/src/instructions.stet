@@ -132,6 +132,8 @@ table names_of(motif: Motif) -> (Str, Str) {
   :tulip    => ("the tulips' outer petals", "the tulips' hearts, stems and leaves")
   :fir      => ("the firs", "")
   :horns    => ("the horns", "the horns' dots")
+  :stripe   => ("the stripe", "")
+  :bar      => ("the bars", "")
   :ripple   => ("the ripple", "")
   :wave     => ("the wave", "the wave's drops")
   :zigzag   => ("the zigzag", "")

@@ -16,7 +16,7 @@ pub fn marks_of(motif: Motif) -> List<Mark> {
     :cross => cross()
     :ring => [patch(:main, circle(center, 0.85)), spot(:accent, center, 0.3)]
     :spark => spark()
-    :star => star(1.0)
+    :star => star()
     :rose => rose()
     :windmill => windmill()
     :sun => sun()
@@ -28,8 +28,10 @@ pub fn marks_of(motif: Motif) -> List<Mark> {
     :tulip => tulip()
     :fir => fir()
     :horns => horns()
-    :ripple => [line(:main, ripple(0.5))]
+    :stripe => [line(:main, [at(-1.0, 0.0), at(1.0, 0.0)])]
+    :ripple => [line(:main, curve(24, along => at(2.0 * along - 1.0, 0.5 * (along * tau).cos())))]
     :wave => wave()
+    :bar => [line(:main, [at(0.0, -1.0), at(0.0, 1.0)])]
     :zigzag => [line(:main, [at(-1.0, 0.6), at(0.0, -0.6), at(1.0, 0.6)])]
     :teeth => teeth()
     :rope => rope()
@@ -54,26 +56,17 @@ pub table tiles_across(motif: Motif) -> Int {
   else     => 1
 }
 
-fn cross() -> List<Mark> {
-  around(2, [line(:main, [center, polar(0.9, 0.0)]), line(:main, [center, polar(0.9, 0.25)])])
-}
+fn cross() -> List<Mark> { around(4, [line(:main, [center, polar(0.9, 0.0)])]) }
 
 fn spark() -> List<Mark> {
-  [
-    patch(
-      :main,
-      List.filled_by(
-        8,
-        corner => polar(if corner % 2 == 0 { 1.0 } else { 0.42 }, F64(corner) / 8.0),
-      ),
-    ),
-  ]
+  corners = List.filled_by(8, n => polar(if n % 2 == 0 { 1.0 } else { 0.42 }, F64(n) / 8.0))
+  [patch(:main, corners)]
 }
 
 // Eight rhombuses meet at the center.
-fn star(radius: F64) -> List<Mark> {
-  side = radius / (2.0 * (tau / 16.0).cos())
-  facet: List<Point> = [center, polar(side, 0.0), polar(radius, 1.0 / 16.0), polar(side, 1.0 / 8.0)]
+fn star() -> List<Mark> {
+  side = 1.0 / (2.0 * (tau / 16.0).cos())
+  facet: List<Point> = [center, polar(side, 0.0), polar(1.0, 1.0 / 16.0), polar(side, 1.0 / 8.0)]
   around(4, [patch(:main, facet), patch(:accent, facet).turned(1.0 / 8.0)])
 }
 
@@ -145,9 +138,8 @@ fn tulip() -> List<Mark> {
 }
 
 fn fir() -> List<Mark> {
-  needles = [(-0.96, 0.26), (-0.62, 0.42), (-0.28, 0.58), (0.06, 0.72), (0.4, 0.6)].map(
-    ((y, reach)) => { line(:main, [at(0.0, y), at(reach, y + 0.62 * reach)]) }
-  )
+  boughs = [(-0.96, 0.26), (-0.62, 0.42), (-0.28, 0.58), (0.06, 0.72), (0.4, 0.6)]
+  needles = boughs.map(((y, reach)) => line(:main, [at(0.0, y), at(reach, y + 0.62 * reach)]))
   [line(:main, [at(0.0, 0.98), at(0.0, -0.96)])] + both_sides(needles)
 }
 
@@ -159,10 +151,6 @@ fn horns() -> List<Mark> {
 
   both_sides([line(:main, [at(0.0, 0.95)] + spiral), spot(:accent, at(0.36, 0.56), 0.11)])
     + [spot(:accent, at(0.0, -0.8), 0.11)]
-}
-
-fn ripple(height: F64) -> List<Point> {
-  curve(24, along => at(2.0 * along - 1.0, height * (along * tau).cos()))
 }
 
 // A stream, with a drop in each of its bends.

@@ -56,7 +56,7 @@ const rosette_stride = 0.4
 
 // How wide a repeat would like to be, for each millimeter of the band's height.
 table stride(cut: Cut, motif: Motif) -> F64 {
-  :ribbon    | :leaf or :petal            => 0.4
+  :ribbon    | :bar or :leaf or :petal    => 0.4
   :ribbon    | :twig or :sprig or :wheat or :tulip or :fir => 0.7
   :ribbon    | :ripple or :wave           => 1.6
   :ribbon    | :zigzag or :teeth or :rope => 1.1

@@ -27,12 +27,14 @@ pub table Motif | title: Str     | kind: Kind | needs: u8 | simpler: Motif {
   tulip         | "Tulip"        | :emblem    | 18        | :twig
   fir           | "Fir"          | :emblem    | 15        | :twig
   horns         | "Ram's horns"  | :emblem    | 20        | :twig
-  ripple        | "Ripple"       | :border    | 4         | :plain
+  stripe        | "Stripe"       | :border    | 3         | :plain
+  ripple        | "Ripple"       | :border    | 4         | :stripe
   wave          | "Wave"         | :border    | 10        | :ripple
-  zigzag        | "Zigzag"       | :border    | 4         | :plain
+  bar           | "Bar"          | :border    | 2         | :plain
+  zigzag        | "Zigzag"       | :border    | 4         | :bar
   teeth         | "Wolf's teeth" | :border    | 6         | :zigzag
   rope          | "Rope"         | :border    | 7         | :zigzag
-  leaf          | "Leaf"         | :border    | 4         | :plain
+  leaf          | "Leaf"         | :border    | 4         | :bar
   petal         | "Petal"        | :border    | 8         | :leaf
   lattice       | "Lattice"      | :mesh      | 6         | :plain
   net           | "Net"          | :mesh      | 12        | :lattice

@@ -11,3 +11,5 @@ test "a finer tool keeps what a heavy one can't draw" {
 test "more room never gives a simpler motif" (motif: Motif, a: Microns, b: Microns, tool: Tool) {
   expect fit(motif, min(a, b), tool).drawn.needs <= fit(motif, max(a, b), tool).drawn.needs
 }
+
+expect [fit(:petal, 3_500, :heavy).drawn, fit(:wave, 3_500, :heavy).drawn] == [:bar, :stripe]

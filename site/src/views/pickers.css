@@ -1,6 +1,6 @@
 .motifs {
   display: grid;
-  grid-template-columns: repeat(14, minmax(0, 1fr));
+  grid-template-columns: repeat(15, minmax(0, 1fr));
   gap: 3px;
 }
 
@@ -70,7 +70,6 @@ polyline {
 }
 
 @container bench (width < 32rem) {
-  .motifs { grid-template-columns: repeat(7, minmax(0, 1fr)) }
   .dyes { grid-template-columns: repeat(12, minmax(0, 1fr)) }
   .dyes > span { grid-column: 1 / -1 }
 }
