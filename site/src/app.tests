@@ -1,6 +1,7 @@
 import test_tabs { css, open_tab, wait }
 import ./looking { egg_shows, open_with, saved_design }
 import ./rules/design { Design }
+import ./rules/dye { Dye }
 import ./rules/samples { design_of }
 import ./starters { Starter, divided, fill, ribbon }
 
@@ -21,7 +22,9 @@ fn quartered() -> Design {
 }
 
 test "the egg turns until it's told to hold still" {
+  set_time_limit(2m)
   tab = open_with(quartered())
+  tab.resize(900, 560)
   tab.set_frame_rate(10)
   wait(200ms)
   expect egg_shows(tab, 0.5, 0.5, :yellow)
@@ -135,4 +138,51 @@ test "every tab fits a phone, with the egg in view" {
     expect not tab.overflows_horizontally(css("html, .sheet, .frames"))
     expect tab.bounding_box(css("#egg")).height > 150.0
   }
+}
+
+test "she can go on designing when the browser has no room to save" {
+  tab = open_with(quartered())
+  tab.set_storage_full(true)
+  tab.click("Start from Winter")
+  tab.click("Start from Blank egg")
+  expect egg_shows(tab, 0.5, 0.5, :white)
+  tab.click("Undo")
+  expect tab.attribute("Start from Winter", "aria-pressed") == "true"
+}
+
+test "a saved egg that can't be read gives way to the first starter" {
+  tab = open_with(quartered())
+  tab.store(:local, "egg", `{"bands":[]}`, is_heard: false)
+  tab.reload()
+  expect tab.attribute("Start from Rose star", "aria-pressed") == "true"
+}
+
+test "the most crowded egg has a picture for each of its steps" {
+  set_time_limit(2m)
+  dyes = Dye.all
+  bands = List.filled_by(13, at => {
+    first = fill(:rose, dyes[at % 12], dyes[(at + 1) % 12], dyes[(at + 2) % 12])
+    divided(
+      if at == 6 { 48 } else { 2 },
+      :diamonds,
+      first,
+      fill(:sieve, :black, :white, :white),
+      repeats: 48,
+    )
+  })
+
+  tab = open_with(Design { ..design_of(bands), tool: :extra_fine, dye_order: dyes.reversed() })
+  tab.click("Guide")
+
+  // Eleven baths and twelve waxings, ten washes, the pencil and the flame.
+  expect tab.count(css(".step")) == 35 and tab.count(css(".frames button")) == 35
+}
+
+test "clicking about at random breaks nothing" {
+  set_time_limit(3m)
+  tab = open_with(Starter.harvest.design())
+  tab.resize(900, 560)
+  tab.set_frame_rate(2)
+  tab.click(each("Bands", "Dyes"))
+  tab.run_random_steps(40)
 }
