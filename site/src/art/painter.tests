@@ -57,3 +57,42 @@ test "a motif that's too fine is painted just as its simpler form would be" {
   expect rose == painted(belted(Band { ..band_of(4, :star), repeats: 8 }))
   expect rose != painted(belted(Band { ..band_of(4, :spark), repeats: 8 }))
 }
+
+// How many millimeters of one repeat a region takes, half way down, where the egg is 135.3 round.
+fn width_at_middle(map: Surface, code: u8) -> F64 {
+  cells = map.cells_of(400)
+  F64(cells.count(it => it == code)) / F64(cells.size) * 135.3 / F64(map.rows[400].repeats)
+}
+
+test "a line in a motif is as wide as the tool" {
+  map = painted(Design { ..belted(Band { ..band_of(10, :bar), repeats: 4 }), tool: :heavy })
+  expect width_at_middle(map, code_of(1, :first, :main)).is_near(1.0, 0.1)
+}
+
+// Each side of a triangle goes 16.9 mm across for 19.8 down, so a row cuts 1.31 mm of it.
+test "a slanting divider is as wide as the tool" {
+  belt = Band { ..band_of(10, :plain), cut: :triangles, repeats: 4 }
+  map = painted(Design { ..belted(belt), tool: :heavy })
+  expect width_at_middle(map, divider_code).is_near(2.0 * 1.31, 0.15)
+}
+
+// The emblem has the band's 19.8 mm, less two lines and a margin, and a dot is half of that.
+test "a dot is round, and of the size that its band allows" {
+  map = painted(belted(Band { ..band_of(10, :dot), repeats: 4 }))
+  dot = code_of(1, :first, :main)
+  rows = List.filled_by(test_rows, row => map.code_at(u16(row), 0)).count(code => code == dot)
+  expect width_at_middle(map, dot).is_near(8.9, 0.15) and (F64(rows) * 0.0991).is_near(8.9, 0.15)
+}
+
+// Two tiles fit the band's height, and three of those fit a quarter of its girth.
+test "a lattice closes round the egg in whole tiles" {
+  map = painted(belted(Band { ..band_of(10, :lattice), repeats: 4 }))
+  expect stretches(map, 325, code_of(1, :first, :main)) == 4 * 3 * 2
+}
+
+test "the first fill's triangles point up, unless the band is flipped" (is_flipped: Bool) {
+  map = painted(belted(Band { ..band_of(10, :plain), cut: :triangles, is_flipped }))
+  first = code_of(1, :first, :ground)
+  upper = map.cells_of(330).count(it => it == first)
+  expect (upper > map.cells_of(470).count(it => it == first)) == is_flipped
+}

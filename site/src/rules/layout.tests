@@ -64,3 +64,11 @@ test "teeth round either pole make an eight-pointed rosette" {
   rings = lay_out(design_of([band_of(6, :teeth), band_of(28, :plain), band_of(6, :teeth)]))
   expect rings[0].repeats == 8 and rings[2].repeats == 8
 }
+
+// The egg is 99.5 mm round at a quarter of its depth, and 135.3 at half of it.
+test "a border's room is measured at its narrow end, or half way to a point" {
+  crowded = Band { ..band_of(10, :teeth), repeats: 20 }
+  rings = lay_out(design_of([crowded, crowded, band_of(20, :plain)]))
+  expect to_millimeters(rings[0].fields[0].fit.room).is_near(99.5 / 20.0 / 2.0 - 0.45, 0.01)
+  expect to_millimeters(rings[1].fields[0].fit.room).is_near(99.5 / 20.0 - 0.45, 0.01)
+}
