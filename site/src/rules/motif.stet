@@ -78,12 +78,7 @@ pub fn fit(chosen: Motif, room: Microns, tool: Tool) -> Fit {
   claim result.drawn == first_drawable(chosen, room, tool.line_width)
 
   var drawn = chosen
-  while drawn.is_too_fine(room, tool) {
-    invariant first_drawable(drawn, room, tool.line_width)
-      == first_drawable(chosen, room, tool.line_width)
-
-    drawn = drawn.simpler
-  }
+  while drawn.is_too_fine(room, tool) { drawn = drawn.simpler }
 
   Fit { chosen, drawn, room, tool }
 }

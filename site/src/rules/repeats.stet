@@ -53,8 +53,5 @@ proof fn counts_starts(angle: Size, repeats: Repeats) {
   require angle <= full_turn
   claim starts_by(angle, repeats) * full_turn + phase(angle, repeats) == angle * repeats
 
-  if angle > 0 {
-    counts_starts(angle - 1, repeats)
-    has_no_seam(angle - 1, repeats)
-  }
+  if angle > 0 { counts_starts(angle - 1, repeats) }
 }
