@@ -83,7 +83,7 @@ view Bath(dye: Dye) {
     >
       for other in Dye.all {
         <option value={other.name}>
-          if other == dye { "Swap…" } else { {other.title} }
+          if other == dye { "Swap" } else { {other.title} }
         </option>
       }
     </select>
