@@ -12,18 +12,46 @@ pub spec fn are_baths_for(baths: [Dye], colors: [Dye]) -> Bool {
   has_no_repeats(baths) and every dye: Dye { baths.has(dye) == (dye != :white and colors.has(dye)) }
 }
 
+// No two dyes that she has placed are the other way round. A dye that she names twice has the
+// earlier of its places.
+pub spec fn keeps_order(baths: [Dye], preferred: [Dye]) -> Bool {
+  every later in 0..baths.size {
+    every earlier in 0..later {
+      if preferred.find(baths[earlier]) is some(first)
+          and preferred.find(baths[later]) is some(second) {
+        first < second
+      }
+    }
+  }
+}
+
+pub spec fn runs_light_to_dark(baths: [Dye]) -> Bool {
+  every later in 0..baths.size {
+    every earlier in 0..later { baths[later].is_darker_than(baths[earlier]) }
+  }
+}
+
 // `preferred` is the order that the decorator has asked for. It may name dyes that the egg no
 // longer has, and leave out ones that she has added since. Each of those goes before the first
 // darker dye.
 pub fn baths_for(colors: [Dye], preferred: [Dye]) -> List<Dye> {
   claim are_baths_for(result, colors)
+  claim keeps_order(result, preferred)
+  claim if preferred.is_empty() { runs_light_to_dark(result) }
 
   var baths = List<Dye>()
-  for dye in preferred {
+  for done, dye in preferred {
+    invariant keeps_order(baths, preferred)
+    invariant every bath in baths { preferred.find(bath) is some(at) and at < done }
+    invariant every placed in preferred[..done] { not is_missing(placed, baths, colors) }
+
     if is_missing(dye, baths, colors) { baths.push(dye) }
   }
 
   for dye in colors {
+    invariant keeps_order(baths, preferred)
+    invariant every placed in preferred { not is_missing(placed, baths, colors) }
+
     if is_missing(dye, baths, colors) {
       baths.insert(baths.find_where(other => other.is_darker_than(dye)) else baths.size, dye)
     }
