@@ -10,6 +10,8 @@ import ./surface { Surface, code_of, outline_code }
 
 // `row_count` rows reach from the tip to the base, and the cells are about as wide as they're tall.
 pub fn paint(design: Design, rings: [Ring], row_count: Int) -> Surface {
+  claim result.is_within(rings.size)
+
   scale = F64(row_count) / design.egg.tip_to_base()
   var map = Surface()
   for index, ring in rings {
@@ -62,6 +64,8 @@ fn stencil_for(ring: Ring, placed: Placed, top: F64, bottom: F64, scale: F64) ->
 }
 
 fn Stencil.paint(self, edit map: Surface, spans: [Span], code: u8) {
+  claim every cell in map.cells { cell == code or (old map.cells).has(cell) }
+
   for span in spans {
     row = @rows.get(span.row - @first_row) else continue
     (left, right) = (max(span.left, -row.reach), min(span.right, row.reach))
@@ -72,6 +76,8 @@ fn Stencil.paint(self, edit map: Surface, spans: [Span], code: u8) {
 }
 
 fn paint_field(edit map: Surface, index: Int, ring: Ring, placed: Placed, stencil: Stencil) {
+  claim every cell in map.cells { cell < 2 + (index + 1) * 6 or (old map.cells).has(cell) }
+
   slot = placed.field.slot
   ground = List.filled_by(stencil.rows.size, down => {
     Span { row: stencil.first_row + down, left: -F64.infinity(), right: F64.infinity() }

@@ -18,6 +18,11 @@ pub fn under_wax(color: Dye) -> Int { mix(old_wax, color.rgb, 0.18) }
 
 // There's a color for each of the map's codes.
 pub fn palette_after(pattern: Pattern, step: Int) -> List<Int> {
+  // The finished egg is shown with each region in its own color.
+  claim if step == pattern.last_step() {
+    every region in pattern.regions { result[region.code] == region.color.rgb }
+  }
+
   var colors = List.filled(code_count, Dye.white.rgb)
   for index, region in pattern.regions {
     spot = spot_after(pattern.steps[..step + 1], index)

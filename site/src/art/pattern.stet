@@ -1,10 +1,11 @@
 // A design, worked out in full: its layout, the map of its shell, its regions and its steps.
 import math
-import ../rules/design { BandId, Design, Part, Slot }
+import ../rules/baths { keeps_order, runs_light_to_dark }
+import ../rules/design { BandId, Design, Part, Slot, most_bands }
 import ../rules/dye { Dye }
 import ../rules/layout { Ring, lay_out }
-import ../rules/plan { plan }
-import ../rules/shell { Step }
+import ../rules/plan { dips, plan, source_of, waxings }
+import ../rules/shell { Spot, Step, spot_after }
 import ./painter { paint }
 import ./scan { row_from }
 import ./surface { Rows, Surface, code_count, code_of, divider_code, outline_code }
@@ -14,6 +15,34 @@ pub type Place = dividers | outlines | part(ring: Int, slot: Slot, part: Part)
 // `share` is how much of the shell it covers, from 0 to 1.
 pub data Region { place: Place, code: u8, color: Dye, share: F64 }
 
+// The color that she chose for a place. This reads the design itself, and not its layout.
+spec fn chosen_color(design: Design, place: Place) -> Dye? {
+  :part(ring, slot, part) = place else return design.line
+  if not (0 <= ring < design.band_count()) { return none }
+  band = design.band_at(ring)
+  fill = if slot == :first { band.first } else { band.second }
+  match part {
+    :ground => fill.ground
+    :main => fill.main
+    :accent => fill.accent
+  }
+}
+
+// Every point of the map is in just one region, and every region has a point.
+spec fn covers(regions: [Region], map: Surface) -> Bool {
+  are_distinct = every later in 0..regions.size {
+    every earlier in 0..later { regions[earlier].code < regions[later].code }
+  }
+
+  are_distinct and every code: u8 {
+    map.shows(code) == regions.any(region => region.code == code)
+  }
+}
+
+spec fn Region.is_as_designed(self, design: Design) -> Bool {
+  @place == place_of(@code) and @color == chosen_color(design, @place)
+}
+
 // The steps know a region by its place in `regions`.
 pub type Pattern {
   pub readonly design: Design,
@@ -22,53 +51,124 @@ pub type Pattern {
   pub readonly regions: List<Region>,
   pub readonly steps: List<Step>,
 }
+  claim covers(@regions, @surface)
+  claim every region in @regions { region.is_as_designed(@design) }
+  // Each region is waxed once, right after its own bath, and ends with its color.
+  claim every index in 0..@regions.size { waxings(@steps, index) == 1 }
+  claim every index, region in @regions {
+    every at in 0..@steps.size {
+      if @steps[at].waxes(index) { at > 0 and @steps[at - 1] == source_of(region.color) }
+    }
+  }
+  claim every index, region in @regions {
+    spot_after(@steps, index) == Spot { color: region.color }
+  }
+  claim @steps.last() == :melt
+  // The baths are for colors that show, and come in her order.
+  claim every dye in dips(@steps) { @regions.any(region => region.color == dye) }
+  claim keeps_order(dips(@steps), @design.dye_order)
+  claim if @design.dye_order.is_empty() { runs_light_to_dark(dips(@steps)) }
 
 // `row_count` is how finely the shell is mapped.
 pub fn Pattern.new(design: Design, row_count: Int) -> Pattern {
   rings = lay_out(design)
   surface = paint(design, rings, row_count)
-  regions = regions_of(design, rings, shares_of(surface, design))
+  regions = regions_of(design, rings, surface)
   steps = plan(regions.map(region => region.color), design.dye_order)
   Pattern { design, rings, surface, regions, steps }
 }
 
+// Wherever she looks on the egg, she has waxed that point once, and it has the color that she
+// chose.
+pub proof fn every_point_is_planned(pattern: Pattern, row: u16, angle: u16) {
+  claim if pattern.surface.code_at(row, angle) returns code {
+    any index, region in pattern.regions {
+      region.code == code
+        and waxings(pattern.steps, index) == 1
+        and spot_after(pattern.steps, index).color == chosen_color(pattern.design, place_of(code))
+    }
+  }
+}
+
 // These are read from the map, so a color that was simplified away or covered up gets no bath.
-fn regions_of(design: Design, rings: [Ring], shares: [F64]) -> List<Region> {
-  var all: List<(Place, u8, Dye)> = [
-    (:dividers, divider_code, design.line),
-    (:outlines, outline_code, design.line),
-  ]
-  for index, ring in rings {
-    for slot in Slot.all {
-      for part in Part.all {
-        all.push(
-          (:part(index, slot, part), code_of(index, slot, part), ring.band.fill(slot).color(part))
-        )
+fn regions_of(design: Design, rings: [Ring], map: Surface) -> List<Region> {
+  proved require rings.size == design.band_count() and map.is_within(rings.size)
+  proved require every index, ring in rings { ring.band == design.band_at(index) }
+  claim covers(result, map)
+  claim every region in result { region.is_as_designed(design) }
+
+  areas = areas_of(map, design)
+  whole = math.sum_of(areas, area => area)
+  var regions = List<Region>()
+  for code in 0..2 + rings.size * 6 {
+    invariant every cell: u8 {
+      (cell < code and map.shows(cell)) == regions.any(region => region.code == cell)
+    }
+
+    if not (areas[code] > 0.0) { continue }
+    place = place_of(u8(code))
+    color = match place {
+      :dividers | :outlines => design.line
+      :part(ring, slot, part) => rings[ring].band.fill(slot).color(part)
+    }
+
+    regions.push(Region { place, code: u8(code), color, share: areas[code] / whole })
+  }
+
+  regions
+}
+
+fn place_of(code: u8) -> Place {
+  if code == divider_code { return :dividers }
+  if code == outline_code { return :outlines }
+  number = Int(code) - 2
+  :part(number / 6, Slot.all[number / 3 % 2], Part.all[number % 3])
+}
+
+// The code that the painter marks a place with is read back as that place.
+pub proof fn codes_read_back(ring: Int, slot: Slot, part: Part) {
+  require 0 <= ring < most_bands
+  claim place_of(code_of(ring, slot, part)) == :part(ring, slot, part)
+  claim place_of(divider_code) == :dividers and place_of(outline_code) == :outlines
+}
+
+// How much of the shell has each code. A cell counts for its width in nanometers, and for at least
+// one, so that rounding can't lose a region.
+fn areas_of(map: Surface, design: Design) -> List<F64> {
+  claim result.size == code_count
+  claim every code: u8 {
+    map.shows(code) == (code < code_count and result[code] > 0.0)
+  }
+
+  row_height = design.egg.tip_to_base() / F64(map.rows.size)
+  var areas = List.filled(code_count, 0.0)
+  for row in 0..map.rows.size {
+    invariant every area in areas { area >= 0.0 }
+    invariant every code: u8 {
+      (any above in 0..row { map.cells_of(above).has(code) })
+        == (code < code_count and areas[code] > 0.0)
+    }
+
+    girth = design.egg.girth_at((F64(row) + 0.5) * row_height)
+    cells = map.cells_of(row)
+    cell_area = F64((girth / F64(cells.size) * 1e6).to_int_clamped(1, 1_000_000_000))
+    spec before = areas
+    for done, code in cells {
+      invariant every area in areas { area >= 0.0 }
+      invariant every other in 0..code_count {
+        (areas[other] > 0.0) == (before[other] > 0.0 or cells[..done].has(u8(other)))
       }
+
+      areas[code] += cell_area
     }
   }
 
-  all
-    .map(((place, code, color)) => Region { place, code, color, share: shares[code] })
-    .filter(region => region.share > 0.0)
-}
-
-// The share of the shell that has each code.
-fn shares_of(map: Surface, design: Design) -> List<F64> {
-  row_height = design.egg.tip_to_base() / F64(map.rows.size)
-  var areas = List.filled(code_count, 0.0), whole = 0.0
-  for row in 0..map.rows.size {
-    girth = design.egg.girth_at((F64(row) + 0.5) * row_height)
-    cells = map.cells_of(row)
-    cell_area = girth / F64(cells.size)
-    for code in cells { areas[code] += cell_area }
-    whole += girth
-  }
-
-  areas.map(area => area / whole)
+  areas
 }
 
 pub fn Pattern.baths(self) -> List<Dye> {
+  claim result == dips(@steps)
+
   @steps.filter_map(step => if step is :dip(dye) { some(dye) } else { none })
 }
 

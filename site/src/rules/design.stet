@@ -88,8 +88,23 @@ pub fn numbered(take bands: List<Band>) -> List<Band> {
   bands
 }
 
+pub spec fn Design.band_count(self) -> Int {
+  if @is_mirrored { 2 * @bands.size - 1 } else { @bands.size }
+}
+
+// The band that's this many down from the tip. Past the end of the list, they come back upside
+// down.
+pub spec fn Design.band_at(self, index: Int) -> Band {
+  if index < @bands.size { return @bands[index] }
+  above = @bands[2 * @bands.size - 2 - index]
+  Band { ..above, is_flipped: not above.is_flipped }
+}
+
 // From the tip to the base. A band and its reflection have the same id.
 pub fn Design.bands_on_egg(self) -> List<Band> {
+  claim result.size == @band_count()
+  claim every index, band in result { band == @band_at(index) }
+
   if not @is_mirrored { return @bands }
   above = @bands[..@bands.size - 1]
   @bands + above.reversed().map(band => Band { ..band, is_flipped: not band.is_flipped })

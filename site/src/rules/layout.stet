@@ -14,6 +14,9 @@ pub data Placed { field: Field, fit: Fit, oval: Oval? }
 pub data Ring { band: Band, top: F64, bottom: F64, repeats: Repeats, fields: List<Placed> }
 
 pub fn lay_out(design: Design) -> List<Ring> {
+  claim result.size == design.band_count()
+  claim every index, ring in result { ring.band == design.band_at(index) }
+
   bands = design.bands_on_egg()
   unit = design.egg.tip_to_base() / F64(bands.sum(band => Int(band.height)))
   var rings = List<Ring>(), above = 0
@@ -27,6 +30,8 @@ pub fn lay_out(design: Design) -> List<Ring> {
 }
 
 fn ring_of(band: Band, top: F64, bottom: F64, egg: Egg, tool: Tool) -> Ring {
+  claim result.band == band
+
   girth = egg.girth_at((top + bottom) / 2.0)
   is_at_pole = top == 0.0 or bottom.is_near(egg.tip_to_base(), 0.001)
   is_rosette = is_at_pole and band.cut == :ribbon and band.first.motif.kind == :border

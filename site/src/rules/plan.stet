@@ -5,11 +5,11 @@ import ./dye { Dye }
 import ./shell { Spot, Step, spot_after }
 
 // The step that leaves the open shell this color. White is there from the start.
-spec fn source_of(color: Dye) -> Step {
+pub spec fn source_of(color: Dye) -> Step {
   if color == :white { :pencil } else { :dip(color) }
 }
 
-spec fn waxings(steps: [Step], region: Int) -> Int { steps.count(step => step.waxes(region)) }
+pub spec fn waxings(steps: [Step], region: Int) -> Int { steps.count(step => step.waxes(region)) }
 
 // The dyes that the egg is dipped in, from first to last.
 pub spec fn dips(steps: [Step]) -> [Dye] {
@@ -31,6 +31,8 @@ pub fn plan(colors: [Dye], preferred: [Dye]) -> List<Step> {
   claim every region in 0..colors.size {
     spot_after(result, region) == Spot { color: colors[region] }
   }
+
+  claim result.last() == :melt
 
   // She never has to mix a dye that the egg doesn't show.
   claim every step in result {
