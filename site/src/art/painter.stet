@@ -2,7 +2,8 @@
 import ../rules/design { Design }
 import ../rules/field { Field }
 import ../rules/layout { Placed, Ring }
-import ../rules/tool { to_millimeters }
+import ../rules/motif { Fit }
+import ../rules/tool { Microns, to_microns, to_millimeters }
 import ./figures { marks_of, tiles_across }
 import ./marks { Mark, Point, at, tiled }
 import ./scan { Span, row_from }
@@ -104,11 +105,21 @@ fn marks_in(placed: Placed) -> List<Mark> {
   if motif.kind != :mesh { return marks_of(motif) }
 
   // A mesh has as many whole tiles as fit each way, and they're stretched to fill the field's box.
-  tile = to_millimeters(placed.fit.room) / F64(tiles_across(motif))
   width = Field { ..placed.field, outline: :box }.narrow_width()
-  columns = (width / tile).floor().to_int_clamped(1, 200)
-  rows = (placed.field.height() / tile).floor().to_int_clamped(1, 200)
+  columns = tiles_in(to_microns(width), placed.fit)
+  rows = tiles_in(to_microns(placed.field.height()), placed.fit)
   tiled(marks_of(motif), columns, rows)
+}
+
+const most_tiles = 200
+
+fn tiles_in(length: Microns, fit: Fit) -> Size {
+  proved require fit.drawn.kind == :mesh
+
+  // A field is never cut into tiles under three lines wide, which would have no hole to speak of.
+  claim result == 1 or result * 3 * fit.tool.line_width <= length
+
+  (length * tiles_across(fit.drawn) / fit.room).clamp(1, most_tiles)
 }
 
 // Where a point of a motif lands, as its distance from the field's center line and its depth.

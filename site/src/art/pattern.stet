@@ -51,6 +51,8 @@ pub type Pattern {
   pub readonly regions: List<Region>,
   pub readonly steps: List<Step>,
 }
+  claim @rings.size == @design.band_count()
+  claim every index, ring in @rings { ring.follows(@design.band_at(index), @design.tool) }
   claim covers(@regions, @surface)
   claim every region in @regions { region.is_as_designed(@design) }
   // Each region is waxed once, right after its own bath, and ends with its color.

@@ -8,14 +8,25 @@ import ./repeats { Repeats, fitted_repeats }
 import ./tool { Tool, to_microns, to_millimeters }
 
 // A field with the motif that's drawn in it. Only an emblem has an oval.
-pub data Placed { field: Field, fit: Fit, oval: Oval? }
+pub type Placed { pub readonly field: Field, pub readonly fit: Fit, pub readonly oval: Oval? }
+  claim (@oval is not none) == (@fit.chosen.kind == :emblem)
+  // An emblem is judged at the very size that the painter is given.
+  claim if @oval is some(oval) { @fit.room == to_microns(2.0 * oval.radius) }
 
 // A band in its place on the egg. `fields` has those of one repeat.
 pub data Ring { band: Band, top: F64, bottom: F64, repeats: Repeats, fields: List<Placed> }
 
+// The ring has the count that she asked for, and each field has her motif, fitted to her tool.
+pub spec fn Ring.follows(self, band: Band, tool: Tool) -> Bool {
+  @band == band and (band.repeats is none or band.repeats == @repeats) and every placed in @fields {
+    fill = if placed.field.slot == :first { band.first } else { band.second }
+    placed.fit.chosen == fill.motif and placed.fit.tool == tool
+  }
+}
+
 pub fn lay_out(design: Design) -> List<Ring> {
   claim result.size == design.band_count()
-  claim every index, ring in result { ring.band == design.band_at(index) }
+  claim every index, ring in result { ring.follows(design.band_at(index), design.tool) }
 
   bands = design.bands_on_egg()
   unit = design.egg.tip_to_base() / F64(bands.sum(band => Int(band.height)))
@@ -30,7 +41,7 @@ pub fn lay_out(design: Design) -> List<Ring> {
 }
 
 fn ring_of(band: Band, top: F64, bottom: F64, egg: Egg, tool: Tool) -> Ring {
-  claim result.band == band
+  claim result.follows(band, tool)
 
   girth = egg.girth_at((top + bottom) / 2.0)
   is_at_pole = top == 0.0 or bottom.is_near(egg.tip_to_base(), 0.001)
@@ -105,6 +116,8 @@ fn Piece.flipped(self) -> Piece {
 const emblem_scale = 0.94
 
 fn place(motif: Motif, field: Field, tool: Tool) -> Placed {
+  claim result.field.slot == field.slot and result.fit.chosen == motif and result.fit.tool == tool
+
   line = to_millimeters(tool.line_width)
   if motif.kind != :emblem {
     room = min(field.height(), field.narrow_width()) - line

@@ -70,12 +70,11 @@ pub type Fit {
   pub readonly tool: Tool,
 }
   claim @room >= Int(@drawn.needs) * @tool.line_width
+  // No detail is given up without need.
+  claim @drawn == first_drawable(@chosen, @room, @tool.line_width)
 
 pub fn fit(chosen: Motif, room: Microns, tool: Tool) -> Fit {
   claim result.chosen == chosen and result.room == room and result.tool == tool
-
-  // No detail is given up without need.
-  claim result.drawn == first_drawable(chosen, room, tool.line_width)
 
   var drawn = chosen
   while drawn.is_too_fine(room, tool) { drawn = drawn.simpler }
