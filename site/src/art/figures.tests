@@ -49,6 +49,36 @@ test "at its smallest, the end of a line either joins another mark or stands cle
   }
 }
 
+fn gap_between(a: [Point], b: [Point]) -> F64 {
+  var nearest = F64.infinity()
+  for point in a { nearest = min(nearest, distance_to_path(point, b)) }
+  nearest
+}
+
+// From the middle of one line to the middle of the next, that takes two widths.
+test "at its smallest, lines that don't meet have room for the tool between them" {
+  for motif in Motif.all {
+    paths = whole_figure(motif).filter(it => it.style == :line).map(it => it.path())
+    line_width = 2.0 / F64(motif.needs)
+    for index, path in paths {
+      for other in paths[..index] {
+        gap = min(gap_between(path, other), gap_between(other, path))
+        expect gap < 0.06 or gap >= 2.0 * line_width
+      }
+    }
+  }
+}
+
+test "at their smallest, the horns' coils have room for the tool between them" {
+  // The spiral is the last 49 points of the horn, and goes round once in 30 of them.
+  spiral = horns()[0].points[1..]
+  expect spiral.size == 49
+  for outer in 0..spiral.size - 20 {
+    expect distance_to_path(spiral[outer], spiral[outer + 19..])
+      >= 2.0 * 2.0 / F64(Motif.horns.needs)
+  }
+}
+
 // Each point that's inside the mark, on a grid this many to the unit.
 const grid = 40.0
 

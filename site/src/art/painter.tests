@@ -1,5 +1,6 @@
 import ../rules/design { Band, Cut }
 import ../rules/layout { lay_out }
+import ../rules/motif { Motif }
 import ../rules/repeats { Repeats, full_turn }
 import ../rules/samples { band_of, design_of }
 import ./surface { divider_code }
@@ -12,7 +13,10 @@ fn painted(design: Design) -> Surface { paint(design, lay_out(design), test_rows
 
 // How many separate stretches of a region someone would meet, going once round the egg.
 fn stretches(map: Surface, row: u16, code: u8) -> Int {
-  codes = List.filled_by(full_turn / 8, step => map.code_at(row, u16(step * 8)))
+  runs_in(List.filled_by(full_turn / 8, step => map.code_at(row, u16(step * 8))), code)
+}
+
+fn runs_in(codes: [u8], code: u8) -> Int {
   var count = 0
   for step, here in codes {
     if here == code and codes[(step + 1) % codes.size] != code { count += 1 }
@@ -88,6 +92,32 @@ test "a dot is round, and of the size that its band allows" {
 test "a lattice closes round the egg in whole tiles" {
   map = painted(belted(Band { ..band_of(10, :lattice), repeats: 4 }))
   expect stretches(map, 325, code_of(1, :first, :main)) == 4 * 3 * 2
+}
+
+// The belt is 19.8 mm tall, and has 19.4 of room. A quarter of it is 31.1 wide at its narrow edge.
+test "each mesh has as many tiles across and down as its room allows" {
+  (motif, across, down) =
+    each((Motif.lattice, 3, 2), (Motif.checker, 4, 3), (Motif.net, 6, 4), (Motif.sieve, 11, 7))
+  map = painted(belted(Band { ..band_of(10, motif), repeats: 4 }))
+  main = code_of(1, :first, :main)
+
+  // The tiles are met through their centers, where each has one check or one crossing.
+  expect stretches(map, u16(300 + 100 / down), main) == 4 * across
+  angle = u16.wrap(full_turn / 8 / across - full_turn / 8)
+  meridian = List.filled_by(test_rows, row => map.code_at(u16(row), angle))
+  expect runs_in(meridian, main) == down
+}
+
+// A triangle's box is the same as a ribbon's field, so it has the same tiles.
+test "a mesh is cut off by a triangle, and not squeezed into it" {
+  ribbon = Band { ..band_of(10, :net), repeats: 2 }
+  (whole, cut) = (painted(belted(ribbon)), painted(belted(Band { ..ribbon, cut: :triangles })))
+  shown = [code_of(1, :first, :ground), code_of(1, :first, :main)]
+  for row in 300..500 {
+    for column, code in cut.cells_of(row) {
+      if shown.has(code) { expect code == whole.cells_of(row)[column] }
+    }
+  }
 }
 
 test "the first fill's triangles point up, unless the band is flipped" (is_flipped: Bool) {

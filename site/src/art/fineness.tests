@@ -1,0 +1,103 @@
+// The prover shows that a form is chosen to suit its room. These paint each form with the least
+// room that it's given, and measure whether the tool could really draw what's on the map.
+import math { tau }
+import ../rules/design { Band, Cut, Design, Height, Part }
+import ../rules/layout { lay_out }
+import ../rules/motif { Motif }
+import ../rules/repeats { Repeats, full_turn }
+import ../rules/samples { band_of, design_of }
+import ../rules/tool { Tool, to_millimeters }
+import ./figures { has_part }
+import ./painter { paint }
+import ./surface { Surface, code_of }
+
+// On a hen's egg, a row is a fifteenth of a millimeter.
+const row_count = 1200
+const row_height = 79.3 / 1200.0
+
+fn belted(belt: Band, cap_height: Height, tool: Tool) -> Design {
+  cap = band_of(cap_height, :plain)
+  Design { ..design_of([cap, belt, cap]), tool }
+}
+
+fn painted(design: Design) -> Surface { paint(design, lay_out(design), row_count) }
+
+fn drawn_in_belt(design: Design) -> Motif { lay_out(design)[1].fields[0].fit.drawn }
+
+// Whether a circle this wide fits anywhere in a region.
+fn has_room_for(width: F64, design: Design, map: Surface, code: u8) -> Bool {
+  for row in 0..row_count {
+    girth = design.egg.girth_at((F64(row) + 0.5) * row_height)
+    cells = map.cells_of(row)
+    for column, here in cells {
+      if here != code { continue }
+      turns = (F64(column) + 0.5) / F64(cells.size * map.rows[row].repeats)
+      fits = [0.0, 0.5, 0.25, 0.75, 0.125, 0.375, 0.625, 0.875].all(way => {
+        down = (width / 2.0 * (way * tau).sin() / row_height).round().to_int_clamped()
+        round = turns + width / 2.0 * (way * tau).cos() / girth
+        map.code_at(u16(row + down), u16.wrap((round * F64(full_turn)).to_int_clamped())) == code
+      })
+
+      if fits { return true }
+    }
+  }
+
+  false
+}
+
+// The lowest belt that keeps the motif, and the most crowded.
+fn tightest_belts(motif: Motif, cut: Cut) -> List<Design> {
+  belt = Band { ..band_of(48, motif), cut, repeats: 2 }
+  lower = List.filled_by(47, less => belted(Band { ..belt, height: 48 - less }, 30, :medium))
+  fuller = List.filled_by(47, more => belted(Band { ..belt, repeats: 2 + more }, 30, :medium))
+  [lower, fuller].filter_map(designs => designs.last_where(it => drawn_in_belt(it) == motif))
+}
+
+// A line is just as wide as the tool, so the tip is made a cell smaller than its 0.7 mm each way.
+test "however tight its field, the tool fits in each part of a motif, and in a mesh's holes" {
+  set_time_limit(2m)
+  cut = each(Cut.ribbon, Cut.panels, Cut.triangles, Cut.diamonds)
+  var too_fine = List<(Motif, Part)>()
+  for motif in Motif.all.filter(it => it != :plain) {
+    designs = tightest_belts(motif, cut)
+    expect designs.size == 2
+    for design in designs {
+      map = painted(design)
+      for part in Part.all {
+        // A border may fill its field, and leave no ground.
+        if not has_part(motif, part) or (part == :ground and motif.kind == :border) { continue }
+        if not has_room_for(0.7 - 2.0 * row_height, design, map, code_of(1, :first, part)) {
+          too_fine.push((motif, part))
+        }
+      }
+    }
+  }
+
+  expect too_fine == []
+}
+
+// How many millimeters of the meridian through the first field's center have this part.
+fn height_of(part: Part, map: Surface) -> F64 {
+  code = code_of(1, :first, part)
+  F64(List.filled_by(row_count, row => map.code_at(u16(row), 0)).count(it => it == code))
+    * row_height
+}
+
+// A cross needs five lines, and its arms reach nine tenths of the way across that, plus the tip.
+// The dot that takes its place is half as wide as the emblem.
+test "a cross gives way to a dot just where it would be painted under five lines across" {
+  tool = each(Tool.medium, Tool.heavy)
+  line = to_millimeters(tool.line_width)
+  var forms = Set<Motif>()
+  for height in 5..=14 {
+    for cap_height in [48, 46, 44] {
+      design = belted(band_of(height, :cross), cap_height, tool)
+      (form, measured) = (drawn_in_belt(design), height_of(:main, painted(design)))
+      forms.add(form)
+      if form == :cross { expect measured + row_height >= 0.9 * 5.0 * line + line }
+      if form == :dot { expect measured - row_height < 0.5 * 5.0 * line }
+    }
+  }
+
+  expect forms.has(:cross) and forms.has(:dot)
+}
