@@ -1,28 +1,59 @@
 // The prover takes each motif's `needs` on trust, so these measure the figures to check them.
 import ./marks { tiled }
 import ./scan
+import ./tracing { distance_to_path, part_at }
 
 fn whole_figure(motif: Motif) -> List<Mark> {
   tiles = Size(tiles_across(motif))
   tiled(marks_of(motif), tiles, tiles)
 }
 
-fn distance_to_path(point: Point, path: [Point]) -> F64 {
-  var nearest = F64.infinity()
-  for end in 1..path.size {
-    (from, to) = (path[end - 1], path[end])
-    (dx, dy) = (to.x - from.x, to.y - from.y)
-    along = ((point.x - from.x) * dx + (point.y - from.y) * dy) / max(dx * dx + dy * dy, 1e-12)
-    nearest = min(nearest, point.distance_to(from.toward(to, along.clamp(0.0, 1.0))))
-  }
-
-  nearest
-}
-
 test "an emblem keeps within its circle" {
   for motif in Motif.all.filter(it => it.kind == :emblem) {
     for mark in marks_of(motif) {
       expect mark.points.all(point => point.distance_to(center) <= 1.001)
+    }
+  }
+}
+
+// What someone would see, going along a line from one side of a figure to the other.
+fn parts_along(motif: Motif, from: Point, to: Point) -> List<Part> {
+  List.filled_by(101, step => part_at(motif, from.toward(to, (F64(step) + 0.5) / 101.0)))
+}
+
+// These run on round the egg, where the other borders stand apart.
+const running_borders: List<Motif> = [:stripe, :ripple, :wave, :zigzag, :teeth, :rope]
+
+test "a border or a mesh meets its neighbor, with nothing cut off between them" {
+  for motif in Motif.all.filter(it => it.kind != :emblem) {
+    // These are just inside the edges, since a point on a patch's edge is neither in nor out.
+    (left, right) = (
+      parts_along(motif, at(-0.9999, -1.0), at(-0.9999, 1.0)),
+      parts_along(motif, at(0.9999, -1.0), at(0.9999, 1.0)),
+    )
+    expect (motif, left) == (motif, right)
+    if motif.kind == :mesh {
+      expect parts_along(motif, at(-1.0, -0.9999), at(1.0, -0.9999))
+        == parts_along(motif, at(-1.0, 0.9999), at(1.0, 0.9999))
+    }
+  }
+}
+
+test "a running border reaches from side to side with no gap" {
+  for motif in running_borders {
+    for step in -20..=20 {
+      x = F64(step) / 20.0
+      expect marks_of(motif)
+        .any(mark => mark.points.any(it => it.x <= x) and mark.points.any(it => it.x >= x))
+    }
+  }
+}
+
+// A wave and a rope run past their sides, where the next repeat draws the same thing.
+test "no other border or mesh strays out of its square, where its field would cut it off" {
+  for motif in Motif.all.filter(it => it.kind != :emblem) {
+    for point in marks_of(motif).flat_map(mark => mark.points) {
+      expect point.y.abs() <= 1.001 and (point.x.abs() <= 1.001 or motif is :wave | :rope)
     }
   }
 }

@@ -1,8 +1,11 @@
 import ../rules/design { Band, Cut }
+import ../rules/egg { Egg }
 import ../rules/layout { lay_out }
 import ../rules/motif { Motif }
 import ../rules/repeats { Repeats, full_turn }
-import ../rules/samples { band_of, design_of }
+import ../rules/samples { band_of, design_of, fill_of }
+import ../rules/tool { Tool }
+import ./marks { polar }
 import ./surface { divider_code }
 
 const test_rows = 800
@@ -29,6 +32,64 @@ test "going round a band meets each motif whole" (repeats: Repeats) {
   map = painted(belted(Band { ..band_of(2, :dot), repeats }))
   expect stretches(map, 400, code_of(1, :first, :main)) == repeats
   expect stretches(map, 400, divider_code) == 0
+}
+
+// Half way down, a row crosses each of these once or twice.
+test "a border goes round as many times as its band says" (repeats: Repeats) {
+  crossings: List<(Motif, Int)> = [
+    (:ripple, 2), (:wave, 2), (:bar, 1), (:zigzag, 2), (:teeth, 1), (:rope, 1), (:leaf, 1),
+    (:petal, 2),
+  ]
+  for (motif, count) in crossings {
+    design = Design {
+      ..belted(Band { ..band_of(10, motif), repeats }),
+      egg: :goose,
+      tool: :extra_fine,
+    }
+
+    expect stretches(painted(design), 400, code_of(1, :first, :main)) == count * repeats
+  }
+}
+
+// The fields of three such bands, which lie round the tip, the middle and the base.
+fn fields_with(motif: Motif, band: Band, cut: Cut, egg: Egg, tool: Tool) -> List<Placed> {
+  filled = Band { ..band, cut, first: fill_of(motif), second: fill_of(motif) }
+  design = Design {
+    ..design_of([Band { ..filled, height: 20 }, filled, Band { ..filled, height: 20 }]),
+    egg,
+    tool,
+  }
+
+  lay_out(design).flat_map(ring => ring.fields)
+}
+
+test "a border narrows with its field, so that no edge cuts it off" (band: Band, egg: Egg) {
+  for cut in Cut.all {
+    for placed in fields_with(:petal, band, cut, egg, :extra_fine) {
+      for point in marks_in(placed).flat_map(mark => mark.path()) {
+        (place, field) = (on_shell(point, placed), placed.field)
+        expect field.top - 1e-6 <= place.y <= field.bottom + 1e-6
+        expect place.x.abs() <= field.width_at(place.y) / 2.0 + 1e-6
+      }
+    }
+  }
+}
+
+test "no dividing line cuts into an emblem or its outline" (band: Band, egg: Egg, tool: Tool) {
+  half_line = to_millimeters(tool.line_width) / 2.0
+  tip = List.filled_by(8, way => polar(half_line, F64(way) / 8.0))
+  for cut in Cut.all {
+    for placed in [Motif.rose, :tulip].flat_map(motif => fields_with(motif, band, cut, egg, tool)) {
+      field = placed.field
+      for place in marks_in(placed).flat_map(mark => mark.points).map(it => on_shell(it, placed)) {
+        for edge in tip.map(it => at(place.x + it.x, place.y + it.y)) {
+          divider = half_line * field.slant_at(edge.y).hypot(1.0)
+          expect field.top + half_line <= edge.y <= field.bottom - half_line
+          expect edge.x.abs() <= field.width_at(edge.y) / 2.0 - divider
+        }
+      }
+    }
+  }
 }
 
 test "each cut takes turns with its two fills, with a line between them" (cut: Cut) {
