@@ -1,6 +1,9 @@
-import ./rules/design { Band, Design, numbered }
+import ./art/marks { at }
+import ./art/tracing { part_at }
+import ./rules/design { Band, Cut, Design, numbered }
 import ./rules/egg { Egg }
-import ./rules/samples { design_from }
+import ./rules/repeats { Repeats, full_turn }
+import ./rules/samples { band_of, design_from, design_of }
 import ./rules/tool { Tool }
 import ./starters { divided, fill, ribbon }
 
@@ -60,6 +63,187 @@ test "one motif in two colors is told apart by its fields" {
   expect guide[0] == ["Pencil the guidelines", "Band 1: 4 triangles up and 4 down"]
   expect guide[1] == ["Wax what stays white", "All the dividing lines", "Band 1: the ground"]
   expect guide[3] == ["Wax what stays yellow", "Band 1: the dots in the up triangles"]
+}
+
+test "the guide gives each band's count, and tells the diamonds' two fills apart" {
+  (yellow, blue) = (fill(:star, :white, :yellow, :scarlet), fill(:star, :white, :blue, :scarlet))
+  design = Design {
+    ..design_of([
+      ribbon(10, fill(:plain, :white, :pink, :pink), repeats: 7),
+      divided(30, :diamonds, yellow, blue, repeats: 5),
+      Band { ..divided(10, :triangles, yellow, blue, repeats: 3), is_flipped: true },
+      ribbon(10, fill(:plain, :white, :pink, :pink), repeats: 7),
+    ]),
+    egg: :goose,
+    tool: :extra_fine,
+    line: :black,
+  }
+
+  expect guide_to(design) == [
+    [
+      "Pencil the guidelines",
+      "Circle the egg at 19.9, 79.7 and 99.7 mm",
+      "Band 2: 5 diamonds",
+      "Band 3: 3 triangles up and 3 down",
+    ],
+    ["Wax what stays white", "Bands 1, 2, 3 and 4: the ground"],
+    ["Dip in yellow"],
+    [
+      "Wax what stays yellow",
+      "Band 2: the stars' main points in the whole diamonds",
+      "Band 3: the stars' main points in the down triangles",
+    ],
+    ["Dip in scarlet"],
+    ["Wax what stays scarlet", "Bands 2 and 3: the stars' accent points"],
+    ["Dip in blue"],
+    [
+      "Wax what stays blue",
+      "Band 2: the stars' main points in the half diamonds",
+      "Band 3: the stars' main points in the up triangles",
+    ],
+    ["Dip in black"],
+    ["Wax what stays black", "All the dividing lines", "The outlines of the motifs"],
+    ["Melt off the wax"],
+  ]
+}
+
+// How many separate stretches of this color someone would meet, going round a third of the way
+// down.
+fn count_round(pattern: Pattern, color: Dye) -> Int {
+  is_color = List.filled_by(full_turn / 8, step => {
+    code = pattern.surface.code_at(u16(pattern.surface.rows.size / 3), u16(step * 8))
+    pattern.regions.any(region => region.code == code and region.color == color)
+  })
+
+  var count = 0
+  for step, is_here in is_color {
+    if is_here and not is_color[(step + 1) % is_color.size] { count += 1 }
+  }
+
+  count
+}
+
+test "she pencils as many fields as the finished egg has" (repeats: Repeats?) {
+  (first, second) = (fill(:bar, :yellow, :yellow, :yellow), fill(:bar, :blue, :blue, :blue))
+  for cut in Cut.all {
+    band = if cut == :ribbon {
+      ribbon(20, fill(:bar, :blue, :yellow, :yellow), repeats: repeats)
+    } else {
+      divided(20, cut, first, second, repeats: repeats)
+    }
+
+    pattern = Pattern(Design { bands: [band], egg: :goose, tool: :extra_fine }, 900)
+    (yellow, blue) = (count_round(pattern, :yellow), count_round(pattern, :blue))
+    counted = match cut {
+      :ribbon => "{yellow} equal parts"
+      :panels => "{yellow + blue} panels"
+      :triangles => "{yellow} triangles up and {blue} down"
+      :diamonds => "{yellow} diamonds"
+    }
+
+    expect instruction_for(pattern, 0).items == ["Band 1: {counted}"]
+  }
+}
+
+// A heavy tool has 12.3 mm for each emblem in the panels, and under 2 in the thin band.
+test "the guide names the form that's drawn, and passes over a motif that's left out" {
+  cap = ribbon(16, fill(:plain, :black, :black, :black))
+  panels = divided(
+    8,
+    :panels,
+    fill(:rose, :black, :scarlet, :yellow),
+    fill(:star, :black, :blue, :yellow),
+    repeats: 3,
+  )
+
+  guide = guide_to(Design {
+    ..design_of([cap, panels, ribbon(2, fill(:sun, :black, :pink, :pink)), cap]),
+    tool: :heavy,
+  })
+
+  expect guide[0][2..] == ["Band 2: 6 panels"]
+  expect guide[3] == ["Wax what stays yellow", "Band 2: the stars' accent points"]
+  expect guide[5]
+    == ["Wax what stays scarlet", "Band 2: the stars' main points in the first panels"]
+}
+
+test "only the last waxing is said to cover all that's still bare" {
+  pattern = Pattern(design_of([band_of(10, :ring)]), 200)
+  told = List
+    .filled_by(pattern.steps.size, step => instruction_for(pattern, step))
+    .filter(words => words.advice.contains("all of the shell"))
+  expect told.map(words => words.title) == ["Wax what stays black"]
+}
+
+// Each point was read off its figure, with y going down. The words are what she's told to wax
+// there.
+const landmarks: List<(Motif, F64, F64, Text)> = [
+  (:dot, 0.0, 0.0, "the dots"),
+  (:cross, 0.0, -0.5, "the crosses"),
+  (:ring, 0.0, -0.6, "the rings"),
+  (:ring, 0.0, 0.0, "the rings' centers"),
+  (:spark, 0.0, -0.6, "the sparks"),
+  (:star, 0.2, -0.5, "the stars' main points"),
+  (:star, 0.5, -0.2, "the stars' accent points"),
+  (:rose, 0.29, -0.7, "the roses' outer points"),
+  (:rose, 0.1, -0.25, "the roses' hearts and rays"),
+  (:rose, 0.0, -0.66, "the roses' hearts and rays"),
+  (:windmill, 0.1, -0.7, "the upright sails"),
+  (:windmill, 0.7, 0.1, "the level sails"),
+  (:sun, 0.0, -0.7, "the suns' rays and centers"),
+  (:sun, 0.0, 0.0, "the suns' rays and centers"),
+  (:sun, 0.0, -0.36, "the suns' rings"),
+  (:clover, 0.35, -0.35, "the clover leaves"),
+  (:clover, 0.0, -0.72, "the clovers' dots"),
+  (:flower, 0.0, -0.6, "the flowers' petals"),
+  (:flower, 0.0, 0.0, "the flowers' centers and dots"),
+  (:flower, 0.35, -0.85, "the flowers' centers and dots"),
+  (:twig, 0.0, -0.5, "the twigs' leaves"),
+  (:twig, 0.44, 0.22, "the twigs' leaves"),
+  (:twig, 0.0, 0.9, "the twigs' stems"),
+  (:sprig, 0.43, 0.08, "the sprigs' leaves"),
+  (:sprig, 0.0, 0.9, "the sprigs' stems and buds"),
+  (:sprig, 0.0, -0.7, "the sprigs' stems and buds"),
+  (:wheat, 0.23, 0.09, "the grains"),
+  (:wheat, 0.0, -0.6, "the grains"),
+  (:wheat, 0.0, 0.9, "the wheat's stalks and whiskers"),
+  (:wheat, 0.56, -0.23, "the wheat's stalks and whiskers"),
+  (:tulip, 0.4, -0.2, "the tulips' outer petals"),
+  (:tulip, 0.0, -0.7, "the tulips' hearts, stems and leaves"),
+  (:tulip, 0.0, 0.5, "the tulips' hearts, stems and leaves"),
+  (:tulip, 0.42, 0.61, "the tulips' hearts, stems and leaves"),
+  (:fir, 0.0, 0.9, "the firs"),
+  (:horns, 0.0, 0.5, "the horns"),
+  (:horns, 0.0, -0.8, "the horns' dots"),
+  (:horns, 0.36, 0.56, "the horns' dots"),
+  (:stripe, 0.5, 0.0, "the stripe"),
+  (:ripple, 0.0, -0.5, "the ripple"),
+  (:wave, 0.0, -0.44, "the wave"),
+  (:wave, 0.0, 0.5, "the wave's drops"),
+  (:bar, 0.0, 0.5, "the bars"),
+  (:zigzag, 0.5, 0.0, "the zigzag"),
+  (:teeth, 0.0, 0.5, "the teeth"),
+  (:rope, 0.0, 0.0, "the rope's main strands"),
+  (:rope, 0.9, 0.0, "the rope's accent strands"),
+  (:leaf, 0.0, 0.0, "the leaves"),
+  (:petal, 0.7, 0.0, "the petals"),
+  (:petal, 0.0, 0.0, "the petals' hearts"),
+  (:lattice, 0.5, 0.5, "the lattice"),
+  (:net, 0.5, 0.5, "the net"),
+  (:sieve, 0.5, 0.5, "the sieve"),
+  (:checker, 0.0, 0.0, "the checks"),
+]
+
+test "each part of a motif is called what it looks like" {
+  for (motif, x, y, words) in landmarks {
+    expect part_name(motif, part_at(motif, at(x, y))) == words
+  }
+
+  for motif in Motif.all {
+    for part in [Part.main, :accent].filter(it => has_part(motif, it)) {
+      expect landmarks.any(it => it.0 == motif and it.3 == part_name(motif, part))
+    }
+  }
 }
 
 test "a part has a name just if its motif has that part" {

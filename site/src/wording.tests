@@ -22,3 +22,12 @@ test "a mirrored band names both of its counts if the blunt end holds more" {
 }
 
 expect [0.002, 0.126, 0.996, 1.0].map(percent) == ["under 1%", "13%", "over 99%", "100%"]
+
+// A half diamond has half of its widest, less a line. That's 2.48 mm in the upper one and 2.66 in
+// the lower, and a rope needs 3.15.
+test "a warning gives the least room, rounded down, and what's needed, rounded up" {
+  belt = Band { ..band_of(20, :plain), cut: :diamonds, repeats: 17, second: fill_of(:rope) }
+  ring = lay_out(design_of([band_of(10, :plain), belt, band_of(10, :plain)]))[1]
+  expect simplifications(2, ring)
+    == ["Band 2: Rope needs 3.2 mm and has 2.4, so it becomes Zigzag."]
+}
