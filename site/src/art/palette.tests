@@ -1,4 +1,5 @@
-import ../rules/samples { band_of, design_of }
+import ../rules/design { Band, Design }
+import ../rules/samples { band_of, design_from, design_of }
 import ./surface { code_of }
 
 test "each stage shows the lines, the dots and the ground as they are by then" {
@@ -17,6 +18,34 @@ test "each stage shows the lines, the dots and the ground as they are by then" {
     [waxed_white, waxed_red, pale],
     [white, red, black],
   ]
+}
+
+// This follows the steps by color, and so uses neither their lists of regions nor `spot_after`.
+test "every picture shows what's waxed now, what was waxed before and what's still bare" (
+  bands: List<Band>,
+  line: Dye,
+  dye_order: List<Dye>,
+) {
+  pattern = Pattern(Design { ..design_from(bands, :goose, :extra_fine), line, dye_order }, 120)
+  var bare = Dye.white, waxed = List<Dye>()
+  for step in 1..pattern.last_step() {
+    kind = pattern.steps[step]
+    if kind is :dip(dye) { bare = dye }
+    if kind == :wash { bare = :white }
+    shown = palette_after(pattern, step)
+    for region in pattern.regions {
+      expect shown[region.code]
+        == if waxed.has(region.color) {
+          under_wax(region.color)
+        } else if kind is :wax(_) and region.color == bare {
+          new_wax(bare)
+        } else {
+          bare.rgb
+        }
+    }
+
+    if kind is :wax(_) { waxed.push(bare) }
+  }
 }
 
 expect mix(0x000000, 0xff8040, 0.5) == 0x804020

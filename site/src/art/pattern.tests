@@ -37,3 +37,10 @@ test "every point of any egg is waxed once, and ends with its color" (
     expect spot_after(pattern.steps, region) == Spot { color: pattern.regions[region].color }
   }
 }
+
+test "only a bath that follows a darker one is marked as needing a wash" {
+  design = Design { ..belted(band_of(8, :ring)), dye_order: [:scarlet, :yellow, :black] }
+  pattern = Pattern(design, 400)
+  expect pattern.baths().map(dye => (dye, pattern.is_washed_before(dye)))
+    == [(:scarlet, false), (:yellow, true), (:black, false)]
+}

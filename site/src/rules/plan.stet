@@ -16,6 +16,13 @@ pub spec fn dips(steps: [Step]) -> [Dye] {
   steps.flat_map(step => if step is :dip(dye) { [dye] } else { [] })
 }
 
+spec fn is_needed_wash(steps: [Step], at: Int) -> Bool {
+  2 <= at < steps.size - 1
+    and steps[at - 2] is :dip(last)
+    and steps[at + 1] is :dip(next)
+    and last.is_darker_than(next)
+}
+
 pub fn plan(colors: [Dye], preferred: [Dye]) -> List<Step> {
   // Each region is waxed exactly once.
   claim every region in 0..colors.size { waxings(result, region) == 1 }
@@ -39,6 +46,11 @@ pub fn plan(colors: [Dye], preferred: [Dye]) -> List<Step> {
     if step is :dip(dye) { colors.has(dye) }
   }
 
+  // She washes the egg only between a bath and a lighter one.
+  claim every at in 0..result.size {
+    if result[at] == :wash { is_needed_wash(result, at) }
+  }
+
   // Each dye has one bath. They come in her order, or from light to dark if she has given none.
   claim are_baths_for(dips(result), colors)
   claim keeps_order(dips(result), preferred)
@@ -52,6 +64,17 @@ pub fn plan(colors: [Dye], preferred: [Dye]) -> List<Step> {
   var open_color = Dye.white
   for done, dye in baths {
     invariant dips(steps) == baths[..done]
+    invariant if done == 0 {
+      open_color == :white
+    } else {
+      open_color == baths[done - 1]
+        and steps.size >= 2
+        and steps[steps.size - 2] == :dip(open_color)
+    }
+
+    invariant every at in 0..steps.size {
+      if steps[at] == :wash { is_needed_wash(steps, at) }
+    }
 
     // The regions whose baths are behind us are under wax, and the others all have the last color.
     invariant every region, color in colors {
