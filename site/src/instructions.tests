@@ -165,6 +165,7 @@ test "the guide names the form that's drawn, and passes over a motif that's left
   expect guide[3] == ["Wax what stays yellow", "Band 2: the stars' accent points"]
   expect guide[5]
     == ["Wax what stays scarlet", "Band 2: the stars' main points in the first panels"]
+  expect guide[7] == ["Wax what stays blue", "Band 2: the stars' main points in the second panels"]
 }
 
 test "only the last waxing is said to cover all that's still bare" {

@@ -39,6 +39,12 @@ test "a border or a mesh meets its neighbor, with nothing cut off between them" 
   }
 }
 
+// Part of a wave could still meet its neighbor, but with a kink.
+test "a wave runs on past its side just as the next one begins" {
+  past = parts_along(:wave, at(1.3, -1.0), at(1.3, 1.0))
+  expect past.has(:main) and past == parts_along(:wave, at(-0.7, -1.0), at(-0.7, 1.0))
+}
+
 test "a running border reaches from side to side with no gap" {
   for motif in running_borders {
     for step in -20..=20 {
