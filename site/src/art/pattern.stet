@@ -4,7 +4,7 @@ import ../rules/baths { keeps_order, runs_light_to_dark }
 import ../rules/design { BandId, Design, Part, Slot, most_bands }
 import ../rules/dye { Dye }
 import ../rules/layout { Ring, lay_out }
-import ../rules/plan { dips, plan, source_of, waxings }
+import ../rules/plan { dips, is_needed_wash, plan, source_of, waxings }
 import ../rules/shell { Spot, Step, spot_after }
 import ./painter { paint }
 import ./scan { row_from }
@@ -70,6 +70,9 @@ pub type Pattern {
   claim every dye in dips(@steps) { @regions.any(region => region.color == dye) }
   claim keeps_order(dips(@steps), @design.dye_order)
   claim if @design.dye_order.is_empty() { runs_light_to_dark(dips(@steps)) }
+  claim every at in 0..@steps.size {
+    if @steps[at] == :wash { is_needed_wash(@steps, at) }
+  }
 
 // `row_count` is how finely the shell is mapped.
 pub fn Pattern.new(design: Design, row_count: Int) -> Pattern {

@@ -16,7 +16,7 @@ pub spec fn dips(steps: [Step]) -> [Dye] {
   steps.flat_map(step => if step is :dip(dye) { [dye] } else { [] })
 }
 
-spec fn is_needed_wash(steps: [Step], at: Int) -> Bool {
+pub spec fn is_needed_wash(steps: [Step], at: Int) -> Bool {
   2 <= at < steps.size - 1
     and steps[at - 2] is :dip(last)
     and steps[at + 1] is :dip(next)
