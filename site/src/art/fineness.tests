@@ -101,3 +101,18 @@ test "a cross gives way to a dot just where it would be painted under five lines
 
   expect forms.has(:cross) and forms.has(:dot)
 }
+
+// Half way along a stroke, the zigzag is half way down the cap and an eighth of a turn round.
+test "a zigzag round the tip has room for the tool" {
+  cap = Band { ..band_of(12, :zigzag), repeats: 2, is_flipped: true }
+  design = Design { ..design_of([cap, band_of(36, :plain)]), tool: :heavy }
+  map = painted(design)
+  depth = 79.3 / 8.0
+  for way in 0..16 {
+    down = 0.44 * (F64(way) / 16.0 * tau).sin()
+    round = 0.125 + 0.44 * (F64(way) / 16.0 * tau).cos() / design.egg.girth_at(depth)
+    row = ((depth + down) / row_height).to_int_clamped()
+    angle = u16.wrap((round * F64(full_turn)).to_int_clamped())
+    expect map.code_at(u16(row), angle) == code_of(0, :first, :main)
+  }
+}
