@@ -134,6 +134,44 @@ test "a line in a motif is as wide as the tool" {
   expect width_at_middle(map, code_of(1, :first, :main)).is_near(1.0, 0.1)
 }
 
+// What's at a place on the shell, which is `turns` round from the front.
+fn code_on(map: Surface, egg: Egg, depth: F64, turns: F64) -> u8 {
+  row = (depth / egg.tip_to_base() * F64(map.rows.size)).to_int_clamped(0, map.rows.size - 1)
+  map.code_at(u16(row), u16.wrap((turns * F64(full_turn)).to_int_clamped()))
+}
+
+// The tip is measured on the shell, and not on the map. It's made a row smaller than its 0.5 mm.
+test "wherever a line or an outline runs, the tool's tip covers no ground" {
+  set_time_limit(2m)
+  (cut, is_flipped) = (each(Cut.ribbon, Cut.panels, Cut.triangles, Cut.diamonds), each(false, true))
+  tip = List.filled_by(12, way => polar(0.42, F64(way) / 12.0))
+  var too_thin = Set<Motif>()
+  for motif in [Motif.ripple, :zigzag, :teeth, :petal, :lattice, :star, :fir] {
+    band = Band { ..band_of(20, motif), cut, is_flipped, repeats: 2, second: fill_of(motif) }
+    design = Design { ..design_of([band, band, band]), tool: :heavy }
+    (egg, rings) = (design.egg, lay_out(design))
+    map = paint(design, rings, 1200)
+    for index, ring in rings {
+      for placed in ring.fields {
+        (field, ground) = (placed.field, code_of(index, placed.field.slot, :ground))
+        for point in marks_in(placed).filter(it => it.style != :spot).flat_map(it => it.path()) {
+          place = on_shell(at(point.x, if is_flipped { -point.y } else { point.y }), placed)
+
+          // Beside a pole, the tip reaches round to the other side.
+          girth = egg.girth_at(place.y)
+          if girth < 12.0 or place.x.abs() > field.width_at(place.y) / 2.0 { continue }
+          turns = field.middle / F64(ring.repeats) + place.x / girth
+          if tip.any(it => code_on(map, egg, place.y + it.y, turns + it.x / girth) == ground) {
+            too_thin.add(placed.fit.drawn)
+          }
+        }
+      }
+    }
+  }
+
+  expect too_thin == Set()
+}
+
 // Each side of a triangle goes 16.9 mm across for 19.8 down, so a row cuts 1.31 mm of it.
 test "a slanting divider is as wide as the tool" {
   belt = Band { ..band_of(10, :plain), cut: :triangles, repeats: 4 }
