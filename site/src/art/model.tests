@@ -68,6 +68,20 @@ fn Strip.drawing_of(self, placed: Placed) -> Drawing {
   Drawing { slot, top, bottom, is_mesh: motif.kind == :mesh, marks }
 }
 
+// Distances are taken on the shell, where going straight down keeps to one share of the girth, and
+// so moves away from the center line as the egg widens.
+fn Strip.is_under_tip(self, point: Point, path: [Point]) -> Bool {
+  for end in 1..path.size {
+    (from, to) = (path[end - 1], path[end])
+    if not (min(from.y, to.y) - @line < point.y < max(from.y, to.y) + @line) { continue }
+    drift = (from.x + to.x) / 2.0 * @egg.flare_at((from.y + to.y) / 2.0)
+    ends = [from, to].map(it => at(it.x - point.x - drift * (it.y - point.y), it.y - point.y))
+    if distance_to_path(at(0.0, 0.0), ends) < @line / 2.0 { return true }
+  }
+
+  false
+}
+
 // What may be at a point that's `along` its repeat, from 0 to 1. That's one thing, except in a
 // mesh, whose tiles are left to the painter's own tests.
 fn Strip.places_at(self, drawings: [Drawing], depth: F64, along: F64) -> List<Place> {
@@ -86,7 +100,7 @@ fn Strip.places_at(self, drawings: [Drawing], depth: F64, along: F64) -> List<Pl
     }
 
     for mark in drawing.marks.reversed() {
-      is_under_tip = distance_to_path(point, mark.points) < @line / 2.0
+      is_under_tip = @is_under_tip(point, mark.points)
       if mark.style == :patch and is_under_tip { return [:outlines] }
       is_hit = if mark.style == :line { is_under_tip } else { is_inside(point, mark.points) }
       if is_hit { return [:part(@index, drawing.slot, mark.part)] }

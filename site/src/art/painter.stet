@@ -86,7 +86,6 @@ fn paint_field(edit map: Surface, index: Int, ring: Ring, placed: Placed, stenci
 
   stencil.paint(edit map, ground, code_of(index, slot, :ground))
 
-  tip = to_millimeters(placed.fit.tool.line_width) / 2.0 * stencil.scale
   way_up = if ring.band.is_flipped { -1.0 } else { 1.0 }
   for mark in marks_in(placed) {
     path = mark.path().map(point => {
@@ -94,10 +93,24 @@ fn paint_field(edit map: Surface, index: Int, ring: Ring, placed: Placed, stenci
       at(place.x * stencil.scale, place.y * stencil.scale)
     })
 
-    spans = if mark.style == :line { scan.along(path, tip) } else { scan.inside(path) }
+    spans = if mark.style == :line {
+      stroke(path, placed, stencil.scale)
+    } else {
+      scan.inside(path)
+    }
+
     stencil.paint(edit map, spans, code_of(index, slot, mark.part))
-    if mark.style == :patch { stencil.paint(edit map, scan.along(path, tip), outline_code) }
+    if mark.style == :patch {
+      stencil.paint(edit map, stroke(path, placed, stencil.scale), outline_code)
+    }
   }
+}
+
+// A field is painted as if it were flat, which skews it away from its center line, since the
+// meridians there lean out. That would thin some lines and thicken others if the tip ignored it.
+fn stroke(path: [Point], placed: Placed, scale: F64) -> List<Span> {
+  tip = to_millimeters(placed.fit.tool.line_width) / 2.0 * scale
+  scan.along(path, tip, point => point.x / scale * placed.field.egg.flare_at(point.y / scale))
 }
 
 fn marks_in(placed: Placed) -> List<Mark> {

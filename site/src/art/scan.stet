@@ -27,23 +27,28 @@ pub fn inside(path: [Point]) -> List<Span> {
   })
 }
 
-// What a round tip covers as it follows the path. The spans overlap.
-pub fn along(path: [Point], radius: F64) -> List<Span> {
+// What a round tip covers as it follows the path. The spans overlap. `lean_at` says how the
+// picture is skewed near a point, as how far right its true vertical goes for each row down.
+pub fn along(path: [Point], radius: F64, lean_at: fn(Point) -> F64) -> List<Span> {
   var spans = List<Span>()
   for end in 1..path.size {
-    (from, to) = (path[end - 1], path[end])
+    // Each stroke is set upright, where the tip is round, and its spans are skewed back.
+    lean = lean_at(path[end - 1].toward(path[end], 0.5))
+    (from, to) = (upright(path[end - 1], lean), upright(path[end], lean))
     for row in row_from(min(from.y, to.y) - radius)..row_from(max(from.y, to.y) + radius) {
       y = F64(row) + 0.5
       spans.push(Span {
         row,
-        left: reach(from, to, radius, y, -1.0),
-        right: reach(from, to, radius, y, 1.0),
+        left: reach(from, to, radius, y, -1.0) + lean * y,
+        right: reach(from, to, radius, y, 1.0) + lean * y,
       })
     }
   }
 
   spans
 }
+
+fn upright(point: Point, lean: F64) -> Point { Point { ..point, x: point.x - lean * point.y } }
 
 // How far the tip gets along the row at y, to the right if `side` is 1 and to the left if it's -1.
 // That happens where the stroke's edge crosses the row, or else at the end that's nearest to it.

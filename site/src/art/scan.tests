@@ -17,7 +17,7 @@ type Place = Int where -20 <= it <= 20
 test "a stroke's spans end just one radius from its path" (x: Place, y: Place) {
   (from, to) = (at(0.0, 0.0), at(F64(x), F64(y)))
   path = List.filled_by(201, step => from.toward(to, F64(step) / 200.0))
-  for span in along([from, to], 3.0) {
+  for span in along([from, to], 3.0, _ => 0.0) {
     expect span.left < span.right
     for edge in [at(span.left, F64(span.row) + 0.5), at(span.right, F64(span.row) + 0.5)] {
       expect path.all(point => point.distance_to(edge) > 2.99)

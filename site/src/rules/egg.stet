@@ -48,6 +48,13 @@ pub fn Egg.girth_at(self, depth: F64) -> F64 {
   tau * widest_radius * @length * angle.sin()
 }
 
+// How fast the meridians fan out, as the share of its girth that the egg gains in a millimeter.
+pub fn Egg.flare_at(self, depth: F64) -> F64 {
+  step = 0.01
+  (above, below) = (@girth_at(depth - step), @girth_at(depth + step))
+  (below - above) / (below + above) / step
+}
+
 // How far down the shell a point is, from 0 to 1, given the ellipsoid's angle from the tip.
 pub fn share_of_depth(angle: F64) -> F64 {
   place = angle / pi * F64(samples)

@@ -16,3 +16,10 @@ test "the girth shrinks to nothing at each end, and sooner toward the tip" {
   expect Egg.hen.girth_at(1.0).is_near(tau, 0.01)
   expect Egg.hen.girth_at(20.0) < Egg.hen.girth_at(base - 20.0)
 }
+
+// A millimeter from either end, the shell is nearly flat, and its girth is that of a circle.
+test "the meridians fan out from each end, and are parallel where the egg is widest" {
+  expect Egg.hen.flare_at(1.0).is_near(1.0, 0.01)
+  expect Egg.hen.flare_at(Egg.hen.tip_to_base() - 1.0).is_near(-1.0, 0.01)
+  expect Egg.hen.flare_at(quarter_ellipse(32.775, 21.66)).is_near(0.0, 0.001)
+}
