@@ -5,7 +5,7 @@ import ../rules/design { Band, Cut, Design, Height, Part }
 import ../rules/layout { lay_out }
 import ../rules/motif { Motif }
 import ../rules/repeats { Repeats, full_turn }
-import ../rules/samples { band_of, design_of }
+import ../rules/samples { band_of, design_of, fill_of }
 import ../rules/tool { Tool, to_millimeters }
 import ./figures { has_part }
 import ./painter { paint }
@@ -115,4 +115,17 @@ test "a zigzag round the tip has room for the tool" {
     angle = u16.wrap((round * F64(full_turn)).to_int_clamped())
     expect map.code_at(u16(row), angle) == code_of(0, :first, :main)
   }
+}
+
+// The drop is three quarters of the way down, where a down triangle has a quarter of its width.
+test "a wave isn't kept in a triangle whose point leaves no room for its drop" {
+  belt = Band { ..band_of(20, :plain), cut: :triangles, repeats: 8, second: fill_of(:wave) }
+  expect lay_out(belted(belt, 30, :medium))[1].fields[1].fit.drawn == :ripple
+}
+
+// A panel is 8.4 mm wide. A drop on its edge reaches 0.5 into it, of which the line takes 0.35.
+test "a wave in a panel leaves no sliver of a drop beside the dividing line" {
+  design = belted(Band { ..band_of(10, :wave), cut: :panels, repeats: 8 }, 30, :medium)
+  (map, drop) = (painted(design), code_of(1, :first, :accent))
+  expect map.cells_of(643).has(drop) and not map.cells_of(557).has(drop)
 }
