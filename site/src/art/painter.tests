@@ -172,6 +172,38 @@ test "wherever a line or an outline runs, the tool's tip covers no ground" {
   expect too_thin == Set()
 }
 
+// Whether the tool's tip fits in the middle of a spot, and no dividing line cuts into the spot.
+fn is_whole_spot(spot: Mark, placed: Placed, band: Band) -> Bool {
+  (field, tip) = (placed.field, to_millimeters(placed.fit.tool.line_width) / 2.0)
+  edge =
+    spot.points.map(it => on_shell(at(it.x, if band.is_flipped { -it.y } else { it.y }), placed))
+  center = edge[0].toward(edge[edge.size / 2], 0.5)
+  edge.all(point => {
+    across = point.x - center.x * field.egg.girth_at(point.y) / field.egg.girth_at(center.y)
+    is_clear = band.cut == :ribbon or point.x.abs() + tip <= field.width_at(point.y) / 2.0
+    is_clear and across.hypot(point.y - center.y) >= tip
+  })
+}
+
+test "however low or crowded its band, every spot is whole, and as wide as the tool" {
+  set_time_limit(2m)
+  (cut, is_flipped) = (each(Cut.ribbon, Cut.panels, Cut.triangles, Cut.diamonds), each(false, true))
+  var too_fine = Set<Motif>()
+  for motif in Motif.all.filter(it => marks_of(it).any(mark => mark.style == :spot)) {
+    roomy = Band { ..band_of(24, motif), cut, is_flipped, repeats: 2, second: fill_of(motif) }
+    lower = List.filled_by(23, less => Band { ..roomy, height: 24 - less })
+    for band in lower + List.filled_by(46, more => Band { ..roomy, repeats: 3 + more }) {
+      design = design_of([band, band, band_of(48, :plain), band])
+      for placed in lay_out(design).flat_map(ring => ring.fields) {
+        spots = marks_in(placed).filter(it => it.style == :spot)
+        if not spots.all(it => is_whole_spot(it, placed, band)) { too_fine.add(placed.fit.drawn) }
+      }
+    }
+  }
+
+  expect too_fine == Set()
+}
+
 // Each side of a triangle goes 16.9 mm across for 19.8 down, so a row cuts 1.31 mm of it.
 test "a slanting divider is as wide as the tool" {
   belt = Band { ..band_of(10, :plain), cut: :triangles, repeats: 4 }
