@@ -57,7 +57,7 @@ pub fn band_contents(id: BandId, rings: [Ring]) -> Text {
 // one with less room speaks for both.
 pub fn simplifications(number: Int, ring: Ring) -> List<Text> {
   var told = List<Fit>()
-  for fit in ring.fields.map(placed => placed.fit).sorted_by(it => it.room) {
+  for fit in ring.fields.map(placed => placed.fit).sorted_by(it => it.room.for_form(it.chosen)) {
     is_told = told.any(it => it.chosen == fit.chosen and it.drawn == fit.drawn)
     if fit.is_simplified() and not is_told { told.push(fit) }
   }
@@ -65,7 +65,7 @@ pub fn simplifications(number: Int, ring: Ring) -> List<Text> {
   told.map(fit => {
     // They're rounded away from each other, so that they never look equal.
     needs = tenths((Int(fit.chosen.needs) * fit.tool.line_width).ceil_div(100))
-    has = tenths(fit.room / 100)
+    has = tenths(fit.room.for_form(fit.chosen) / 100)
     outcome = if fit.drawn == :plain { "it's left out" } else { "it becomes {fit.drawn.title}" }
     "Band {number}: {fit.chosen.title} needs {needs} mm and has {has}, so {outcome}."
   })

@@ -31,3 +31,12 @@ test "a warning gives the least room, rounded down, and what's needed, rounded u
   expect simplifications(2, ring)
     == ["Band 2: Rope needs 3.2 mm and has 2.4, so it becomes Zigzag."]
 }
+
+// A repeat is 16.85 mm wide where the drop lies. A down triangle has a quarter of that, less a
+// line.
+test "a wave's warning gives the room that its drops have" {
+  belt = Band { ..band_of(10, :plain), cut: :triangles, repeats: 8, second: fill_of(:wave) }
+  ring = lay_out(design_of([band_of(12, :plain), belt, band_of(18, :plain)]))[1]
+  expect simplifications(2, ring)
+    == ["Band 2: Wave needs 4.5 mm and has 3.7, so it becomes Ripple."]
+}

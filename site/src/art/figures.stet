@@ -8,7 +8,8 @@ import ./marks {
 
 const center = Point { x: 0.0, y: 0.0 }
 
-// Later marks lie over earlier ones. A mesh gives just one of its tiles.
+// Later marks lie over earlier ones. A mesh gives just one of its tiles. The dots at an emblem's rim
+// are larger than the tool needs, since they're skewed thinner near an end of the egg.
 pub fn marks_of(motif: Motif) -> List<Mark> {
   match motif {
     :plain => []
@@ -73,7 +74,7 @@ fn star() -> List<Mark> {
 fn rose() -> List<Mark> {
   tip = 1.0 / 16.0
   facet: List<Point> = [center, polar(0.54, 0.0), polar(1.0, tip), polar(0.54, 2.0 * tip)]
-  ray = [line(:accent, [polar(0.56, 0.0), polar(0.75, 0.0)]), spot(:accent, polar(0.91, 0.0), 0.06)]
+  ray = [line(:accent, [polar(0.56, 0.0), polar(0.75, 0.0)]), spot(:accent, polar(0.91, 0.0), 0.07)]
   around(8, ray + [patch(:main, facet)])
     + around(8, [patch(:accent, facet.map(corner => center.toward(corner, 0.56)))])
 }
@@ -91,14 +92,14 @@ fn sun() -> List<Mark> {
 fn clover() -> List<Mark> {
   around(4, [
     patch(:main, leaf(center, polar(1.0, 0.125), 0.5)),
-    spot(:accent, polar(0.72, 0.0), 0.11),
+    spot(:accent, polar(0.72, 0.0), 0.135),
   ])
 }
 
 fn flower() -> List<Mark> {
   around(8, [
     patch(:main, leaf(polar(0.14, 0.0), polar(1.0, 0.0), 0.38)),
-    spot(:accent, polar(0.92, 1.0 / 16.0), 0.06),
+    spot(:accent, polar(0.91, 1.0 / 16.0), 0.085),
   ]) + [patch(:accent, circle(center, 0.24))]
 }
 

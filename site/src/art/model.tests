@@ -50,7 +50,13 @@ data Drawing { slot: Slot, top: F64, bottom: F64, is_mesh: Bool, marks: List<Mar
 fn Strip.drawing_of(self, placed: Placed) -> Drawing {
   (slot, top, bottom) = (placed.field.slot, placed.field.top, placed.field.bottom)
   motif = placed.fit.drawn
-  marks = marks_of(motif).map(mark => {
+
+  // Only a ribbon has the drops that one wave shares with the next.
+  whole = marks_of(motif).filter(mark => {
+    @band.cut == :ribbon or motif != :wave or mark.style != :spot or mark.points[0].y > 0.0
+  })
+
+  marks = whole.map(mark => {
     points = mark.path().map(point => {
       y = if @band.is_flipped { -point.y } else { point.y }
       if placed.oval is some(oval) {

@@ -42,12 +42,7 @@ data StencilRow { reach: F64, repeat: F64 }
 
 fn stencil_for(ring: Ring, placed: Placed, top: F64, bottom: F64, scale: F64) -> Stencil {
   field = placed.field
-  line_width = if ring.band.cut == :ribbon {
-    0.0
-  } else {
-    to_millimeters(placed.fit.tool.line_width)
-  }
-
+  line_width = if field.has_sides { to_millimeters(placed.fit.tool.line_width) } else { 0.0 }
   first_row = row_from(max(top, field.top) * scale)
   var rows = List<StencilRow>()
   for row in first_row..row_from(min(bottom, field.bottom) * scale) {
@@ -115,13 +110,20 @@ fn stroke(path: [Point], placed: Placed, scale: F64) -> List<Span> {
 
 fn marks_in(placed: Placed) -> List<Mark> {
   motif = placed.fit.drawn
-  if motif.kind != :mesh { return marks_of(motif) }
+  if motif.kind != :mesh {
+    // A dividing line would leave only a sliver of a spot that lies across the field's side.
+    return marks_of(motif).filter(mark => not (placed.field.has_sides and is_across_side(mark)))
+  }
 
   // A mesh has as many whole tiles as fit each way, and they're stretched to fill the field's box.
   width = Field { ..placed.field, outline: :box }.narrow_width()
   columns = tiles_in(to_microns(width), placed.fit)
   rows = tiles_in(to_microns(placed.field.height()), placed.fit)
   tiled(marks_of(motif), columns, rows)
+}
+
+fn is_across_side(mark: Mark) -> Bool {
+  mark.style == :spot and mark.points.any(point => point.x.abs() > 1.0)
 }
 
 const most_tiles = 200
@@ -132,7 +134,7 @@ fn tiles_in(length: Microns, fit: Fit) -> Size {
   // A field is never cut into tiles under three lines wide, which would have no hole to speak of.
   claim result == 1 or result * 3 * fit.tool.line_width <= length
 
-  (length * tiles_across(fit.drawn) / fit.room).clamp(1, most_tiles)
+  (length * tiles_across(fit.drawn) / fit.room.for_form(fit.drawn)).clamp(1, most_tiles)
 }
 
 // Where a point of a motif lands, as its distance from the field's center line and its depth.

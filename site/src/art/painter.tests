@@ -51,6 +51,8 @@ test "a border goes round as many times as its band says" (repeats: Repeats) {
   }
 }
 
+fn fields_of(design: Design) -> List<Placed> { lay_out(design).flat_map(ring => ring.fields) }
+
 // The fields of three such bands, which lie round the tip, the middle and the base.
 fn fields_with(motif: Motif, band: Band, cut: Cut, egg: Egg, tool: Tool) -> List<Placed> {
   filled = Band { ..band, cut, first: fill_of(motif), second: fill_of(motif) }
@@ -60,7 +62,7 @@ fn fields_with(motif: Motif, band: Band, cut: Cut, egg: Egg, tool: Tool) -> List
     tool,
   }
 
-  lay_out(design).flat_map(ring => ring.fields)
+  fields_of(design)
 }
 
 test "a border narrows with its field, so that no edge cuts it off" (band: Band, egg: Egg) {
@@ -194,7 +196,7 @@ test "however low or crowded its band, every spot is whole, and as wide as the t
     lower = List.filled_by(23, less => Band { ..roomy, height: 24 - less })
     for band in lower + List.filled_by(46, more => Band { ..roomy, repeats: 3 + more }) {
       design = design_of([band, band, band_of(48, :plain), band])
-      for placed in lay_out(design).flat_map(ring => ring.fields) {
+      for placed in Tool.all.flat_map(tool => fields_of(Design { ..design, tool })) {
         spots = marks_in(placed).filter(it => it.style == :spot)
         if not spots.all(it => is_whole_spot(it, placed, band)) { too_fine.add(placed.fit.drawn) }
       }

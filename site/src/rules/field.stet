@@ -13,8 +13,9 @@ pub data Field {
   outline: Outline,
   top: F64,
   bottom: F64,
-  middle: F64,  // Where its center line is in the band's repeat, from 0 to 1.
-  share: F64,   // How much of the way round the egg it reaches, at its widest.
+  middle: F64,      // Where its center line is in the band's repeat, from 0 to 1.
+  share: F64,       // How much of the way round the egg it reaches, at its widest.
+  has_sides: Bool,  // A ribbon's field has none, and runs on into the next.
 }
 
 pub fn Field.height(self) -> F64 { @bottom - @top }

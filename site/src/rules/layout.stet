@@ -3,7 +3,7 @@
 import ./design { Band, Cut, Design, Slot }
 import ./egg { Egg }
 import ./field { Field, Outline, Oval }
-import ./motif { Fit, Motif, fit }
+import ./motif { Fit, Motif, Room, fit }
 import ./repeats { Repeats, fitted_repeats }
 import ./tool { Tool, to_microns, to_millimeters }
 
@@ -11,7 +11,9 @@ import ./tool { Tool, to_microns, to_millimeters }
 pub type Placed { pub readonly field: Field, pub readonly fit: Fit, pub readonly oval: Oval? }
   claim (@oval is not none) == (@fit.chosen.kind == :emblem)
   // An emblem is judged at the very size that the painter is given.
-  claim if @oval is some(oval) { @fit.room == to_microns(2.0 * oval.radius) }
+  claim if @oval is some(oval) {
+    every form: Motif { @fit.room.for_form(form) == to_microns(2.0 * oval.radius) }
+  }
 
 // A band in its place on the egg. `fields` has those of one repeat.
 pub data Ring { band: Band, top: F64, bottom: F64, repeats: Repeats, fields: List<Placed> }
@@ -59,9 +61,10 @@ fn ring_of(band: Band, top: F64, bottom: F64, egg: Egg, tool: Tool) -> Ring {
       bottom: top + piece.to * (bottom - top),
       middle: if piece.slot == :first { 0.0 } else { 0.5 },
       share: piece.span / F64(repeats),
+      has_sides: band.cut != :ribbon,
     }
 
-    place(band.fill(piece.slot).motif, field, tool)
+    place(band.fill(piece.slot).motif, field, band.is_flipped, tool)
   })
 
   Ring { band, top, bottom, repeats, fields }
@@ -115,17 +118,31 @@ fn Piece.flipped(self) -> Piece {
 // An emblem leaves this much of its oval bare, so that it doesn't look cramped.
 const emblem_scale = 0.94
 
-fn place(motif: Motif, field: Field, tool: Tool) -> Placed {
+fn place(motif: Motif, field: Field, is_flipped: Bool, tool: Tool) -> Placed {
   claim result.field.slot == field.slot and result.fit.chosen == motif and result.fit.tool == tool
 
   line = to_millimeters(tool.line_width)
   if motif.kind != :emblem {
-    room = min(field.height(), field.narrow_width()) - line
-    return Placed { field, fit: fit(motif, to_microns(room), tool), oval: none }
+    usual = min(field.height(), field.narrow_width())
+    room = Room {
+      usual: to_microns(usual - line),
+      wave: to_microns(min(usual, width_at_drops(field, is_flipped)) - line),
+    }
+
+    return Placed { field, fit: fit(motif, room, tool), oval: none }
   }
 
   // Half of the field's own edge, and half of the emblem's outline, lie between the two.
   oval = field.oval_for(motif)
   radius = max(oval.radius - line, 0.0) * emblem_scale
-  Placed { field, fit: fit(motif, to_microns(2.0 * radius), tool), oval: Oval { ..oval, radius } }
+  room = Room.even(to_microns(2.0 * radius))
+  Placed { field, fit: fit(motif, room, tool), oval: Oval { ..oval, radius } }
+}
+
+// A wave has a drop three quarters of the way down. In a ribbon, it shares another with its
+// neighbor, a quarter of the way down.
+fn width_at_drops(field: Field, is_flipped: Bool) -> F64 {
+  upper = field.width_at(field.top + field.height() / 4.0)
+  lower = field.width_at(field.bottom - field.height() / 4.0)
+  if not field.has_sides { min(upper, lower) } else if is_flipped { upper } else { lower }
 }

@@ -69,22 +69,22 @@ test "teeth round either pole make an eight-pointed rosette" {
 test "a border's room is measured at its narrow end, or half way to a point" {
   crowded = Band { ..band_of(10, :teeth), repeats: 20 }
   rings = lay_out(design_of([crowded, crowded, band_of(20, :plain)]))
-  expect to_millimeters(rings[0].fields[0].fit.room).is_near(99.5 / 20.0 / 2.0 - 0.45, 0.01)
-  expect to_millimeters(rings[1].fields[0].fit.room).is_near(99.5 / 20.0 - 0.45, 0.01)
+  expect to_millimeters(rings[0].fields[0].fit.room.usual).is_near(99.5 / 20.0 / 2.0 - 0.45, 0.01)
+  expect to_millimeters(rings[1].fields[0].fit.room.usual).is_near(99.5 / 20.0 - 0.45, 0.01)
 }
 
 // The egg is 99.5 mm round at a quarter of its depth, 135.3 at half, and 105.8 at three quarters.
 test "toward the base, a border's narrow end is its lower one" {
   crowded = Band { ..band_of(10, :teeth), repeats: 20 }
   rings = lay_out(design_of([band_of(20, :plain), crowded, crowded]))
-  expect to_millimeters(rings[1].fields[0].fit.room).is_near(105.8 / 20.0 - 0.45, 0.01)
-  expect to_millimeters(rings[2].fields[0].fit.room).is_near(105.8 / 20.0 / 2.0 - 0.45, 0.01)
+  expect to_millimeters(rings[1].fields[0].fit.room.usual).is_near(105.8 / 20.0 - 0.45, 0.01)
+  expect to_millimeters(rings[2].fields[0].fit.room.usual).is_near(105.8 / 20.0 / 2.0 - 0.45, 0.01)
 }
 
 fn rooms_in(cut: Cut, motif: Motif) -> List<Text> {
   belt = Band { ..band_of(20, motif), cut, repeats: 10, second: fill_of(motif) }
   ring = lay_out(design_of([band_of(10, :plain), belt, band_of(10, :plain)]))[1]
-  ring.fields.map(placed => (to_millimeters(placed.fit.room) + 0.45).to_fixed(1))
+  ring.fields.map(placed => (to_millimeters(placed.fit.room.usual) + 0.45).to_fixed(1))
 }
 
 // The belt runs from a quarter of the depth to three quarters, and a repeat is a tenth of the

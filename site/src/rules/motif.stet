@@ -44,21 +44,30 @@ pub table Motif | title: Str     | kind: Kind | needs: u8 | simpler: Motif {
 
 pub Motif is Json
 
-// A simpler form is placed in the same way, so it has the same room, and it needs less of it.
+// A simpler form is placed in the same way, and needs less room.
 claim every motif: Motif { motif == :plain or motif.simpler.needs < motif.needs }
 claim every motif: Motif { motif.simpler == :plain or motif.simpler.kind == motif.kind }
 
 pub fn Motif.is_plant(self) -> Bool { self is :twig | :sprig | :wheat | :tulip | :fir }
 
-fn Motif.is_too_fine(self, room: Microns, tool: Tool) -> Bool {
-  room < Int(@needs) * tool.line_width
+// The room in a field. A wave has its own measure, since its drops need width just where they lie.
+pub data Room { usual: Microns, wave: Microns }
+
+pub fn Room.even(size: Microns) -> Room { Room { usual: size, wave: size } }
+
+pub fn Room.for_form(self, form: Motif) -> Microns {
+  if form == :wave { @wave } else { @usual }
+}
+
+fn Motif.is_too_fine(self, room: Room, tool: Tool) -> Bool {
+  room.for_form(self) < Int(@needs) * tool.line_width
 }
 
 // The first of a motif's forms that a line of this width can draw.
-spec fn first_drawable(motif: Motif, room: Int, line_width: Int) -> Motif {
+spec fn first_drawable(motif: Motif, room: Room, line_width: Int) -> Motif {
   decreases motif.needs
 
-  if motif == :plain or room >= motif.needs * line_width { return motif }
+  if motif == :plain or room.for_form(motif) >= motif.needs * line_width { return motif }
   first_drawable(motif.simpler, room, line_width)
 }
 
@@ -66,14 +75,14 @@ spec fn first_drawable(motif: Motif, room: Int, line_width: Int) -> Motif {
 pub type Fit {
   pub readonly chosen: Motif,
   pub readonly drawn: Motif,
-  pub readonly room: Microns,
+  pub readonly room: Room,
   pub readonly tool: Tool,
 }
-  claim @room >= Int(@drawn.needs) * @tool.line_width
+  claim @room.for_form(@drawn) >= Int(@drawn.needs) * @tool.line_width
   // No detail is given up without need.
   claim @drawn == first_drawable(@chosen, @room, @tool.line_width)
 
-pub fn fit(chosen: Motif, room: Microns, tool: Tool) -> Fit {
+pub fn fit(chosen: Motif, room: Room, tool: Tool) -> Fit {
   claim result.chosen == chosen and result.room == room and result.tool == tool
 
   var drawn = chosen
