@@ -95,3 +95,11 @@ test "a border or a mesh is judged by a panel's narrow end, or half of a pointed
   expect rooms_in(:triangles, motif) == ["5.3", "5.0"]
   expect rooms_in(:diamonds, motif) == ["6.8", "5.0", "5.3"]
 }
+
+// Each band is 7.9 mm tall, and a heavy tool's stripe needs 4.
+test "a stripe is kept round a pole, and takes the place of a crowded ripple" {
+  crowded = Band { ..band_of(4, :ripple), repeats: 48 }
+  bands: List<Band> = [band_of(4, :stripe), band_of(14, :plain), crowded, band_of(18, :plain)]
+  rings = lay_out(Design { ..design_of(bands), tool: :heavy })
+  expect rings.map(ring => ring.fields[0].fit.drawn) == [:stripe, :plain, :stripe, :plain]
+}
