@@ -103,3 +103,18 @@ test "a stripe is kept round a pole, and takes the place of a crowded ripple" {
   rings = lay_out(Design { ..design_of(bands), tool: :heavy })
   expect rings.map(ring => ring.fields[0].fit.drawn) == [:stripe, :plain, :stripe, :plain]
 }
+
+// That's the line itself, a line of ground on each side, and half of each dividing line.
+test "a ribbon shows something of a running line just if it's four lines tall" (
+  bands: List<Band>,
+  egg: Egg,
+  tool: Tool,
+) {
+  for motif in [Motif.stripe, :ripple, :wave] {
+    ribbons = bands.map(band => Band { ..band, cut: :ribbon, first: fill_of(motif) })
+    for ring in lay_out(design_from(ribbons + [band_of(8, motif)], egg, tool)) {
+      is_tall = ring.bottom - ring.top >= 4.0 * to_millimeters(tool.line_width)
+      expect (ring.fields[0].fit.drawn != :plain) == is_tall
+    }
+  }
+}
