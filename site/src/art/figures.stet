@@ -8,8 +8,8 @@ import ./marks {
 
 const center = Point { x: 0.0, y: 0.0 }
 
-// Later marks lie over earlier ones. A mesh gives just one of its tiles. The dots at an emblem's rim
-// are larger than the tool needs, since they're skewed thinner near an end of the egg.
+// Later marks lie over earlier ones. A mesh gives just one of its tiles. The dots at an emblem's
+// rim are larger than the tool needs, since they're skewed thinner near an end of the egg.
 pub fn marks_of(motif: Motif) -> List<Mark> {
   match motif {
     :plain => []

@@ -127,6 +127,7 @@ fn place(motif: Motif, field: Field, is_flipped: Bool, tool: Tool) -> Placed {
     room = Room {
       usual: to_microns(usual - line),
       wave: to_microns(min(usual, width_at_drops(field, is_flipped)) - line),
+      stripe: to_microns((if field.has_sides { usual } else { field.height() }) - line),
     }
 
     return Placed { field, fit: fit(motif, room, tool), oval: none }

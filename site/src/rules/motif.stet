@@ -50,13 +50,18 @@ claim every motif: Motif { motif.simpler == :plain or motif.simpler.kind == moti
 
 pub fn Motif.is_plant(self) -> Bool { self is :twig | :sprig | :wheat | :tulip | :fir }
 
-// The room in a field. A wave has its own measure, since its drops need width just where they lie.
-pub data Room { usual: Microns, wave: Microns }
+// The room in a field. Two forms have their own measures. A wave's drops need width just where they
+// lie, and a stripe round a ribbon needs none.
+pub data Room { usual: Microns, wave: Microns, stripe: Microns }
 
-pub fn Room.even(size: Microns) -> Room { Room { usual: size, wave: size } }
+pub fn Room.even(size: Microns) -> Room { Room { usual: size, wave: size, stripe: size } }
 
 pub fn Room.for_form(self, form: Motif) -> Microns {
-  if form == :wave { @wave } else { @usual }
+  match form {
+    :wave => @wave
+    :stripe => @stripe
+    else => @usual
+  }
 }
 
 fn Motif.is_too_fine(self, room: Room, tool: Tool) -> Bool {
