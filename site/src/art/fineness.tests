@@ -129,3 +129,10 @@ test "a wave in a panel leaves no sliver of a drop beside the dividing line" {
   (map, drop) = (painted(design), code_of(1, :first, :accent))
   expect map.cells_of(643).has(drop) and not map.cells_of(557).has(drop)
 }
+
+// The band starts 3.4 mm from the tip, where a repeat is 3.6 mm wide. A lattice needs 4.9.
+test "a net isn't kept in a band whose narrow end would close its holes" {
+  belt = Band { ..band_of(40, :net), repeats: 6 }
+  design = Design { ..design_of([band_of(4, :plain), belt, band_of(48, :plain)]), tool: :medium }
+  expect drawn_in_belt(design) == :plain
+}
