@@ -3,7 +3,7 @@ import ../rules/egg { Egg }
 import ../rules/layout { lay_out }
 import ../rules/motif { Motif }
 import ../rules/repeats { Repeats, full_turn }
-import ../rules/samples { band_of, design_of, fill_of }
+import ../rules/samples { band_of, design_from, design_of, fill_of }
 import ../rules/tool { Tool }
 import ./marks { polar }
 import ./surface { divider_code }
@@ -239,6 +239,33 @@ test "each mesh has as many tiles across and down as its room allows" {
   angle = u16.wrap(full_turn / 8 / across - full_turn / 8)
   meridian = List.filled_by(test_rows, row => map.code_at(u16(row), angle))
   expect runs_in(meridian, main) == down
+}
+
+// Any pattern runs together where its field comes to a point, so such a field is passed over if
+// that's where the egg is narrower.
+test "a mesh's tiles are three lines wide at both ends of its field" (
+  bands: List<Band>,
+  egg: Egg,
+  tool: Tool,
+) {
+  for motif in Motif.all.filter(it => it.kind == :mesh) {
+    meshed = bands.map(band => Band { ..band, first: fill_of(motif), second: fill_of(motif) })
+    for placed in fields_of(design_from(meshed, egg, tool)) {
+      tile = marks_in(placed).first() else continue
+      field = placed.field
+      end = if egg.girth_at(field.top) < egg.girth_at(field.bottom) {
+        field.top
+      } else {
+        field.bottom
+      }
+
+      if field.width_at(end) < 1e-6 { continue }
+
+      // The first tile starts at the left side of the field's box, which is at -1.
+      right = tile.points.map(it => it.x).max() else panic("a tile has points")
+      expect (right + 1.0) / 2.0 * field.box_width_at(end) >= 3.0 * to_millimeters(tool.line_width)
+    }
+  }
 }
 
 // A triangle's box is the same as a ribbon's field, so it has the same tiles.
