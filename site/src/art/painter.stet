@@ -1,6 +1,5 @@
 // Paints a layout onto the map of the shell.
 import ../rules/design { Design }
-import ../rules/field { Field }
 import ../rules/layout { Placed, Ring }
 import ../rules/motif { Fit }
 import ../rules/tool { Microns, to_microns, to_millimeters }
@@ -116,8 +115,7 @@ fn marks_in(placed: Placed) -> List<Mark> {
   }
 
   // A mesh has as many whole tiles as fit each way, and they're stretched to fill the field's box.
-  width = Field { ..placed.field, outline: :box }.narrow_width()
-  columns = tiles_in(to_microns(width), placed.fit)
+  columns = tiles_in(to_microns(placed.field.mesh_width()), placed.fit)
   rows = tiles_in(to_microns(placed.field.height()), placed.fit)
   tiled(marks_of(motif), columns, rows)
 }

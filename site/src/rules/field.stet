@@ -44,14 +44,22 @@ pub fn Field.slant_at(self, depth: F64) -> F64 {
   }
 }
 
-// The width that a pattern can count on, which is at the field's narrow end. A field that comes to
-// a point has no width there, so it's measured no further than where it's half as wide as its
+// The width that a border can count on, which is at the field's narrow end. A border tapers with
+// its field, even to a point, so it's measured no further than where it's half as wide as its
 // widest.
 pub fn Field.narrow_width(self) -> F64 {
   top = @width_at(@top)
   bottom = @width_at(@bottom)
   widest = max(max(top, bottom), @width_at((@top + @bottom) / 2.0))
   max(min(top, bottom), widest / 2.0)
+}
+
+// The width that a mesh's tiles share. Its holes run right up to the narrow end of the field's box,
+// so that's where it's measured, unless the field comes to a point there.
+pub fn Field.mesh_width(self) -> F64 {
+  end = if @box_width_at(@top) < @box_width_at(@bottom) { @top } else { @bottom }
+  if @width_at(end).is_near(0.0, 1e-6) { return Field { ..self, outline: :box }.narrow_width() }
+  @box_width_at(end)
 }
 
 // An upright ellipse on the field's center line. It's `stretch` times as tall as it's wide.

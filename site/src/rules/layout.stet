@@ -123,7 +123,8 @@ fn place(motif: Motif, field: Field, is_flipped: Bool, tool: Tool) -> Placed {
 
   line = to_millimeters(tool.line_width)
   if motif.kind != :emblem {
-    usual = min(field.height(), field.narrow_width())
+    var usual = min(field.height(), field.narrow_width())
+    if motif.kind == :mesh { usual = min(usual, field.mesh_width()) }
     room = Room {
       usual: to_microns(usual - line),
       wave: to_microns(min(usual, width_at_drops(field, is_flipped)) - line),
