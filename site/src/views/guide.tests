@@ -4,7 +4,7 @@ import ../looking { color_in, looks_like, open_with }
 import ../rules/design { Design }
 import ../rules/dye { Dye }
 import ../rules/samples { design_of }
-import ../starters { divided, fill }
+import ../starters { divided, fill, ribbon }
 
 with test_tabs
 
@@ -35,6 +35,23 @@ test "each step's pictures show the front and the side as they are by then" {
   }
 
   expect tab.texts(css(".needs")) == ["Hen egg · Fine tool, 0.45 mm · 2 baths"]
+}
+
+// The cap is the last 8 mm of the shell, and is all that's waxed in step 4.
+test "what's waxed round the blunt end is in one of its step's pictures" {
+  (blue, yellow) = (fill(:plain, :blue, :pink, :pink), fill(:plain, :yellow, :pink, :pink))
+  tab = open_with(design_of([ribbon(45, blue), ribbon(5, yellow)]))
+  tab.click("Guide")
+  var shows_wax = false
+  for number in 1..=tab.count(css(".step:nth-child(4) canvas")) {
+    picture = css(".step:nth-child(4) canvas:nth-child({number})")
+    for y in [0.5, 0.9, 0.95] {
+      seen = color_in(tab, picture, 0.5, y)
+      if seen.a == 255 and looks_like(seen, 0x1d1209) { shows_wax = true }
+    }
+  }
+
+  expect shows_wax
 }
 
 test "the guide follows her order of dyes" {
