@@ -1,6 +1,7 @@
 // The picture guide, with a card for each step.
 import icons { Icon }
 import ../art/palette { new_wax, under_wax }
+import ../art/viewpoints { viewpoints_for }
 import ../instructions { instruction_for }
 import ../rules/tool { to_millimeters }
 import ../state/player
@@ -9,11 +10,7 @@ import ./pickers { Blot }
 import ./still { Still }
 import ./too_fine { TooFine }
 
-// The second picture is turned to the middle of the widest field that the first may hide.
-live second_view = {
-  divided = studio.pattern.rings.filter(ring => ring.band.cut != :ribbon)
-  0.5 / F64(divided.map(ring => Int(ring.repeats)).min() else 2)
-}
+live viewpoints = viewpoints_for(studio.pattern.rings)
 
 pub view Guide() {
   design = studio.design
@@ -48,19 +45,16 @@ view Card(step: Int) {
       aria-label="Show step {step + 1} on the large egg"
       on.click={player.show(step)}
     >
-      <Still
-        pattern={studio.pattern}
-        step={step}
-        height={130}
-        label="Step {step + 1}, from the front"
-      />
-      <Still
-        pattern={studio.pattern}
-        step={step}
-        height={130}
-        turns={@second_view}
-        label="Step {step + 1}, from the side"
-      />
+      for from in @viewpoints key from.name {
+        <Still
+          pattern={studio.pattern}
+          step={step}
+          height={130}
+          tilt={from.tilt}
+          turns={from.turns}
+          label="Step {step + 1}, from the {from.name}"
+        />
+      }
     </button>
     <div class="words">
       <h3><span class="count">"{step + 1}"</span>" {words.title}"</h3>

@@ -1,0 +1,36 @@
+import ../rules/design { Band }
+import ../rules/samples { design_from }
+import ./camera { Framing, point_under }
+import ./pattern { Pattern }
+import ./surface { code_count }
+
+// A hen's egg has 7,179 square millimeters of shell, and its picture is 58.1 mm tall.
+const shell_area = 7_179.0
+const picture_area = 58.1 * 58.1
+
+// How many square millimeters of the picture each code of the map takes.
+fn areas_seen(pattern: Pattern, from: Viewpoint) -> List<F64> {
+  framing = Framing { height: 0, tilt: from.tilt, row_count: pattern.surface.rows.size }
+  var areas = List.filled(code_count, 0.0)
+  for pixel in 0..100 * 100 {
+    (x, y) = (F64(pixel % 100) / 100.0 - 0.495, F64(pixel / 100) / 100.0 - 0.495)
+    (row, angle) = point_under(framing, x, y, from.turns) else continue
+    areas[pattern.surface.code_at(row, angle)] += picture_area / (100.0 * 100.0)
+  }
+
+  areas
+}
+
+// A region that's under 10 square millimeters a repeat could fall between these coarse pixels.
+test "some picture shows a repeat of each region, at a third of its size or more" (
+  bands: List<Band>,
+) {
+  set_time_limit(2m)
+  pattern = Pattern(design_from(bands, :hen, :fine), 200)
+  pictures = viewpoints_for(pattern.rings).map(from => areas_seen(pattern, from))
+  for region in pattern.regions {
+    :part(ring, _, _) = region.place else continue
+    area = region.share * shell_area / F64(pattern.rings[ring].repeats)
+    if area >= 10.0 { expect pictures.any(seen => seen[region.code] >= area / 3.0) }
+  }
+}
