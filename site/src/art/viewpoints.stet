@@ -1,12 +1,18 @@
 // The places that the guide shows an egg from.
+import math { pi }
 import ../rules/layout { Ring }
+import ../rules/shell { Step }
 
 // `tilt` is how far the tip leans toward her, in radians.
 pub data Viewpoint { name: Text, tilt: F64 = 0.2, turns: F64 = 0.0 }
 
-// The second is turned to the middle of the widest field that the first may hide.
-pub fn viewpoints_for(rings: [Ring]) -> List<Viewpoint> {
+// The side is turned to the middle of the widest field that the front may hide.
+pub fn viewpoints_for(rings: [Ring], step: Step) -> List<Viewpoint> {
   divided = rings.filter(ring => ring.band.cut != :ribbon)
   turns = 0.5 / F64(divided.map(ring => Int(ring.repeats)).min() else 2)
-  [Viewpoint { name: "front" }, Viewpoint { name: "side", turns }]
+  round: List<Viewpoint> = [Viewpoint { name: "front" }, Viewpoint { name: "side", turns }]
+
+  // A bath does the same to all of the bare shell, so it needs no pictures of the ends.
+  if step is :dip(_) | :wash { return round }
+  round + [Viewpoint { name: "tip", tilt: pi / 2.0 }, Viewpoint { name: "blunt end", tilt: -pi / 2.0 }]
 }

@@ -27,7 +27,7 @@ test "some picture shows a repeat of each region, at a third of its size or more
 ) {
   set_time_limit(2m)
   pattern = Pattern(design_from(bands, :hen, :fine), 200)
-  pictures = viewpoints_for(pattern.rings).map(from => areas_seen(pattern, from))
+  pictures = viewpoints_for(pattern.rings, :wax([0])).map(from => areas_seen(pattern, from))
   for region in pattern.regions {
     :part(ring, _, _) = region.place else continue
     area = region.share * shell_area / F64(pattern.rings[ring].repeats)

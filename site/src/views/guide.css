@@ -27,10 +27,14 @@ header {
 .pictures {
   width: auto;
   padding: 0;
-  display: flex;
+  display: grid;
+  grid-template-columns: auto auto;
   flex: none;
   gap: 0.4rem;
 }
+
+/* Seen from an end, the egg leaves the top and bottom of its picture empty. */
+.pictures > :global(.still:nth-child(n + 3)) { margin-block: -13px }
 
 .words {
   display: grid;

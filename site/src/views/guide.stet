@@ -10,8 +10,6 @@ import ./pickers { Blot }
 import ./still { Still }
 import ./too_fine { TooFine }
 
-live viewpoints = viewpoints_for(studio.pattern.rings)
-
 pub view Guide() {
   design = studio.design
 
@@ -28,6 +26,9 @@ pub view Guide() {
         <Icon name={icons.printer}/>"Print"
       </button>
     </header>
+    <p class="muted">
+      "The egg is shown from the front and the side. The round pictures are its tip and its blunt end."
+    </p>
     <TooFine/>
     <ol class="steps">
       for step in 0..studio.pattern.steps.size { <Card step={step}/> }
@@ -45,7 +46,7 @@ view Card(step: Int) {
       aria-label="Show step {step + 1} on the large egg"
       on.click={player.show(step)}
     >
-      for from in @viewpoints key from.name {
+      for from in viewpoints_for(studio.pattern.rings, kind) key from.name {
         <Still
           pattern={studio.pattern}
           step={step}
