@@ -79,6 +79,25 @@ test "each drag of a slider is one step to undo" {
   expect saved_design(tab).bands[1].height == 20 and tab.is_disabled("Undo")
 }
 
+// Drags a slider's thumb to each of these values in turn, and lets go.
+fn drag_through(tab: BrowserTab, slider: Str, values: [Int]) {
+  track = tab.bounding_box(slider).width - 16.0
+  for at, value in [tab.value(slider).to_int() else panic("a slider has a number")] + values {
+    tab.point_at(slider, 8.0 + track * F64(value - 2) / 46.0, 8.0)
+    if at == 0 { tab.pointer_down() }
+  }
+
+  tab.pointer_up()
+}
+
+test "a count that she drags away and back is kept when she undoes the next drag" {
+  tab = open_editor()
+  drag_through(tab, "Repeats", [20, 4])
+  drag_through(tab, "Height", [30])
+  tab.click("Undo")
+  expect saved_design(tab).bands[1].height == 20 and saved_design(tab).bands[1].repeats == 4
+}
+
 test "flipping a band of triangles swaps which of them point up" {
   tab = open_editor()
   tab.click("Triangles")
