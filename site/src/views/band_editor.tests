@@ -98,6 +98,21 @@ test "a count that she drags away and back is kept when she undoes the next drag
   expect saved_design(tab).bands[1].height == 20 and saved_design(tab).bands[1].repeats == 4
 }
 
+test "after a drag that ends where it began, any change is a step of its own" {
+  set_time_limit(2m)
+  tab = open_editor()
+  tab.set_frame_rate(2)
+  (slider, start) = each(("Height", 20), ("Repeats", 4))
+  for (next, is_dragged) in [("Height", true), ("Repeats", true), ("Height", false)] {
+    drag_through(tab, slider, [40, start])
+    before = saved_design(tab)
+    if is_dragged { drag_through(tab, next, [30]) } else { tab.press_in(next, "right") }
+    expect saved_design(tab) != before
+    tab.click("Undo")
+    expect saved_design(tab) == before
+  }
+}
+
 test "flipping a band of triangles swaps which of them point up" {
   tab = open_editor()
   tab.click("Triangles")
