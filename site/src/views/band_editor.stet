@@ -80,6 +80,7 @@ table cut_lines(cut: Cut) -> Literal {
   :diamonds  => "M0 0L12 12L24 0M0 12L12 0L24 12"
 }
 
+// A slider that's let go where it began sends no change, so lifting the pointer ends a drag too.
 view Sliders() {
   ring = @rings.first() else return
 
@@ -94,6 +95,7 @@ view Sliders() {
       value={Int(bench.band.height)}
       on.input={bench.slide_band(Band { ..bench.band, height: Height.of(value) else return })}
       on.change={studio.stop_sliding()}
+      on.pointerup={studio.stop_sliding()}
     />
     <output for="height">"{(ring.bottom - ring.top).to_fixed(1)} mm"</output>
     <label for="repeats">"Repeats"</label>
@@ -105,6 +107,7 @@ view Sliders() {
       value={Int(ring.repeats)}
       on.input={bench.slide_band(Band { ..bench.band, repeats: Repeats.of(value) })}
       on.change={studio.stop_sliding()}
+      on.pointerup={studio.stop_sliding()}
     />
     <div class="line">
       <output for="repeats">"{ring.repeats}"</output>
