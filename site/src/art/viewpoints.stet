@@ -14,5 +14,6 @@ pub fn viewpoints_for(rings: [Ring], step: Step) -> List<Viewpoint> {
 
   // A bath does the same to all of the bare shell, so it needs no pictures of the ends.
   if step is :dip(_) | :wash { return round }
-  round + [Viewpoint { name: "tip", tilt: pi / 2.0 }, Viewpoint { name: "blunt end", tilt: -pi / 2.0 }]
+  round
+    + [Viewpoint { name: "tip", tilt: pi / 2.0 }, Viewpoint { name: "blunt end", tilt: -pi / 2.0 }]
 }

@@ -16,15 +16,21 @@ fn camera_for(framing: Framing) -> Frozen<Camera> {
 }
 
 // `height` is the picture's on the page. It's taken at four times that, so that fine lines survive.
-pub view Still(pattern: Frozen<Pattern>, step: Int, height: Int, label: Str, tilt: F64 = 0.2, turns: F64 = 0.0) {
+pub view Still(
+  pattern: Frozen<Pattern>,
+  step: Int,
+  height: Int,
+  label: Str,
+  tilt: F64 = 0.2,
+  turns: F64 = 0.0,
+) {
   var canvas: HTMLCanvasElement? = none
 
   task draw {
     restart on @canvas is none, pattern.design, step, tilt, turns
 
     target = @canvas else return
-    camera =
-      camera_for(Framing { height: 4 * height, tilt, row_count: pattern.surface.rows.size })
+    camera = camera_for(Framing { height: 4 * height, tilt, row_count: pattern.surface.rows.size })
     coat = Coat { colors: palette_after(pattern, step) }
     show_halved(target, camera.shoot(pattern.surface, coat, turns), camera.framing.width())
   }
