@@ -82,6 +82,13 @@ test "the egg and the tool are kept after a reload" {
   expect tab.texts(css("[aria-pressed=true].tile")) == ["Rose star", "Goose 86 mm", "Heavy 1 mm"]
 }
 
+test "each egg and each tool is offered at its size" {
+  expect open_with(quartered()).texts(css(".choices .tile")) == [
+    "Quail 33 mm", "Bantam 47 mm", "Hen 57 mm", "Goose 86 mm",
+    "Extra fine 0.3 mm", "Fine 0.45 mm", "Medium 0.7 mm", "Heavy 1 mm",
+  ]
+}
+
 test "another tab's change is shown, and can't be undone from here" {
   first = open_with(quartered())
   first.click("Quail egg")
