@@ -130,7 +130,7 @@ fn tiles_in(length: Microns, fit: Fit) -> Size {
   proved require fit.drawn.kind == :mesh
 
   // A field is never cut into tiles under three lines wide, which would have no hole to speak of.
-  claim result == 1 or result * 3 * fit.tool.line_width <= length
+  claim result == 1 or (result > 1 and result * 3 * fit.tool.line_width <= length)
 
   (length * tiles_across(fit.drawn) / fit.room.for_form(fit.drawn)).clamp(1, most_tiles)
 }

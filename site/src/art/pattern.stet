@@ -1,6 +1,6 @@
 // A design, worked out in full: its layout, the map of its shell, its regions and its steps.
 import math
-import ../rules/baths { keeps_order, runs_light_to_dark }
+import ../rules/baths { has_no_repeats, keeps_order, runs_light_to_dark }
 import ../rules/design { BandId, Design, Part, Slot, most_bands }
 import ../rules/dye { Dye }
 import ../rules/layout { Ring, lay_out }
@@ -66,8 +66,9 @@ pub type Pattern {
     spot_after(@steps, index) == Spot { color: region.color }
   }
   claim @steps.last() == :melt
-  // The baths are for colors that show, and come in her order.
+  // The baths are for colors that show, and come once each, in her order.
   claim every dye in dips(@steps) { @regions.any(region => region.color == dye) }
+  claim has_no_repeats(dips(@steps))
   claim keeps_order(dips(@steps), @design.dye_order)
   claim if @design.dye_order.is_empty() { runs_light_to_dark(dips(@steps)) }
   claim every at in 0..@steps.size {
@@ -76,6 +77,8 @@ pub type Pattern {
 
 // `row_count` is how finely the shell is mapped.
 pub fn Pattern.new(design: Design, row_count: Int) -> Pattern {
+  claim result.design == design
+
   rings = lay_out(design)
   surface = paint(design, rings, row_count)
   regions = regions_of(design, rings, surface)

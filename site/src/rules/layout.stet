@@ -18,9 +18,13 @@ pub type Placed { pub readonly field: Field, pub readonly fit: Fit, pub readonly
 // A band in its place on the egg. `fields` has those of one repeat.
 pub data Ring { band: Band, top: F64, bottom: F64, repeats: Repeats, fields: List<Placed> }
 
-// The ring has the count that she asked for, and each field has her motif, fitted to her tool.
+// The ring has the count that she asked for, and a field for each fill that its cut uses. Each
+// field has her motif, fitted to her tool.
 pub spec fn Ring.follows(self, band: Band, tool: Tool) -> Bool {
-  @band == band and (band.repeats is none or band.repeats == @repeats) and every placed in @fields {
+  has_fills = @fields.any(placed => placed.field.slot == :first)
+    and @fields.any(placed => placed.field.slot == :second) == (band.cut != :ribbon)
+  has_count = band.repeats is none or band.repeats == @repeats
+  @band == band and has_count and has_fills and every placed in @fields {
     fill = if placed.field.slot == :first { band.first } else { band.second }
     placed.fit.chosen == fill.motif and placed.fit.tool == tool
   }

@@ -23,6 +23,8 @@ pub fn Spot.after(self, step: Step, region: Int) -> Spot {
 
 // How a region of a fresh egg looks once these steps have been taken.
 pub fn spot_after(steps: [Step], region: Int) -> Spot {
+  claim terminates
+
   last = steps.last() else return Spot {}
   spot_after(steps[..steps.size - 1], region).after(last, region)
 }
