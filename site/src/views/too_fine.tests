@@ -1,8 +1,8 @@
 import test_tabs { css }
 import ../looking { egg_shows, open_with, saved_design }
-import ../rules/design { Design }
+import ../rules/design { Band, Design, Height, numbered }
 import ../rules/samples { design_of }
-import ../starters { fill, ribbon }
+import ../starters { Starter, divided, fill, ribbon }
 
 with test_tabs
 
@@ -33,4 +33,54 @@ test "the list counts what's really drawn, and the editor explains just its own 
   tab.type("Repeats", "48")
   expect tab.texts(css(".too-fine li"))
     == ["Band 2: Petal needs 8.0 mm and has 1.7, so it's left out."]
+}
+
+fn capped(cap_height: Height, middle: Band) -> Design {
+  Design { bands: numbered([ribbon(cap_height, fill(:plain, :black, :black, :black)), middle]) }
+}
+
+test "a petal that leaves a hairline of its diamond is warned of, and the baths stay" {
+  (petals, black) = (fill(:petal, :green, :scarlet, :yellow), fill(:plain, :black, :black, :black))
+  design = capped(20, divided(16, :diamonds, petals, black, repeats: 8))
+  tab = open_with(Design { ..design, tool: :medium })
+  for name in ["Bands", "Guide", "Start"] {
+    tab.click(name)
+    expect tab.texts(css(".too-fine li"))
+      == ["Band 2: the ground in the whole diamonds is narrower than your tool."]
+  }
+
+  tab.click("Dyes")
+  expect tab.texts(css(".bath strong")) == ["Yellow", "Green", "Scarlet", "Black"]
+  tab.click("Start")
+  tab.click("Fine tool")
+  expect tab.count(css(".too-fine")) == 0
+}
+
+test "crowded panels are all dividing line, then hairlines, and then wide enough" {
+  (scarlet, yellow) =
+    (fill(:plain, :scarlet, :black, :black), fill(:plain, :yellow, :black, :black))
+  design = capped(30, divided(12, :panels, scarlet, yellow, repeats: 48))
+  tab = open_with(Design { ..design, egg: :quail, tool: :heavy })
+  tab.click("Bands")
+  expect tab.texts(css(".too-fine li")) == [
+    "Band 2: the dividing lines fill the first panels.",
+    "Band 2: the dividing lines fill the second panels.",
+  ]
+  tab.type("Repeats", "32")
+  expect tab.texts(css(".too-fine li")) == [
+    "Band 2: the ground in the first panels is narrower than your tool.",
+    "Band 2: the ground in the second panels is narrower than your tool.",
+  ]
+  tab.type("Repeats", "16")
+  expect tab.count(css(".too-fine")) == 0
+}
+
+test "a heavy tool is too wide for six of Rose star's motifs, and for its two yellow ribbons" {
+  tab = open_with(Design { ..Starter.rose.design(), tool: :heavy })
+  notes = tab.texts(css(".too-fine li"))
+  expect notes.count(note => note.contains(" needs ")) == 6
+  expect notes.filter(note => not note.contains(" needs ")) == [
+    "Band 4: the ground in the ribbon is narrower than your tool.",
+    "Band 6: the ground in the ribbon is narrower than your tool.",
+  ]
 }
