@@ -1,14 +1,14 @@
 // Tells her which motifs were replaced by simpler forms, and what she can do about it.
 import ../rules/design { BandId }
 import ../state/studio
-import ../wording { simplifications }
+import ../warnings { warnings_for }
 
 // With `only`, it covers just that band.
 pub view TooFine(only: BandId? = none) {
   live notes = {
     var all = List<Text>()
     for index, ring in studio.pattern.rings {
-      if only is none or only == ring.band.id { all.append(simplifications(index + 1, ring)) }
+      if only is none or only == ring.band.id { all.append(warnings_for(studio.pattern, index)) }
     }
 
     all
