@@ -84,7 +84,7 @@ fn Dice.any_fill(edit self, motifs: [Motif]) -> Fill {
   if @source.below(2) == 0 { @dark_fill(motifs) } else { @bright_fill(motifs) }
 }
 
-// Chooses the simpler forms outright, so that a surprise comes with no warnings. A new motif can
+// Chooses the simpler forms outright, so that no motif of a surprise is warned of. A new motif can
 // change its band's count, and so its room, which is why this goes round again.
 fn within_reach(take design: Design) -> Design {
   for ring in lay_out(design) {

@@ -1,11 +1,10 @@
 // Compares the warnings with what the guide has her wax, and with a slow search for room in it.
-import math { pi, tau }
+import math { tau }
 import ./art/painter { paint }
 import ./art/pattern { Place }
 import ./art/surface { Surface, code_of }
 import ./rules/design { Band, Cut, Design, Part, Slot }
 import ./rules/egg { Egg }
-import ./rules/layout { Ring }
 import ./rules/motif { Motif }
 import ./rules/repeats { full_turn }
 import ./rules/samples { band_of, design_from, design_of, fill_of }
@@ -96,7 +95,7 @@ test "on any egg, she's warned of just the grounds and fills that her tool can't
   check(design_from(bands, :quail, :heavy))
 }
 
-test "each border's ground is judged truly, in each cut, from pole to pole" {
+test "the ground of each border and mesh is judged truly, in each cut, from pole to pole" {
   set_time_limit(3m)
   cut = each(Cut.ribbon, Cut.panels, Cut.triangles, Cut.diamonds)
   for motif in Motif.all.filter(it => it.kind != :emblem) {
@@ -129,18 +128,17 @@ test "a ribbon's ground is judged to within a tenth, with every egg and tool" {
   line = to_millimeters(tool.line_width)
   var answers = Set<Bool>()
   for others in 3..=48 {
+    index = 1 + others % 11
     bands = List.filled_by(13, at => {
-      Band { ..band_of(if at % 2 == 0 { others } else { 2 + at / 8 }, :plain), repeats: 48 }
+      Band { ..band_of(if at == index { 2 } else { others }, :plain), repeats: 48 }
     })
 
+    // Half of a dividing line lies along each edge.
     pattern = Pattern(Design { ..design_of(bands), egg, tool }, map_rows)
-    for index in 1..12 by 2 {
-      // Half of a dividing line lies along each edge.
-      ground = pattern.rings[index].bottom - pattern.rings[index].top - line
-      if ground < 0.2 * line or ground.is_near(line, 0.1 * line) { continue }
-      expect says_narrow(pattern, index, :first) == (ground < line)
-      answers.add(ground < line)
-    }
+    ground = pattern.rings[index].bottom - pattern.rings[index].top - line
+    if ground < 0.2 * line or ground.is_near(line, 0.1 * line) { continue }
+    expect says_narrow(pattern, index, :first) == (ground < line)
+    answers.add(ground < line)
   }
 
   expect answers.size == 2

@@ -1,5 +1,5 @@
 // Paints a layout onto the map of the shell.
-import ../rules/design { Design }
+import ../rules/design { Design, Part }
 import ../rules/layout { Placed, Ring }
 import ../rules/motif { Fit }
 import ../rules/tool { Microns, to_microns, to_millimeters }
@@ -22,12 +22,8 @@ pub fn paint(design: Design, rings: [Ring], row_count: Int) -> Surface {
     width = 2 * (girth * scale / F64(2 * ring.repeats)).ceil().to_int_clamped(1, 8192)
     while map.rows.size < row_from(ring.bottom * scale) { map.add_row(u16(width), ring.repeats) }
 
-    // There's no dividing line round a pole.
-    half_line = to_millimeters(design.tool.line_width) / 2.0
-    top = if index == 0 { ring.top } else { ring.top + half_line }
-    bottom = if index == rings.size - 1 { ring.bottom } else { ring.bottom - half_line }
     for placed in ring.fields {
-      paint_field(edit map, index, ring, placed, stencil_for(ring, placed, top, bottom, scale))
+      paint_field(edit map, index, ring, placed, stencil_for(rings, index, placed, scale))
     }
   }
 
@@ -36,11 +32,16 @@ pub fn paint(design: Design, rings: [Ring], row_count: Int) -> Surface {
 
 // The rows that a field may paint. In each, `reach` is how far it may go either way from its center
 // line, and `repeat` is the length of the whole repeat. Those are in rows, as a span's ends are.
-data Stencil { scale: F64, middle: F64, first_row: Int, rows: List<StencilRow> }
-data StencilRow { reach: F64, repeat: F64 }
+pub data Stencil { scale: F64, middle: F64, first_row: Int, rows: List<StencilRow> }
+pub data StencilRow { reach: F64, repeat: F64 }
 
-fn stencil_for(ring: Ring, placed: Placed, top: F64, bottom: F64, scale: F64) -> Stencil {
-  field = placed.field
+pub fn stencil_for(rings: [Ring], index: Int, placed: Placed, scale: F64) -> Stencil {
+  (ring, field) = (rings[index], placed.field)
+
+  // There's no dividing line round a pole.
+  half_line = to_millimeters(placed.fit.tool.line_width) / 2.0
+  top = if index == 0 { ring.top } else { ring.top + half_line }
+  bottom = if index == rings.size - 1 { ring.bottom } else { ring.bottom - half_line }
   line_width = if field.has_sides { to_millimeters(placed.fit.tool.line_width) } else { 0.0 }
   first_row = row_from(max(top, field.top) * scale)
   var rows = List<StencilRow>()
@@ -80,6 +81,17 @@ fn paint_field(edit map: Surface, index: Int, ring: Ring, placed: Placed, stenci
 
   stencil.paint(edit map, ground, code_of(index, slot, :ground))
 
+  trace_motif(ring, placed, stencil, (part, spans) => {
+    stencil.paint(edit map, spans, part.map(it => code_of(index, slot, it)) else outline_code)
+  })
+}
+
+// Gives `cover` each thing that lies over a field's ground, from the lowest up. An outline belongs
+// to no part. A mark that can't touch the stencil's rows is passed over.
+pub fn trace_motif(ring: Ring, placed: Placed, stencil: Stencil, cover: fn(Part?, [Span])) {
+  line = to_millimeters(placed.fit.tool.line_width) * stencil.scale
+  above = F64(stencil.first_row) - line
+  below = F64(stencil.first_row + stencil.rows.size) + line
   way_up = if ring.band.is_flipped { -1.0 } else { 1.0 }
   for mark in marks_in(placed) {
     path = mark.path().map(point => {
@@ -87,16 +99,15 @@ fn paint_field(edit map: Surface, index: Int, ring: Ring, placed: Placed, stenci
       at(place.x * stencil.scale, place.y * stencil.scale)
     })
 
+    if path.all(it => it.y < above) or path.all(it => it.y > below) { continue }
     spans = if mark.style == :line {
       stroke(path, placed, stencil.scale)
     } else {
       scan.inside(path)
     }
 
-    stencil.paint(edit map, spans, code_of(index, slot, mark.part))
-    if mark.style == :patch {
-      stencil.paint(edit map, stroke(path, placed, stencil.scale), outline_code)
-    }
+    cover(mark.part, spans)
+    if mark.style == :patch { cover(none, stroke(path, placed, stencil.scale)) }
   }
 }
 

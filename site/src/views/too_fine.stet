@@ -1,4 +1,4 @@
-// Tells her which motifs were replaced by simpler forms, and what she can do about it.
+// Tells her what her tool is too wide for, and what she can do about it.
 import ../rules/design { BandId }
 import ../state/studio
 import ../warnings { warnings_for }
