@@ -89,11 +89,13 @@ test "each egg and each tool is offered at its size" {
   ]
 }
 
-test "another tab's change is shown, and can't be undone from here" {
+test "another tab's change is shown, and can be undone from here" {
   first = open_with(quartered())
   first.click("Quail egg")
   open_tab("/").click("Start from Blank egg")
-  expect egg_shows(first, 0.5, 0.5, :white) and first.is_disabled("Undo")
+  expect egg_shows(first, 0.5, 0.5, :white)
+  first.click("Undo")
+  expect saved_design(first) == Design { ..quartered(), egg: :quail }
 }
 
 test "a click on the egg chooses the band and the fill under it" {

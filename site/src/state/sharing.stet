@@ -50,7 +50,7 @@ action open_link(fragment: Text) {
   if studio.is_untouched or shared == studio.design { return studio.replace_design(shared) }
   is_wanted = await dialog.confirm(
     "Open the shared egg?",
-    detail: "It takes the place of yours. Undo brings yours back, until you leave the page.",
+    detail: "It takes the place of yours. Undo brings yours back.",
     accept: "Open it",
     decline: "Keep mine",
   )

@@ -1,26 +1,37 @@
-// The egg that's being designed, which is saved at each change.
+// The egg that's being designed, and the steps to undo. Both are saved, and shared by every tab.
 import storage
-import extra/undo
+import widgets/toasts
 import ../art/pattern { Pattern }
 import ../rules/design { Design }
+import ../rules/history { History }
 import ../starters { Starter }
 
 // This many rows are finer than the pixels of the largest picture.
 pub const map_rows = 2048
 
-var history = undo.History<Design>.new(max_steps: 200)
+live saved = storage.slot("egg", Starter.rose.design(), on.outside_change: @is_sliding = false)
 
-// Undoing here would throw away what another tab has just saved.
-live saved = storage.slot("egg", Starter.rose.design(), on.outside_change: forget_history())
+// The steps are kept apart, so that the egg opens even if they can't be read.
+live saved_steps = storage.slot("steps", History { present: Starter.rose.design() })
 
 pub live design = @saved.value
 pub live pattern = Frozen.of(Pattern(@design, map_rows))
 pub live is_untouched = @design == Starter.rose.design()
-pub live can_undo = @history.can_undo()
-pub live can_redo = @history.can_redo()
 
-// While a slider is being dragged, only its first move is a step to undo.
+// The egg may be ahead of the saved steps, as it is during a drag. That counts as one more step.
+live history = @saved_steps.found?.leading_to(@design) else History { present: @design }
+
+pub live can_undo = not @history.earlier.is_empty()
+pub live can_redo = not @history.later.is_empty()
+
+// While a slider is being dragged only the egg is saved, so the whole drag is one step.
 var is_sliding = false
+
+task tell_of_unreadable_egg {
+  run while @saved.is_unreadable
+
+  toasts.show("Your saved egg couldn't be read, so this is Rose star.", kind: :error, duration: 0s)
+}
 
 pub fn replace_design(take next: Design) {
   stop_sliding()
@@ -30,12 +41,15 @@ pub fn replace_design(take next: Design) {
 
 pub fn slide_to(take next: Design) {
   if next == @design { return }
-  if not @is_sliding { @history.record(@design) }
+  if not @is_sliding { save_steps() }
   @is_sliding = true
   @saved.set(next)
 }
 
-pub fn stop_sliding() { @is_sliding = false }
+pub fn stop_sliding() {
+  if @is_sliding { save_steps() }
+  @is_sliding = false
+}
 
 pub fn change(make_change: fn(edit Design)) {
   var next = copy @design
@@ -43,19 +57,25 @@ pub fn change(make_change: fn(edit Design)) {
   replace_design(next)
 }
 
-fn forget_history() {
-  stop_sliding()
-  @history.clear()
+fn save_steps() {
+  read_again()
+  if @saved_steps.found != @history { @saved_steps.set(@history) }
 }
 
-pub fn undo() {
-  stop_sliding()
-  var earlier = copy @design
-  if @history.undo(edit earlier) { @saved.set(earlier) }
+// A tab that was frozen may have missed another's changes, and mustn't save over them.
+fn read_again() {
+  @saved.read_again()
+  @saved_steps.read_again()
 }
 
-pub fn redo() {
-  stop_sliding()
-  var later = copy @design
-  if @history.redo(edit later) { @saved.set(later) }
+pub fn undo() { travel(history => history.undone()) }
+
+pub fn redo() { travel(history => history.redone()) }
+
+fn travel(step: fn(History) -> History?) {
+  @is_sliding = false
+  read_again()
+  next = step(@history) else return
+  @saved.set(next.present)
+  @saved_steps.set(next)
 }

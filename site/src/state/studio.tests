@@ -1,6 +1,11 @@
-import test_tabs { BrowserTab, css, open_tab, role }
+import json
+import random
+import test_tabs { BrowserTab, css, open_blank_tab, open_tab, role }
 import ../link { fragment_for }
 import ../looking { open_with, saved_design }
+import ../rules/design { Band }
+import ../rules/dye { Dye }
+import ../rules/samples { band_of, design_of }
 
 with test_tabs
 
@@ -40,7 +45,6 @@ test "she's told if her saved egg can't be read, but not on a first visit" {
 
 type Who = one | other
 type Move = start(Starter) | surprise | mirror | link | undo | redo | reload | reopen
-type Visit = List<(Who, Move)> where it.size <= 12
 
 // The model is every egg that she can get back to, in order, and which of them she has.
 fn check_visit(moves: [(Who, Move)]) {
@@ -91,9 +95,25 @@ fn check_visit(moves: [(Who, Move)]) {
   }
 }
 
-test "whatever replaces her egg in either tab, Undo and Redo go through every egg" (moves: Visit) {
+// A visit takes seconds, so there are only a few. rules/history.tests draws many more.
+test "whatever replaces her egg in either tab, Undo and Redo go through every egg" {
   set_time_limit(3m)
-  check_visit(moves)
+  var dice = random.new(each(1, 2, 3))
+  check_visit(List.filled_by(16, _ => {
+    starter = Starter.all[dice.below(Starter.all.size)]
+    moves: List<Move> = [
+      :start(starter),
+      :surprise,
+      :mirror,
+      :link,
+      :undo,
+      :undo,
+      :redo,
+      :reload,
+      :reopen,
+    ]
+    (Who.all[dice.below(2)], moves[dice.below(moves.size)])
+  }))
 }
 
 test "each way of replacing her egg can be undone after the page is closed" {
@@ -103,4 +123,112 @@ test "each way of replacing her egg can be undone after the page is closed" {
     (:one, :undo), (:other, :undo), (:other, :reload), (:other, :undo), (:one, :undo),
     (:one, :reopen), (:other, :redo), (:one, :start(:winter)), (:other, :undo),
   ])
+}
+
+test "fifty steps outlast a reload, to undo and to redo" {
+  set_time_limit(3m)
+  start = design_of([Band { ..band_of(10, :plain), repeats: 48 }])
+  tab = open_with(start)
+  tab.set_frame_rate(2)
+  tab.click("Dyes")
+  lines = List.filled_by(50, step => Dye.all[1 + step % 11])
+  for dye in lines { tab.click("Lines: {dye.title}") }
+  tab.reload()
+  for dye in lines.reversed() {
+    expect saved_design(tab).line == dye
+    tab.press("ctrl+z")
+  }
+
+  tab.reload()
+  expect saved_design(tab) == start and tab.is_disabled("Undo")
+  for dye in lines {
+    tab.press("ctrl+y")
+    expect saved_design(tab).line == dye
+  }
+}
+
+test "her egg opens even if its steps can't be read, and new ones are kept" {
+  tab = open_with(Starter.meadow.design())
+  tab.click("Start from Winter")
+  tab.store(:local, "steps", each("", `{"earlier":[`, `{"present":{"bands":[]}}`), is_heard: false)
+  tab.reload()
+  expect shows(tab, :winter) and tab.is_disabled("Undo") and tab.count(css(".toast")) == 0
+  tab.click("Start from Harvest")
+  tab.reload()
+  tab.click("Undo")
+  expect shows(tab, :winter)
+}
+
+test "Undo brings back an egg that can't be read, if its steps can be" {
+  tab = open_with(Starter.meadow.design())
+  tab.click("Start from Winter")
+  tab.store(:local, "egg", "\{", is_heard: false)
+  tab.reload()
+  expect shows(tab, :rose)
+  tab.click("Undo")
+  expect shows(tab, :winter)
+}
+
+test "she's told of an unreadable egg even if a link takes its place at once" {
+  tab = open_blank_tab()
+  tab.store(:local, "egg", `{"bands":[]}`)
+  tab.visit("/#{fragment_for(Starter.clay.design())}")
+  expect shows(tab, :clay) and tab.has_text(css("body"), "Your saved egg couldn't be read")
+}
+
+test "an egg that was saved without its step, and that this tab never heard of, isn't lost" {
+  tab = open_with(Starter.meadow.design())
+  tab.click("Start from Winter")
+  tab.store(:local, "egg", json.encode(Starter.clay.design()), is_heard: false)
+  tab.click("Start from Harvest")
+  for starter in [Starter.clay, :winter, :meadow] {
+    tab.click("Undo")
+    expect shows(tab, starter)
+  }
+}
+
+fn start_dragging(tab: BrowserTab) {
+  tab.click("Bands")
+  tab.point_at("Height", 140.0, 8.0)
+  tab.pointer_down()
+  for x in [100.0, 40.0] { tab.point_at("Height", x, 8.0) }
+}
+
+test "a drag is one step, even if the page is closed in the middle of it" {
+  tab = open_with(Starter.meadow.design())
+  start_dragging(tab)
+  dragged = saved_design(tab)
+  tab.close()
+  next = open_tab("/")
+  next.click("Undo")
+  expect shows(next, :meadow) and next.is_disabled("Undo")
+  next.click("Redo")
+  expect saved_design(next) == dragged
+}
+
+test "a change in one tab, in the middle of a drag in another, loses neither" {
+  set_time_limit(2m)
+  (tab, other) = (open_with(Starter.meadow.design()), open_tab("/"))
+  start_dragging(tab)
+  dragged = saved_design(tab)
+  other.click("Goose egg")
+  for x in [200.0, 260.0] { tab.point_at("Height", x, 8.0) }
+  tab.pointer_up()
+  for earlier in [Design { ..dragged, egg: :goose }, dragged, Starter.meadow.design()] {
+    other.click("Undo")
+    expect saved_design(other) == earlier
+  }
+
+  expect tab.is_disabled("Undo")
+}
+
+test "with no room to save, each change can still be undone" {
+  tab = open_with(Starter.meadow.design())
+  tab.click("Start from Winter")
+  tab.set_storage_full(true)
+  for name in ["Harvest", "Old clay", "Triangles"] { tab.click("Start from {name}") }
+  for starter in [Starter.clay, :harvest, :winter, :meadow] {
+    tab.click("Undo")
+    expect shows(tab, starter)
+  }
 }
