@@ -52,3 +52,26 @@ test "a white egg has no baths" {
   tab.click("Dyes")
   expect tab.count(css(".bath")) == 0 and tab.has_text(css(".sheet"), "needs no dye")
 }
+
+fn open_rose() -> BrowserTab {
+  tab = open_with(Starter.rose.design())
+  tab.click("Dyes")
+  tab
+}
+
+fn baths_in(tab: BrowserTab) -> List<Text> { tab.texts(css(".bath strong, .bath .badge")) }
+
+test "once she has ordered the baths, a new dye takes the old one's place" {
+  tab = open_rose()
+  tab.drag("Move Black", "Move Yellow")
+  tab.type("Swap Black", "Walnut")
+  expect baths_in(tab) == ["Walnut", "Yellow", "Wash first", "Orange", "Scarlet"]
+  tab.type("Swap Yellow", "Blue")
+  expect baths_in(tab) == ["Walnut", "Blue", "Wash first", "Orange", "Wash first", "Scarlet"]
+}
+
+test "with no order of hers, the baths still run from light to dark after a swap" {
+  tab = open_rose()
+  tab.type("Swap Yellow", "Blue")
+  expect baths_in(tab) == ["Orange", "Scarlet", "Blue", "Black"]
+}
