@@ -180,6 +180,13 @@ pub fn Pattern.baths(self) -> List<Dye> {
   @steps.filter_map(step => if step is :dip(dye) { some(dye) } else { none })
 }
 
+// The design that she gets by swapping the dye of one of these baths for another color.
+pub fn Pattern.swapping(self, bath: Dye, other: Dye) -> Design {
+  var next = copy @design
+  next.swap_dyes(bath, other)
+  next
+}
+
 pub fn Pattern.is_washed_before(self, dye: Dye) -> Bool {
   @steps.find(:dip(dye)) is some(at) and @steps[at - 1] == :wash
 }

@@ -1,6 +1,6 @@
-import ../rules/design { Band }
+import ../rules/design { Band, Fill }
 import ../rules/egg { Egg }
-import ../rules/samples { band_of, design_from, design_of }
+import ../rules/samples { band_of, design_from, design_of, fill_of }
 import ../rules/shell { Spot, spot_after }
 import ../rules/tool { Tool }
 
@@ -43,4 +43,34 @@ test "only a bath that follows a darker one is marked as needing a wash" {
   pattern = Pattern(design, 400)
   expect pattern.baths().map(dye => (dye, pattern.is_washed_before(dye)))
     == [(:scarlet, false), (:yellow, true), (:black, false)]
+}
+
+// Each ground shows, and the other colors of a plain fill don't.
+fn striped(grounds: [Dye], line: Dye, dye_order: List<Dye>) -> Pattern {
+  bands =
+    grounds.map(ground => Band { ..band_of(4, :plain), first: Fill { ..fill_of(:plain), ground } })
+  Pattern(Design { ..design_from(bands, :quail, :heavy), line, dye_order }, 120)
+}
+
+// Her order may name a dye twice, name one that doesn't show, or leave out one that does.
+test "whatever her order, a swap moves no bath, and a new dye has the old one's place" (
+  grounds: List<Dye>,
+  line: Dye,
+  dye_order: List<Dye>,
+) {
+  pattern = striped(grounds, line, dye_order)
+  before = pattern.baths()
+  for bath in before {
+    for other in Dye.all.filter(it => it != :white) {
+      after = Pattern(pattern.swapping(bath, other), 120).baths()
+      replaced = before.map(dye => if dye == bath { other } else { dye })
+      if before.has(other) {
+        expect after == before
+      } else if dye_order.is_empty() {
+        expect after == Dye.all.filter(dye => replaced.has(dye))
+      } else {
+        expect after == replaced
+      }
+    }
+  }
 }

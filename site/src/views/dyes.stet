@@ -79,7 +79,7 @@ view Bath(dye: Dye) {
     <select
       aria-label="Swap {dye.title}"
       value={dye}
-      on.change={studio.change(design => design.swap_dyes(dye, value))}
+      on.change={studio.replace_design(studio.pattern.swapping(dye, value))}
     >
       for other in Dye.all {
         <option value={other.name}>
