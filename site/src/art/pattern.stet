@@ -1,6 +1,6 @@
 // A design, worked out in full: its layout, the map of its shell, its regions and its steps.
 import math
-import ../rules/baths { has_no_repeats, keeps_order, runs_light_to_dark }
+import ../rules/baths { has_no_repeats, keeps_order, order_after_swap, runs_light_to_dark }
 import ../rules/design { BandId, Design, Part, Slot, most_bands }
 import ../rules/dye { Dye }
 import ../rules/layout { Ring, lay_out }
@@ -184,6 +184,11 @@ pub fn Pattern.baths(self) -> List<Dye> {
 pub fn Pattern.swapping(self, bath: Dye, other: Dye) -> Design {
   var next = copy @design
   next.swap_dyes(bath, other)
+  is_new_bath = other != :white and not @baths().has(other)
+  if is_new_bath and not next.dye_order.is_empty() {
+    next.dye_order = order_after_swap(@baths(), next.dye_order, bath, other)
+  }
+
   next
 }
 

@@ -74,3 +74,8 @@ test "whatever her order, a swap moves no bath, and a new dye has the old one's 
     }
   }
 }
+
+test "a swap with white, or with another bath, leaves her order as it was" {
+  pattern = striped([:black, :yellow, :green], :white, [:black, :blue, :yellow])
+  expect pattern.swapping(:black, each(Dye.white, Dye.green)).dye_order == [:black, :blue, :yellow]
+}

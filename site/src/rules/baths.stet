@@ -60,6 +60,25 @@ pub fn baths_for(colors: [Dye], preferred: [Dye]) -> List<Dye> {
   baths
 }
 
+// Her order, once `fresh` has taken the place of `bath`. It names all of the baths, since one that
+// she hasn't placed goes by the darkness of the others, and so could move.
+pub fn order_after_swap(baths: [Dye], preferred: [Dye], bath: Dye, fresh: Dye) -> List<Dye> {
+  // With the swap undone, it has the baths just as they were.
+  claim result.map(dye => dye.swapped(bath, fresh)).filter(dye => baths.has(dye)) == baths
+
+  // The dyes that aren't showing keep their places too.
+  var order: List<Dye> = copy baths
+  for at, dye in preferred {
+    invariant order.filter(other => baths.has(other)) == baths
+
+    if order.has(dye) { continue }
+    next = order.find_where(other => preferred[at..].has(other) and not preferred[..at].has(other))
+    order.insert(next else order.size, dye)
+  }
+
+  order.map(dye => dye.swapped(bath, fresh))
+}
+
 fn is_missing(dye: Dye, baths: [Dye], colors: [Dye]) -> Bool {
   dye != :white and colors.has(dye) and not baths.has(dye)
 }

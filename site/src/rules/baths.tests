@@ -19,3 +19,10 @@ test "the dyes that she has placed stay in her order" (colors: List<Dye>, prefer
 test "left alone, the baths run from light to dark" (colors: List<Dye>) {
   expect baths_for(colors, []) == Dye.all.filter(dye => dye != :white and colors.has(dye))
 }
+
+// Green was added after she gave her order, and blue and pink no longer show.
+test "a swap keeps the places of the dyes that don't show" {
+  (baths, hers) = ([Dye.green, :black, :yellow], [Dye.black, :blue, :yellow, :pink])
+  expect order_after_swap(baths, hers, :black, :sky) == [:green, :sky, :blue, :yellow, :pink]
+  expect order_after_swap(baths, hers, :black, :pink) == [:green, :pink, :blue, :yellow, :black]
+}

@@ -153,15 +153,11 @@ pub fn Design.with_mirroring(self, is_mirrored: Bool) -> Design {
 
 // Swaps two colors wherever they appear, so that what stood out before still does.
 pub fn Design.swap_dyes(edit self, a: Dye, b: Dye) {
-  @line = swapped(@line, a, b)
+  @line = @line.swapped(a, b)
   for edit band in @bands {
     for slot in Slot.all {
       edit fill = band.fill(slot)
-      for part in Part.all { fill.paint(part, swapped(fill.color(part), a, b)) }
+      for part in Part.all { fill.paint(part, fill.color(part).swapped(a, b)) }
     }
   }
-}
-
-fn swapped(dye: Dye, a: Dye, b: Dye) -> Dye {
-  if dye == a { b } else if dye == b { a } else { dye }
 }

@@ -20,3 +20,7 @@ pub table Dye | title: Str | rgb: Int {
 pub Dye is Json
 
 pub fn Dye.is_darker_than(self, other: Dye) -> Bool { Int(self) > Int(other) }
+
+pub fn Dye.swapped(self, a: Dye, b: Dye) -> Dye {
+  if self == a { b } else if self == b { a } else { self }
+}
