@@ -1,5 +1,5 @@
 import test_tabs { BrowserTab, css }
-import ../looking { egg_shows, open_with }
+import ../looking { egg_shows, open_with, saved_design }
 import ../rules/samples { design_of }
 import ../starters { Starter, divided, fill }
 
@@ -74,4 +74,18 @@ test "with no order of hers, the baths still run from light to dark after a swap
   tab = open_rose()
   tab.type("Swap Yellow", "Blue")
   expect baths_in(tab) == ["Orange", "Scarlet", "Blue", "Black"]
+}
+
+test "by keyboard, the egg doesn't change until she picks a dye, and the focus follows it" {
+  tab = open_rose()
+  tab.focus("Swap Black")
+  for _ in ["Walnut", "Wine", "Violet", "Blue"] {
+    tab.press("up")
+    expect saved_design(tab) == Starter.rose.design()
+  }
+
+  tab.press("enter")
+  expect baths_in(tab) == ["Yellow", "Orange", "Scarlet", "Blue"] and tab.is_focused("Swap Blue")
+  tab.click("Undo")
+  expect saved_design(tab) == Starter.rose.design() and tab.is_disabled("Undo")
 }
