@@ -89,3 +89,18 @@ test "by keyboard, the egg doesn't change until she picks a dye, and the focus f
   tab.click("Undo")
   expect saved_design(tab) == Starter.rose.design() and tab.is_disabled("Undo")
 }
+
+test "no key that only moves among the choices swaps a dye, or loses her place" {
+  set_time_limit(2m)
+  tab = open_rose()
+  tab.set_frame_rate(2)
+  for key in ["up", "down", "left", "right", "home", "end", "pageup", "pagedown", "w", "s"] {
+    for swap in ["Swap Yellow", "Swap Black"] {
+      tab.press_in(swap, key)
+      tab.press("down")
+      tab.press(key)
+      tab.press("escape")
+      expect saved_design(tab) == Starter.rose.design() and tab.is_focused(swap)
+    }
+  }
+}
