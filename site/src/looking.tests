@@ -1,6 +1,6 @@
 // Ways for the page tests to open the page, and to read its pictures back.
 import json
-import test_tabs { BrowserTab, TestColor, css, open_blank_tab, wait }
+import test_tabs { BrowserTab, TestColor, css, open_blank_tab, role, wait }
 import ./rules/design { Design }
 import ./rules/dye { Dye }
 
@@ -15,6 +15,11 @@ pub fn open_with(design: Design) -> BrowserTab {
 
 pub fn saved_design(tab: BrowserTab) -> Design {
   json.try_decode<Design>(tab.stored(:local, "egg") else "") else panic("no egg is saved")
+}
+
+pub fn swap_dye(tab: BrowserTab, bath: Str, other: Str) {
+  tab.click("Swap {bath}")
+  tab.click(role(:menuitem, other))
 }
 
 // `x` and `y` are shares of the picture's width and height.

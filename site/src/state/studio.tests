@@ -2,7 +2,7 @@ import json
 import random
 import test_tabs { BrowserTab, css, open_blank_tab, open_tab, role }
 import ../link { fragment_for }
-import ../looking { open_with, saved_design }
+import ../looking { open_with, saved_design, swap_dye }
 import ../rules/design { Band }
 import ../rules/dye { Dye }
 import ../rules/samples { band_of, design_of }
@@ -17,7 +17,7 @@ test "Undo and Redo outlast a reload, and take back another tab's change" {
   set_time_limit(2m)
   tab = open_with(Starter.rose.design())
   tab.click("Dyes")
-  tab.type("Swap Orange", "Green")
+  swap_dye(tab, "Orange", "Green")
   tab.click("Start")
   tab.click("Start from Winter")
   tab.reload()

@@ -11,11 +11,10 @@
 
 .name { flex: 1 }
 
-select { width: 7rem }
+.bath :global([role="menuitem"] .blot) { width: 1.25rem }
 
 @container bench (width < 32rem) {
   .bath { gap: 0.4rem }
   .badge :global(svg) { display: none }
-  select { width: 6.2rem }
   .name small { display: block }
 }

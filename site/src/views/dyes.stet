@@ -1,6 +1,7 @@
 // The dye baths that the egg needs, to put in order or to swap for other colors.
 import icons { Icon }
 import extra/sortable { Sortable }
+import widgets/menus
 import ../rules/design { Design }
 import ../rules/dye { Dye }
 import ../state/studio
@@ -15,11 +16,19 @@ fn move_bath(move: sortable.Move<Dye>) {
   studio.replace_design(Design { ..studio.design, dye_order: order })
 }
 
+fn swap_id(dye: Dye) -> HtmlName { "swap-{dye.name}" }
+
+// White has no bath, so then the focus stays where it was, unless that bath has gone.
+fn swap(bath: Dye, other: Dye) {
+  studio.replace_design(studio.pattern.swapping(bath, other))
+  Window.focus([other, bath].first_where(dye => @baths.has(dye)).map(swap_id) else "baths")
+}
+
 pub view Dyes() {
   washes = studio.pattern.steps.count(step => step == :wash)
 
   <section>
-    <h2>"Order of the baths"</h2>
+    <h2 id="baths" tabindex="-1">"Order of the baths"</h2>
     if @baths.is_empty() {
       <p class="muted">
         "This egg is all white, so it needs no dye. Give it some color under Bands."
@@ -76,16 +85,20 @@ view Bath(dye: Dye) {
     if studio.pattern.is_washed_before(dye) {
       <span class="badge warning"><Icon name={icons.droplets}/>"Wash first"</span>
     }
-    <select
-      aria-label="Swap {dye.title}"
-      value={dye}
-      on.change={studio.replace_design(studio.pattern.swapping(dye, value))}
-    >
-      for other in Dye.all {
-        <option value={other.name}>
-          if other == dye { "Swap" } else { {other.title} }
-        </option>
+    <SwapMenu dye={dye}/>
+  </div>
+}
+
+// A press in the menu would otherwise start to drag the row that it's in.
+view SwapMenu(dye: Dye) {
+  <div on.pointerdown={event.stop_propagation()}>
+    <menus.Menu id={swap_id(dye)} aria-label="Swap {dye.title}" popup_label="Swap {dye.title} for">
+      view label() { "Swap" <Icon name={icons.chevron_down}/> }
+      for other in Dye.all.filter(it => it != dye) {
+        <menus.MenuItem on.click={swap(dye, other)}>
+          <Blot rgb={other.rgb}/>{other.title}
+        </menus.MenuItem>
       }
-    </select>
+    </menus.Menu>
   </div>
 }

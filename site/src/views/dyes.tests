@@ -1,5 +1,5 @@
-import test_tabs { BrowserTab, css }
-import ../looking { egg_shows, open_with, saved_design }
+import test_tabs { BrowserTab, css, role, wait }
+import ../looking { egg_shows, open_with, saved_design, swap_dye }
 import ../rules/samples { design_of }
 import ../starters { Starter, divided, fill }
 
@@ -29,15 +29,15 @@ test "a light dye after a dark one needs a wash, and the egg comes out the same"
 
 test "swapping a dye recolors the egg, and its bath finds its own place" {
   tab = open_dyes()
-  tab.type("Swap Yellow", "Black")
+  swap_dye(tab, "Yellow", "Black")
   expect tab.texts(css(".bath strong")) == ["Blue", "Black"] and egg_shows(tab, 0.5, 0.5, :black)
 }
 
 test "two dyes that the egg has trade places, and can trade back" {
   tab = open_dyes()
-  tab.type("Swap Yellow", "Blue")
-  expect egg_shows(tab, 0.5, 0.5, :blue) and tab.value("Swap Yellow") == "yellow"
-  tab.type("Swap Yellow", "Blue")
+  swap_dye(tab, "Yellow", "Blue")
+  expect egg_shows(tab, 0.5, 0.5, :blue) and tab.texts("Swap Yellow") == ["Swap"]
+  swap_dye(tab, "Yellow", "Blue")
   expect egg_shows(tab, 0.5, 0.5, :yellow)
 }
 
@@ -64,15 +64,15 @@ fn baths_in(tab: BrowserTab) -> List<Text> { tab.texts(css(".bath strong, .bath 
 test "once she has ordered the baths, a new dye takes the old one's place" {
   tab = open_rose()
   tab.drag("Move Black", "Move Yellow")
-  tab.type("Swap Black", "Walnut")
+  swap_dye(tab, "Black", "Walnut")
   expect baths_in(tab) == ["Walnut", "Yellow", "Wash first", "Orange", "Scarlet"]
-  tab.type("Swap Yellow", "Blue")
+  swap_dye(tab, "Yellow", "Blue")
   expect baths_in(tab) == ["Walnut", "Blue", "Wash first", "Orange", "Wash first", "Scarlet"]
 }
 
 test "with no order of hers, the baths still run from light to dark after a swap" {
   tab = open_rose()
-  tab.type("Swap Yellow", "Blue")
+  swap_dye(tab, "Yellow", "Blue")
   expect baths_in(tab) == ["Orange", "Scarlet", "Blue", "Black"]
 }
 
@@ -103,4 +103,55 @@ test "no key that only moves among the choices swaps a dye, or loses her place" 
       expect saved_design(tab) == Starter.rose.design() and tab.is_focused(swap)
     }
   }
+}
+
+test "whichever dye she picks, it's one step, and the focus goes to its bath if it has one" {
+  set_time_limit(2m)
+  tab = open_rose()
+  tab.set_frame_rate(2)
+  for other in Dye.all.filter(it => it != :orange) {
+    swap_dye(tab, "Orange", other.title)
+
+    // The white lines turn orange, so that bath stays.
+    expect tab.is_focused("Swap {if other == :white { "Orange" } else { other.title }}")
+    tab.press("ctrl+z")
+    expect saved_design(tab) == Starter.rose.design() and tab.is_disabled("Undo")
+  }
+}
+
+test "if a swap for white takes the bath away, the focus goes to the heading" {
+  tab = open_dyes()
+  tab.click("Lines: Green")
+  swap_dye(tab, "Yellow", "White")
+  expect baths_in(tab) == ["Green", "Blue"] and tab.is_focused(css("#baths"))
+}
+
+// The menu lies inside a row that can be dragged.
+test "a press that slips or lingers on a choice picks it, and moves no bath" {
+  tab = open_rose()
+  tab.click("Swap Yellow")
+  choice = role(:menuitem, "Green")
+  if each(false, true) {
+    tab.finger_down(choice, 20.0, 10.0)
+    wait(450ms)
+    tab.finger_up()
+  } else {
+    tab.point_at(choice, 20.0, 10.0)
+    tab.pointer_down()
+    tab.point_at(choice, 60.0, 14.0)
+    tab.pointer_up()
+  }
+
+  expect baths_in(tab) == ["Orange", "Green", "Scarlet", "Black"]
+  expect saved_design(tab).dye_order == []
+}
+
+test "a press outside the menu closes it, and swaps nothing" {
+  tab = open_rose()
+  tab.click("Swap Black")
+  expect tab.count(role(:menu)) == 1
+  tab.point_at(css(".floating-backdrop"), 20.0, 200.0)
+  tab.pointer_down()
+  tab.pointer_up()
+  expect tab.count(role(:menu)) == 0 and tab.is_disabled("Undo")
 }
