@@ -30,7 +30,11 @@ var is_sliding = false
 task tell_of_unreadable_egg {
   run while @saved.is_unreadable
 
-  toasts.show("Your saved egg couldn't be read, so this is Rose star.", kind: :error, duration: 0s)
+  toasts.show(
+    "Your saved egg couldn't be read, so the page started over.",
+    kind: :error,
+    duration: 0s,
+  )
 }
 
 pub fn replace_design(take next: Design) {
