@@ -118,3 +118,30 @@ test "a ribbon shows something of a running line just if it's four lines tall" (
     }
   }
 }
+
+// This measures the field itself, and doesn't read the Room.
+test "no form is kept in a field that's too low or too narrow for it, but a stripe in a ribbon" {
+  set_time_limit(2m)
+  cut = each(Cut.ribbon, Cut.panels, Cut.triangles, Cut.diamonds)
+  egg = each(Egg.quail, Egg.hen)
+  var too_fine = Set<Motif>()
+  for motif in Motif.all {
+    for (height, repeats) in [(2, 2), (5, 4), (16, 12), (48, 24), (48, 48)] {
+      belt = Band { ..band_of(height, motif), cut, repeats, second: fill_of(motif) }
+      for tool in Tool.all {
+        for placed in lay_out(Design { ..belted(belt), egg, tool })[1].fields {
+          (field, form) = (placed.field, placed.fit.drawn)
+          needs = F64(form.needs) * to_millimeters(tool.line_width)
+          widest = List
+              .filled_by(9, at => field.width_at(field.top + field.height() * F64(at) / 8.0))
+              .max()
+            else panic("nine were measured")
+          is_wide = widest >= needs or (form == :stripe and cut == :ribbon)
+          if not is_wide or field.height() < needs { too_fine.add(form) }
+        }
+      }
+    }
+  }
+
+  expect too_fine == Set()
+}

@@ -57,6 +57,12 @@ pub data Room { usual: Microns, wave: Microns, stripe: Microns }
 pub fn Room.even(size: Microns) -> Room { Room { usual: size, wave: size, stripe: size } }
 
 pub fn Room.for_form(self, form: Motif) -> Microns {
+  // A Fit's claims go by this too, so they'd follow it into a mistake. No other form may borrow
+  // either of the two measures.
+  claim if form != :wave and form != :stripe { result == @usual }
+  claim if form == :wave { result == @wave }
+  claim if form == :stripe { result == @stripe }
+
   match form {
     :wave => @wave
     :stripe => @stripe

@@ -84,3 +84,9 @@ test "a heavy tool is too wide for six of Rose star's motifs, and for its two ye
     "Band 6: the ground in the ribbon is narrower than your tool.",
   ]
 }
+
+test "crowded teeth are judged by their width, however tall their ribbon" {
+  design = capped(20, ribbon(16, fill(:teeth, :black, :scarlet, :yellow), repeats: 48))
+  expect open_with(Design { ..design, tool: :medium }).texts(css(".too-fine li"))
+    == ["Band 2: Wolf's teeth needs 4.2 mm and has 1.8, so it becomes Bar."]
+}
