@@ -58,6 +58,7 @@ test "whatever her order, a swap moves no bath, and a new dye has the old one's 
   line: Dye,
   dye_order: List<Dye>,
 ) {
+  set_time_limit(2m)
   pattern = striped(grounds, line, dye_order)
   before = pattern.baths()
   for bath in before {

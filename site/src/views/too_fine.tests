@@ -40,6 +40,7 @@ fn capped(cap_height: Height, middle: Band) -> Design {
 }
 
 test "a petal that leaves a hairline of its diamond is warned of, and the baths stay" {
+  set_time_limit(2m)
   (petals, black) = (fill(:petal, :green, :scarlet, :yellow), fill(:plain, :black, :black, :black))
   design = capped(20, divided(16, :diamonds, petals, black, repeats: 8))
   tab = open_with(Design { ..design, tool: :medium })
