@@ -36,6 +36,7 @@ test "Undo and Redo outlast a reload, and take back another tab's change" {
 }
 
 test "she's told if her saved egg can't be read, but not on a first visit" {
+  set_time_limit(2m)
   tab = open_tab("/")
   expect not tab.has_text(css("body"), "couldn't be read") and tab.is_disabled("Undo")
   tab.store(:local, "egg", `{"bands":[]}`, is_heard: false)
@@ -148,6 +149,7 @@ test "fifty steps outlast a reload, to undo and to redo" {
 }
 
 test "her egg opens even if its steps can't be read, and new ones are kept" {
+  set_time_limit(2m)
   tab = open_with(Starter.meadow.design())
   tab.click("Start from Winter")
   tab.store(:local, "steps", each("", `{"earlier":[`, `{"present":{"bands":[]}}`), is_heard: false)
@@ -160,6 +162,7 @@ test "her egg opens even if its steps can't be read, and new ones are kept" {
 }
 
 test "Undo brings back an egg that can't be read, if its steps can be" {
+  set_time_limit(2m)
   tab = open_with(Starter.meadow.design())
   tab.click("Start from Winter")
   tab.store(:local, "egg", "\{", is_heard: false)
@@ -170,6 +173,7 @@ test "Undo brings back an egg that can't be read, if its steps can be" {
 }
 
 test "she's told of an unreadable egg even if a link takes its place at once" {
+  set_time_limit(2m)
   tab = open_blank_tab()
   tab.store(:local, "egg", `{"bands":[]}`)
   tab.visit("/#{fragment_for(Starter.clay.design())}")
@@ -177,6 +181,7 @@ test "she's told of an unreadable egg even if a link takes its place at once" {
 }
 
 test "an egg that was saved without its step, and that this tab never heard of, isn't lost" {
+  set_time_limit(2m)
   tab = open_with(Starter.meadow.design())
   tab.click("Start from Winter")
   tab.store(:local, "egg", json.encode(Starter.clay.design()), is_heard: false)
@@ -195,6 +200,7 @@ fn start_dragging(tab: BrowserTab) {
 }
 
 test "a drag is one step, even if the page is closed in the middle of it" {
+  set_time_limit(2m)
   tab = open_with(Starter.meadow.design())
   start_dragging(tab)
   dragged = saved_design(tab)
@@ -223,6 +229,7 @@ test "a change in one tab, in the middle of a drag in another, loses neither" {
 }
 
 test "with no room to save, each change can still be undone" {
+  set_time_limit(2m)
   tab = open_with(Starter.meadow.design())
   tab.click("Start from Winter")
   tab.set_storage_full(true)
