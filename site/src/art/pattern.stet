@@ -1,10 +1,10 @@
 // A design, worked out in full: its layout, the map of its shell, its regions and its steps.
 import math
-import ../rules/baths { has_no_repeats, keeps_order, order_after_swap, runs_light_to_dark }
+import ../rules/order { has_no_repeats, keeps_order, order_after_swap, runs_light_to_dark }
 import ../rules/design { BandId, Design, Part, Slot, most_bands }
 import ../rules/dye { Dye }
 import ../rules/layout { Ring, lay_out }
-import ../rules/plan { dips, is_needed_wash, plan, source_of, waxings }
+import ../rules/plan { dyes_in, is_needed_wash, plan, source_of, waxings }
 import ../rules/shell { Spot, Step, spot_after }
 import ./painter { paint }
 import ./scan { row_from }
@@ -67,10 +67,10 @@ pub type Pattern {
   }
   claim @steps.last() == :melt
   // The baths are for colors that show, and come once each, in her order.
-  claim every dye in dips(@steps) { @regions.any(region => region.color == dye) }
-  claim has_no_repeats(dips(@steps))
-  claim keeps_order(dips(@steps), @design.dye_order)
-  claim if @design.dye_order.is_empty() { runs_light_to_dark(dips(@steps)) }
+  claim every dye in dyes_in(@steps) { @regions.any(region => region.color == dye) }
+  claim has_no_repeats(dyes_in(@steps))
+  claim keeps_order(dyes_in(@steps), @design.dye_order)
+  claim if @design.dye_order.is_empty() { runs_light_to_dark(dyes_in(@steps)) }
   claim every at in 0..@steps.size {
     if @steps[at] == :wash { is_needed_wash(@steps, at) }
   }
@@ -174,8 +174,8 @@ fn areas_of(map: Surface, design: Design) -> List<F64> {
   areas
 }
 
-pub fn Pattern.baths(self) -> List<Dye> {
-  claim result == dips(@steps)
+pub fn Pattern.dyes(self) -> List<Dye> {
+  claim result == dyes_in(@steps)
 
   @steps.filter_map(step => if step is :dip(dye) { some(dye) } else { none })
 }
@@ -184,9 +184,9 @@ pub fn Pattern.baths(self) -> List<Dye> {
 pub fn Pattern.swapping(self, bath: Dye, other: Dye) -> Design {
   var next = copy @design
   next.swap_dyes(bath, other)
-  is_new_bath = other != :white and not @baths().has(other)
+  is_new_bath = other != :white and not @dyes().has(other)
   if is_new_bath and not next.dye_order.is_empty() {
-    next.dye_order = order_after_swap(@baths(), next.dye_order, bath, other)
+    next.dye_order = order_after_swap(@dyes(), next.dye_order, bath, other)
   }
 
   next

@@ -14,8 +14,8 @@ test "an egg that's one plain band is one region" {
 
 test "a color that's lost with a motif's detail gets no bath" {
   design = belted(band_of(4, :star))
-  expect Pattern(design, 600).baths() == [:yellow, :scarlet, :black]
-  expect Pattern(Design { ..design, tool: :medium }, 600).baths() == [:scarlet, :black]
+  expect Pattern(design, 600).dyes() == [:yellow, :scarlet, :black]
+  expect Pattern(Design { ..design, tool: :medium }, 600).dyes() == [:scarlet, :black]
 }
 
 // A hen's egg has 7,179 square millimeters of shell.
@@ -41,7 +41,7 @@ test "every point of any egg is waxed once, and ends with its color" (
 test "only a bath that follows a darker one is marked as needing a wash" {
   design = Design { ..belted(band_of(8, :ring)), dye_order: [:scarlet, :yellow, :black] }
   pattern = Pattern(design, 400)
-  expect pattern.baths().map(dye => (dye, pattern.is_washed_before(dye)))
+  expect pattern.dyes().map(dye => (dye, pattern.is_washed_before(dye)))
     == [(:scarlet, false), (:yellow, true), (:black, false)]
 }
 
@@ -60,10 +60,10 @@ test "whatever her order, a swap moves no bath, and a new dye has the old one's 
 ) {
   set_time_limit(2m)
   pattern = striped(grounds, line, dye_order)
-  before = pattern.baths()
+  before = pattern.dyes()
   for bath in before {
     for other in Dye.all.filter(it => it != :white) {
-      after = Pattern(pattern.swapping(bath, other), 120).baths()
+      after = Pattern(pattern.swapping(bath, other), 120).dyes()
       replaced = before.map(dye => if dye == bath { other } else { dye })
       if before.has(other) {
         expect after == before

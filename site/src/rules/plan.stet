@@ -1,6 +1,6 @@
 // Works out the order of waxing and dyeing. An egg is given as the color of each of its regions,
 // and a region is known by its place in that list.
-import ./baths { are_baths_for, baths_for, keeps_order, runs_light_to_dark }
+import ./order { is_order_of, order_for, keeps_order, runs_light_to_dark }
 import ./dye { Dye }
 import ./shell { Spot, Step, spot_after }
 
@@ -12,7 +12,7 @@ pub spec fn source_of(color: Dye) -> Step {
 pub spec fn waxings(steps: [Step], region: Int) -> Int { steps.count(step => step.waxes(region)) }
 
 // The dyes that the egg is dipped in, from first to last.
-pub spec fn dips(steps: [Step]) -> [Dye] {
+pub spec fn dyes_in(steps: [Step]) -> [Dye] {
   steps.flat_map(step => if step is :dip(dye) { [dye] } else { [] })
 }
 
@@ -52,18 +52,18 @@ pub fn plan(colors: [Dye], preferred: [Dye]) -> List<Step> {
   }
 
   // Each dye has one bath. They come in her order, or from light to dark if she has given none.
-  claim are_baths_for(dips(result), colors)
-  claim keeps_order(dips(result), preferred)
-  claim if preferred.is_empty() { runs_light_to_dark(dips(result)) }
+  claim is_order_of(dyes_in(result), colors)
+  claim keeps_order(dyes_in(result), preferred)
+  claim if preferred.is_empty() { runs_light_to_dark(dyes_in(result)) }
 
   var steps = List<Step>()
   add(edit steps, :pencil)
   if colors.has(:white) { add(edit steps, :wax(regions_of(:white, colors))) }
 
-  baths = baths_for(colors, preferred)
+  baths = order_for(colors, preferred)
   var open_color = Dye.white
   for done, dye in baths {
-    invariant dips(steps) == baths[..done]
+    invariant dyes_in(steps) == baths[..done]
     invariant if done == 0 {
       open_color == :white
     } else {
@@ -98,7 +98,8 @@ pub fn plan(colors: [Dye], preferred: [Dye]) -> List<Step> {
 // The claims spare the prover from unfolding `spot_after` in the middle of `plan`.
 fn add(edit steps: List<Step>, take step: Step) {
   claim steps == old steps + [step]
-  claim dips(steps) == if step is :dip(dye) { dips(old steps) + [dye] } else { dips(old steps) }
+  claim dyes_in(steps)
+    == if step is :dip(dye) { dyes_in(old steps) + [dye] } else { dyes_in(old steps) }
   claim every region: Int {
     spot_after(steps, region) == spot_after(old steps, region).after(step, region)
   }

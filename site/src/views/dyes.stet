@@ -8,10 +8,10 @@ import ../state/studio
 import ../wording { percent }
 import ./pickers { Blot, DyePicker }
 
-live baths = studio.pattern.baths()
+live dyes = studio.pattern.dyes()
 
 fn move_bath(move: sortable.Move<Dye>) {
-  var order = copy @baths
+  var order = copy @dyes
   move.apply(edit order, dye => dye)
   studio.replace_design(Design { ..studio.design, dye_order: order })
 }
@@ -21,7 +21,7 @@ fn swap_id(dye: Dye) -> HtmlName { "swap-{dye.name}" }
 // White has no bath, so then the focus stays where it was, unless that bath has gone.
 fn swap(bath: Dye, other: Dye) {
   studio.replace_design(studio.pattern.swapping(bath, other))
-  Window.focus([other, bath].first_where(dye => @baths.has(dye)).map(swap_id) else "baths")
+  Window.focus([other, bath].first_where(dye => @dyes.has(dye)).map(swap_id) else "baths")
 }
 
 pub view Dyes() {
@@ -29,7 +29,7 @@ pub view Dyes() {
 
   <section>
     <h2 id="baths" tabindex="-1">"Order of the baths"</h2>
-    if @baths.is_empty() {
+    if @dyes.is_empty() {
       <p class="muted">
         "This egg is all white, so it needs no dye. Give it some color under Bands."
       </p>
@@ -39,7 +39,7 @@ pub view Dyes() {
       </p>
       <Sortable
         class="baths"
-        items={@baths}
+        items={@dyes}
         id={dye => dye}
         name={dye => dye.title}
         label="Dye baths"

@@ -19,7 +19,7 @@ pub view Guide() {
         <h2>"How to make this egg"</h2>
         <p class="needs">
           "{design.egg.title} egg · {design.tool.title} tool, {to_millimeters(design.tool.line_width)} mm · "
-          {studio.pattern.baths().size.with_noun("bath", "baths")}
+          {studio.pattern.dyes().size.with_noun("bath", "baths")}
         </p>
       </hgroup>
       <button class="screen-only" on.click={Window.print()}>

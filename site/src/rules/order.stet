@@ -8,7 +8,7 @@ pub spec fn has_no_repeats(dyes: [Dye]) -> Bool {
 }
 
 // There's one bath for each of `colors` but white, and no other.
-pub spec fn are_baths_for(baths: [Dye], colors: [Dye]) -> Bool {
+pub spec fn is_order_of(baths: [Dye], colors: [Dye]) -> Bool {
   has_no_repeats(baths) and every dye: Dye { baths.has(dye) == (dye != :white and colors.has(dye)) }
 }
 
@@ -34,8 +34,8 @@ pub spec fn runs_light_to_dark(baths: [Dye]) -> Bool {
 // `preferred` is the order that the decorator has asked for. It may name dyes that the egg no
 // longer has, and leave out ones that she has added since. Each of those goes before the first
 // darker dye.
-pub fn baths_for(colors: [Dye], preferred: [Dye]) -> List<Dye> {
-  claim are_baths_for(result, colors)
+pub fn order_for(colors: [Dye], preferred: [Dye]) -> List<Dye> {
+  claim is_order_of(result, colors)
   claim keeps_order(result, preferred)
   claim if preferred.is_empty() { runs_light_to_dark(result) }
 
