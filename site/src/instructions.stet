@@ -1,15 +1,18 @@
 // The words of the guide, for each step of a pattern.
 import ./art/figures { has_part }
 import ./art/pattern { Pattern, Place }
+import ./rules/covering { bath_strips }
 import ./rules/design { Part }
 import ./rules/dye { Dye }
 import ./rules/layout { Ring }
 import ./rules/motif { Motif }
+import ./rules/shell { bare_after }
 import ./wording { bands_named, fields_named, listed }
 
 pub data Instruction { title: Text, advice: Text, items: List<Text> = [] }
 
 pub fn instruction_for(pattern: Pattern, step: Int) -> Instruction {
+  bare = bare_after(pattern.steps[..step])
   match pattern.steps[step] {
     :pencil => Instruction {
       title: "Pencil the guidelines",
@@ -17,14 +20,8 @@ pub fn instruction_for(pattern: Pattern, step: Int) -> Instruction {
       items: guidelines(pattern),
     }
     :wax(regions) => waxing(pattern, regions, step == pattern.last_step() - 1)
-    :wash => Instruction {
-      title: "Wash back to white",
-      advice: "The next dye is too light to cover this one. Wash the bare shell in cool, soapy water.",
-    }
-    :dip(dye) => Instruction {
-      title: "Dip in {name_of(dye)}",
-      advice: "Leave it until the color is even, and pat it dry.",
-    }
+    :wash => washing(pattern.steps[step + 1].dye() else panic("a dye follows each wash"), bare)
+    :dip(dye) => dipping(dye, bare)
     :melt => Instruction {
       title: "Melt off the wax",
       advice: "Warm the egg beside a flame, a little at a time, and wipe it clean.",
@@ -47,6 +44,22 @@ fn spacing(ring: Ring) -> Text {
     :panels => "{2 * ring.repeats} panels"
     :triangles => "{ring.repeats} triangles up and {ring.repeats} down"
     :diamonds => "{ring.repeats} diamonds"
+  }
+}
+
+fn washing(next: Dye, bare: Dye) -> Instruction {
+  reason = "{next.title} over {name_of(bare)} would turn muddy."
+  Instruction {
+    title: "Wash back to white",
+    advice: "{reason} Wash the bare shell in cool, soapy water.",
+  }
+}
+
+fn dipping(dye: Dye, bare: Dye) -> Instruction {
+  stripping = if bath_strips(dye, bare) { "This bath strips the {name_of(bare)}. " } else { "" }
+  Instruction {
+    title: "Dip in {name_of(dye)}",
+    advice: "{stripping}Leave it until the color is even, and pat it dry.",
   }
 }
 

@@ -95,6 +95,7 @@ test "the guide gives each band's count, and tells the diamonds' two fills apart
     ],
     ["Dip in scarlet"],
     ["Wax what stays scarlet", "Bands 2 and 3: the stars' accent points"],
+    ["Wash back to white"],
     ["Dip in blue"],
     [
       "Wax what stays blue",
@@ -165,7 +166,22 @@ test "the guide names the form that's drawn, and passes over a motif that's left
   expect guide[3] == ["Wax what stays yellow", "Band 2: the stars' accent points"]
   expect guide[5]
     == ["Wax what stays scarlet", "Band 2: the stars' main points in the first panels"]
-  expect guide[7] == ["Wax what stays blue", "Band 2: the stars' main points in the second panels"]
+  expect guide[8] == ["Wax what stays blue", "Band 2: the stars' main points in the second panels"]
+}
+
+test "a wash says what would turn muddy, and a bath of orange what it strips" {
+  bands = [Dye.sky, :orange, :green].map(dye => ribbon(5, fill(:plain, dye, dye, dye)))
+  (wash, dip) = (
+    "Wash the bare shell in cool, soapy water.",
+    "Leave it until the color is even, and pat it dry.",
+  )
+  pattern = Pattern(Design { ..design_of(bands), dye_order: [:sky, :orange, :green] }, 200)
+  expect [2, 4, 6, 7].map(step => instruction_for(pattern, step).advice) == [
+    dip,
+    "This bath strips the sky blue. {dip}",
+    "Green over orange would turn muddy. {wash}",
+    dip,
+  ]
 }
 
 test "only the last waxing is said to cover all that's still bare" {

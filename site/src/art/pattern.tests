@@ -38,7 +38,7 @@ test "every point of any egg is waxed once, and ends with its color" (
   }
 }
 
-test "only a bath that follows a darker one is marked as needing a wash" {
+test "only a bath that can't cover the one before is marked as needing a wash" {
   design = Design { ..belted(band_of(8, :ring)), dye_order: [:scarlet, :yellow, :black] }
   pattern = Pattern(design, 400)
   expect pattern.dyes().map(dye => (dye, pattern.is_washed_before(dye)))

@@ -1,8 +1,9 @@
 // Works out the order of waxing and dyeing. An egg is given as the color of each of its regions,
 // and a region is known by its place in that list.
 import ./order { is_order_of, order_for, keeps_order, runs_light_to_dark }
+import ./covering { bath_covers }
 import ./dye { Dye }
-import ./shell { Spot, Step, spot_after }
+import ./shell { Spot, Step, bare_after, spot_after }
 
 // The step that leaves the open shell this color. White is there from the start.
 pub spec fn source_of(color: Dye) -> Step {
@@ -17,10 +18,9 @@ pub spec fn dyes_in(steps: [Step]) -> [Dye] {
 }
 
 pub spec fn is_needed_wash(steps: [Step], at: Int) -> Bool {
-  2 <= at < steps.size - 1
-    and steps[at - 2] is :dip(last)
+  0 <= at < steps.size - 1
     and steps[at + 1] is :dip(next)
-    and last.is_darker_than(next)
+    and not bath_covers(next, bare_after(steps[..at]))
 }
 
 pub fn plan(colors: [Dye], preferred: [Dye]) -> List<Step> {
@@ -46,7 +46,7 @@ pub fn plan(colors: [Dye], preferred: [Dye]) -> List<Step> {
     if step is :dip(dye) { colors.has(dye) }
   }
 
-  // She washes the egg only between a bath and a lighter one.
+  // She washes the egg only before a dye that can't cover the bare shell.
   claim every at in 0..result.size {
     if result[at] == :wash { is_needed_wash(result, at) }
   }
@@ -64,14 +64,7 @@ pub fn plan(colors: [Dye], preferred: [Dye]) -> List<Step> {
   var open_color = Dye.white
   for done, dye in baths {
     invariant dyes_in(steps) == baths[..done]
-    invariant if done == 0 {
-      open_color == :white
-    } else {
-      open_color == baths[done - 1]
-        and steps.size >= 2
-        and steps[steps.size - 2] == :dip(open_color)
-    }
-
+    invariant open_color == bare_after(steps)
     invariant every at in 0..steps.size {
       if steps[at] == :wash { is_needed_wash(steps, at) }
     }
@@ -85,7 +78,7 @@ pub fn plan(colors: [Dye], preferred: [Dye]) -> List<Step> {
       }
     }
 
-    if not dye.is_darker_than(open_color) { add(edit steps, :wash) }
+    if not bath_covers(dye, open_color) { add(edit steps, :wash) }
     add(edit steps, :dip(dye))
     add(edit steps, :wax(regions_of(dye, colors)))
     open_color = dye

@@ -8,6 +8,11 @@ test "the shell is washed before a dye that's lighter than the last" {
     == [:pencil, :dip(:blue), :wax([1]), :wash, :dip(:yellow), :wax([0]), :melt]
 }
 
-test "light to dark needs no wash" (colors: List<Dye>) { expect not plan(colors, []).has(:wash) }
+test "it's washed before a darker dye that can't cover, but not before orange on green" {
+  expect plan([:orange, :green], [:orange, :green])
+    == [:pencil, :dip(:orange), :wax([0]), :wash, :dip(:green), :wax([1]), :melt]
+  expect plan([:orange, :green], [:green, :orange])
+    == [:pencil, :dip(:green), :wax([1]), :dip(:orange), :wax([0]), :melt]
+}
 
 expect plan([:white], [:black]) == [:pencil, :wax([0]), :melt]

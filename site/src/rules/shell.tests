@@ -10,3 +10,12 @@ test "a light dye over a dark one makes mud, unless the shell is washed between 
 }
 
 expect spot_after([:dip(:green), :wax([0]), :melt], 0) == Spot { color: :green }
+
+test "a darker dye makes mud too if it can't cover, and a later wash doesn't excuse it" {
+  expect spot_after([:dip(:orange), :dip(:green)], 0).is_muddy
+  expect spot_after([:dip(:orange), :dip(:green), :wash, :dip(:black)], 0).is_muddy
+}
+
+expect spot_after([:dip(:green), :dip(:orange)], 0) == Spot { color: :orange }
+expect bare_after([:pencil, :dip(:green), :wax([0])]) == :green
+expect bare_after([:pencil, :dip(:green), :wax([0]), :wash]) == :white

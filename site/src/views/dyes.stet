@@ -35,7 +35,7 @@ pub view Dyes() {
       </p>
     } else {
       <p class="muted">
-        "Each dye covers the lighter ones before it. Drag them into the order you like."
+        "Dyes are see-through, so each covers only some colors. Drag them into the order you like."
       </p>
       <Sortable
         class="baths"
@@ -51,7 +51,7 @@ pub view Dyes() {
     if washes > 0 {
       <aside class="note">
         <span>
-          "A light dye can't cover a dark one, so this order needs {washes.with_noun("wash", "washes")}."
+          "Not every dye can cover the one before it, so this order needs {washes.with_noun("wash", "washes")}."
         </span>
         <button
           class="small"

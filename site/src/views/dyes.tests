@@ -5,39 +5,39 @@ import ../starters { Starter, divided, fill }
 
 with test_tabs
 
-// Half of the egg is yellow and half is blue, but for four white lines that take 2% of it.
+// Half of the egg is yellow and half is walnut, but for four white lines that take 2% of it.
 fn open_dyes() -> BrowserTab {
-  (yellow, blue) = (fill(:plain, :yellow, :pink, :pink), fill(:plain, :blue, :pink, :pink))
-  tab = open_with(design_of([divided(10, :panels, yellow, blue, repeats: 2)]))
+  (yellow, walnut) = (fill(:plain, :yellow, :pink, :pink), fill(:plain, :walnut, :pink, :pink))
+  tab = open_with(design_of([divided(10, :panels, yellow, walnut, repeats: 2)]))
   tab.click("Dyes")
   tab
 }
 
 test "only the colors that show get a bath, from light to dark" {
-  expect open_dyes().texts(css(".bath .name")) == ["Yellow 49% of the egg", "Blue 49% of the egg"]
+  expect open_dyes().texts(css(".bath .name")) == ["Yellow 49% of the egg", "Walnut 49% of the egg"]
 }
 
 test "a light dye after a dark one needs a wash, and the egg comes out the same" {
   tab = open_dyes()
-  tab.drag("Move Yellow", "Move Blue")
-  expect tab.texts(css(".bath strong, .bath .badge")) == ["Blue", "Yellow", "Wash first"]
+  tab.drag("Move Yellow", "Move Walnut")
+  expect tab.texts(css(".bath strong, .bath .badge")) == ["Walnut", "Yellow", "Wash first"]
   expect tab.has_text(css(".note"), "needs 1 wash.") and egg_shows(tab, 0.5, 0.5, :yellow)
   tab.click("Sort from light to dark")
-  expect tab.texts(css(".bath strong, .bath .badge")) == ["Yellow", "Blue"]
+  expect tab.texts(css(".bath strong, .bath .badge")) == ["Yellow", "Walnut"]
   expect tab.count(css(".note")) == 0
 }
 
 test "swapping a dye recolors the egg, and its bath finds its own place" {
   tab = open_dyes()
   swap_dye(tab, "Yellow", "Black")
-  expect tab.texts(css(".bath strong")) == ["Blue", "Black"] and egg_shows(tab, 0.5, 0.5, :black)
+  expect tab.texts(css(".bath strong")) == ["Walnut", "Black"] and egg_shows(tab, 0.5, 0.5, :black)
 }
 
 test "two dyes that the egg has trade places, and can trade back" {
   tab = open_dyes()
-  swap_dye(tab, "Yellow", "Blue")
-  expect egg_shows(tab, 0.5, 0.5, :blue) and tab.texts("Swap Yellow") == ["Swap"]
-  swap_dye(tab, "Yellow", "Blue")
+  swap_dye(tab, "Yellow", "Walnut")
+  expect egg_shows(tab, 0.5, 0.5, :walnut) and tab.texts("Swap Yellow") == ["Swap"]
+  swap_dye(tab, "Yellow", "Walnut")
   expect egg_shows(tab, 0.5, 0.5, :yellow)
 }
 
@@ -73,7 +73,7 @@ test "once she has ordered the baths, a new dye takes the old one's place" {
 test "with no order of hers, the baths still run from light to dark after a swap" {
   tab = open_rose()
   swap_dye(tab, "Yellow", "Blue")
-  expect baths_in(tab) == ["Orange", "Scarlet", "Blue", "Black"]
+  expect baths_in(tab) == ["Orange", "Scarlet", "Blue", "Wash first", "Black"]
 }
 
 test "by keyboard, the egg doesn't change until she picks a dye, and the focus follows it" {
@@ -85,7 +85,8 @@ test "by keyboard, the egg doesn't change until she picks a dye, and the focus f
   }
 
   tab.press("enter")
-  expect baths_in(tab) == ["Yellow", "Orange", "Scarlet", "Blue"] and tab.is_focused("Swap Blue")
+  expect baths_in(tab) == ["Yellow", "Orange", "Scarlet", "Blue", "Wash first"]
+  expect tab.is_focused("Swap Blue")
   tab.click("Undo")
   expect saved_design(tab) == Starter.rose.design() and tab.is_disabled("Undo")
 }
@@ -123,7 +124,7 @@ test "if a swap for white takes the bath away, the focus goes to the heading" {
   tab = open_dyes()
   tab.click("Lines: Green")
   swap_dye(tab, "Yellow", "White")
-  expect baths_in(tab) == ["Green", "Blue"] and tab.is_focused(css("#baths"))
+  expect baths_in(tab) == ["Green", "Walnut"] and tab.is_focused(css("#baths"))
 }
 
 // The menu lies inside a row that can be dragged.
@@ -142,7 +143,7 @@ test "a press that slips or lingers on a choice picks it, and moves no bath" {
     tab.pointer_up()
   }
 
-  expect baths_in(tab) == ["Orange", "Green", "Scarlet", "Black"]
+  expect baths_in(tab) == ["Orange", "Green", "Wash first", "Scarlet", "Wash first", "Black"]
   expect saved_design(tab).dye_order == []
 }
 

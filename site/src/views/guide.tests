@@ -8,11 +8,11 @@ import ../starters { divided, fill, ribbon }
 
 with test_tabs
 
-// The front is yellow, and the sides are blue.
+// The front is yellow, and the sides are wine.
 fn open_guide(dye_order: List<Dye>) -> BrowserTab {
-  (yellow, blue) = (fill(:plain, :yellow, :pink, :pink), fill(:plain, :blue, :pink, :pink))
+  (yellow, wine) = (fill(:plain, :yellow, :pink, :pink), fill(:plain, :wine, :pink, :pink))
   tab = open_with(Design {
-    ..design_of([divided(10, :panels, yellow, blue, repeats: 2)]),
+    ..design_of([divided(10, :panels, yellow, wine, repeats: 2)]),
     dye_order,
   })
 
@@ -26,9 +26,9 @@ fn shows(tab: BrowserTab, step: Int, side: Str, rgb: Int) -> Bool {
 
 test "each step's pictures show the front and the side as they are by then" {
   tab = open_guide([])
-  (white, yellow, blue) = (Dye.white.rgb, Dye.yellow.rgb, Dye.blue.rgb)
+  (white, yellow, wine) = (Dye.white.rgb, Dye.yellow.rgb, Dye.wine.rgb)
   fronts = [white, white, yellow, 0x1d1209, under_wax(:yellow), under_wax(:yellow), yellow]
-  sides = [white, white, yellow, yellow, blue, 0xffe2a0, blue]
+  sides = [white, white, yellow, yellow, wine, 0xffe2a0, wine]
   expect tab.count(css(".step")) == 7
   for step in 1..=7 {
     expect shows(tab, step, "front", fronts[step - 1]) and shows(tab, step, "side", sides[step - 1])
@@ -39,8 +39,8 @@ test "each step's pictures show the front and the side as they are by then" {
 
 // The cap is the last 8 mm of the shell, and is all that's waxed in step 4.
 test "what's waxed round the blunt end is in one of its step's pictures" {
-  (blue, yellow) = (fill(:plain, :blue, :pink, :pink), fill(:plain, :yellow, :pink, :pink))
-  tab = open_with(design_of([ribbon(45, blue), ribbon(5, yellow)]))
+  (wine, yellow) = (fill(:plain, :wine, :pink, :pink), fill(:plain, :yellow, :pink, :pink))
+  tab = open_with(design_of([ribbon(45, wine), ribbon(5, yellow)]))
   tab.click("Guide")
   var shows_wax = false
   for number in 1..=tab.count(css(".step:nth-child(4) canvas")) {
@@ -55,18 +55,18 @@ test "what's waxed round the blunt end is in one of its step's pictures" {
 }
 
 test "the guide follows her order of dyes" {
-  tab = open_guide([:blue, :yellow])
+  tab = open_guide([:wine, :yellow])
   expect tab.texts(css(".step h3")) == [
     "1 Pencil the guidelines",
     "2 Wax what stays white",
-    "3 Dip in blue",
-    "4 Wax what stays blue",
+    "3 Dip in wine",
+    "4 Wax what stays wine",
     "5 Wash back to white",
     "6 Dip in yellow",
     "7 Wax what stays yellow",
     "8 Melt off the wax",
   ]
-  expect shows(tab, 5, "front", Dye.white.rgb) and shows(tab, 5, "side", under_wax(:blue))
+  expect shows(tab, 5, "front", Dye.white.rgb) and shows(tab, 5, "side", under_wax(:wine))
 }
 
 test "the guide follows an undo while it's open" {
@@ -74,9 +74,9 @@ test "the guide follows an undo while it's open" {
   tab.click("Start")
   tab.click("Start from Highland")
   tab.click("Guide")
-  expect tab.count(css(".step")) == 13
+  expect tab.count(css(".step")) == 15
   tab.click("Undo")
-  expect tab.count(css(".step")) == 7 and shows(tab, 7, "side", Dye.blue.rgb)
+  expect tab.count(css(".step")) == 7 and shows(tab, 7, "side", Dye.wine.rgb)
 }
 
 test "on paper, the guide has the whole sheet and isn't cut off" {

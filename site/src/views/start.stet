@@ -20,8 +20,8 @@ fn make_up_an_egg() {
 pub view Start() {
   <section>
     <p class="muted">
-      "Wax keeps whatever color is under it. So you draw in wax, dip the egg in a darker dye, and "
-      "draw again. Design your egg here, and the page works out what to wax before each bath."
+      "Wax keeps whatever color is under it. So you draw in wax, dye the egg, and draw again. "
+      "Design your egg here, and the page works out the order of the dyes, and what to wax before each."
     </p>
     <header>
       <h2>"Start from a pattern"</h2>

@@ -5,10 +5,10 @@ import ../starters { divided, fill }
 
 with test_tabs
 
-// The front is blue, so it goes through the yellow bath too.
+// The front is wine, so it goes through the yellow bath too.
 fn open_egg() -> BrowserTab {
-  (blue, yellow) = (fill(:plain, :blue, :pink, :pink), fill(:plain, :yellow, :pink, :pink))
-  tab = open_with(design_of([divided(10, :panels, blue, yellow, repeats: 2)]))
+  (wine, yellow) = (fill(:plain, :wine, :pink, :pink), fill(:plain, :yellow, :pink, :pink))
+  tab = open_with(design_of([divided(10, :panels, wine, yellow, repeats: 2)]))
   tab.set_frame_rate(20)
   tab
 }
@@ -22,7 +22,7 @@ test "choosing a step shows the egg as it is then" {
   tab.click("Guide")
   tab.click("Show step 6 on the large egg")
   expect looks_like(color_in(tab, css("#egg"), 0.5, 0.5), 0xffe2a0)
-  expect tab.texts(css(".step.current h3")) == ["6 Wax what stays blue"]
+  expect tab.texts(css(".step.current h3")) == ["6 Wax what stays wine"]
 }
 
 test "it plays every step, can be paused, and ends on the finished egg" {
@@ -36,12 +36,12 @@ test "it plays every step, can be paused, and ends on the finished egg" {
   tab.click("Watch it made")
   expect caption(tab) == "Wax what stays yellow Step 4 of 7"
   wait(8500ms)
-  expect caption(tab).starts_with("The finished egg") and egg_shows(tab, 0.5, 0.5, :blue)
+  expect caption(tab).starts_with("The finished egg") and egg_shows(tab, 0.5, 0.5, :wine)
 }
 
 test "a change to the design stops the playing, even if it leaves fewer steps" {
   tab = open_egg()
-  tab.click("Step 5: Dip in blue")
+  tab.click("Step 5: Dip in wine")
   tab.click("Watch it made")
   tab.click("Start from Blank egg")
   wait(3s)
