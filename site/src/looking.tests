@@ -3,6 +3,8 @@ import json
 import test_tabs { BrowserTab, TestColor, css, open_blank_tab, role, wait }
 import ./rules/design { Design }
 import ./rules/dye { Dye }
+import ./rules/samples { design_of }
+import ./starters { fill, ribbon }
 
 // The egg stands still, so that a test knows which side of it is showing.
 pub fn open_with(design: Design) -> BrowserTab {
@@ -15,6 +17,25 @@ pub fn open_with(design: Design) -> BrowserTab {
 
 pub fn saved_design(tab: BrowserTab) -> Design {
   json.try_decode<Design>(tab.stored(:local, "egg") else "") else panic("no egg is saved")
+}
+
+// It has a plain ribbon in each dye, all of one height.
+pub fn rainbow() -> Design {
+  design_of(Dye.all[1..].map(dye => ribbon(4, fill(:plain, dye, dye, dye))))
+}
+
+// The dyes and washes, as the strip under the egg has them.
+pub fn order_in(tab: BrowserTab) -> Text {
+  List
+    .filled_by(tab.count(css(".frames button")), at => {
+      label = tab.attribute(css(".frames button:nth-child({at + 1})"), "aria-label") else ""
+      Text(label.cut_text(": ").1 else "")
+    })
+    .filter_map(title => {
+      if title.starts_with("Wash") { return some("wash") }
+      title.strip_prefix("Dip in ").map(dye => Text(dye))
+    })
+    .join(", ")
 }
 
 pub fn swap_dye(tab: BrowserTab, bath: Str, other: Str) {

@@ -1,6 +1,6 @@
 // A design, worked out in full: its layout, the map of its shell, its regions and its steps.
 import math
-import ../rules/order { has_no_repeats, keeps_order, order_after_swap, runs_light_to_dark }
+import ../rules/order { has_no_repeats, keeps_order, order_after_swap, order_for, washes_for }
 import ../rules/design { BandId, Design, Part, Slot, most_bands }
 import ../rules/dye { Dye }
 import ../rules/layout { Ring, lay_out }
@@ -70,7 +70,6 @@ pub type Pattern {
   claim every dye in dyes_in(@steps) { @regions.any(region => region.color == dye) }
   claim has_no_repeats(dyes_in(@steps))
   claim keeps_order(dyes_in(@steps), @design.dye_order)
-  claim if @design.dye_order.is_empty() { runs_light_to_dark(dyes_in(@steps)) }
   claim every at in 0..@steps.size {
     if @steps[at] == :wash { is_needed_wash(@steps, at) }
   }
@@ -191,6 +190,11 @@ pub fn Pattern.swapping(self, bath: Dye, other: Dye) -> Design {
 
   next
 }
+
+pub fn Pattern.washes(self) -> Int { @steps.count(step => step == :wash) }
+
+// How many washes she'd save by leaving the order to the page.
+pub fn Pattern.extra_washes(self) -> Int { @washes() - washes_for(order_for(@dyes(), []), :white) }
 
 pub fn Pattern.is_washed_before(self, dye: Dye) -> Bool {
   @steps.find(:dip(dye)) is some(at) and @steps[at - 1] == :wash

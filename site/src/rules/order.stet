@@ -1,5 +1,7 @@
-// Which dye baths an egg needs, and in what order.
+// Which dyes an egg needs, and in what order.
+import ./covering { bath_covers }
 import ./dye { Dye }
+import ./search { cheapest_order }
 
 pub spec fn has_no_repeats(dyes: [Dye]) -> Bool {
   every later in 0..dyes.size {
@@ -25,43 +27,25 @@ pub spec fn keeps_order(baths: [Dye], preferred: [Dye]) -> Bool {
   }
 }
 
-pub spec fn runs_light_to_dark(baths: [Dye]) -> Bool {
-  every later in 0..baths.size {
-    every earlier in 0..later { baths[later].is_darker_than(baths[earlier]) }
-  }
+// How many washes these dyes need, on a shell that starts out as `bare`.
+pub fn washes_for(order: [Dye], bare: Dye) -> Int {
+  claim terminates
+
+  dye = order.first() else return 0
+  (if bath_covers(dye, bare) { 0 } else { 1 }) + washes_for(order[1..], dye)
 }
 
 // `preferred` is the order that the decorator has asked for. It may name dyes that the egg no
-// longer has, and leave out ones that she has added since. Each of those goes before the first
-// darker dye.
+// longer has, and leave out ones that she has added since.
 pub fn order_for(colors: [Dye], preferred: [Dye]) -> List<Dye> {
   claim is_order_of(result, colors)
   claim keeps_order(result, preferred)
-  claim if preferred.is_empty() { runs_light_to_dark(result) }
 
-  var baths = List<Dye>()
-  for done, dye in preferred {
-    invariant keeps_order(baths, preferred)
-    invariant every bath in baths { preferred.find(bath) is some(at) and at < done }
-    invariant every placed in preferred[..done] { not is_missing(placed, baths, colors) }
-
-    if is_missing(dye, baths, colors) { baths.push(dye) }
-  }
-
-  for dye in colors {
-    invariant keeps_order(baths, preferred)
-    invariant every placed in preferred { not is_missing(placed, baths, colors) }
-
-    if is_missing(dye, baths, colors) {
-      baths.insert(baths.find_where(other => other.is_darker_than(dye)) else baths.size, dye)
-    }
-  }
-
-  baths
+  cheapest_order(Dye.all.filter(dye => dye != :white and colors.has(dye)), preferred)
 }
 
 // Her order, once `fresh` has taken the place of `bath`. It names all of the baths, since one that
-// she hasn't placed goes by the darkness of the others, and so could move.
+// she hasn't placed goes where it needs the fewest washes, and so could move.
 pub fn order_after_swap(baths: [Dye], preferred: [Dye], bath: Dye, fresh: Dye) -> List<Dye> {
   // With the swap undone, it has the baths just as they were.
   claim result.map(dye => dye.swapped(bath, fresh)).filter(dye => baths.has(dye)) == baths
@@ -77,8 +61,4 @@ pub fn order_after_swap(baths: [Dye], preferred: [Dye], bath: Dye, fresh: Dye) -
   }
 
   order.map(dye => dye.swapped(bath, fresh))
-}
-
-fn is_missing(dye: Dye, baths: [Dye], colors: [Dye]) -> Bool {
-  dye != :white and colors.has(dye) and not baths.has(dye)
 }

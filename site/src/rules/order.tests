@@ -1,3 +1,5 @@
+import ./slow { best_order }
+
 expect order_for([], [:black]) == []
 expect order_for([:white], [:white]) == []
 expect order_for([:black, :white, :yellow, :black, :scarlet], []) == [:yellow, :scarlet, :black]
@@ -6,9 +8,9 @@ test "her order is kept, without the dyes that the egg doesn't have" {
   expect order_for([:yellow, :black], [:black, :green, :yellow, :black]) == [:black, :yellow]
 }
 
-test "a dye that she hasn't placed goes before the first darker one" {
-  colors: List<Dye> = [:yellow, :scarlet, :black, :green]
-  expect order_for(colors, [:yellow, :black, :scarlet]) == [:yellow, :green, :black, :scarlet]
+test "a dye that she hasn't placed goes where it needs no wash" {
+  hers: List<Dye> = [:yellow, :orange, :scarlet, :black]
+  expect order_for(hers + [Dye.green], hers) == [:yellow, :green, :orange, :scarlet, :black]
 }
 
 test "the dyes that she has placed stay in her order" (colors: List<Dye>, preferred: List<Dye>) {
@@ -16,8 +18,17 @@ test "the dyes that she has placed stay in her order" (colors: List<Dye>, prefer
   expect places == places.sorted()
 }
 
-test "left alone, the baths run from light to dark" (colors: List<Dye>) {
-  expect order_for(colors, []) == Dye.all.filter(dye => dye != :white and colors.has(dye))
+type FewDyes = List<Dye> where it.size <= 6
+
+test "the order is the best of all that keep hers" (colors: FewDyes, preferred: List<Dye>) {
+  expect order_for(colors, preferred) == best_order(colors, preferred)
+}
+
+test "left alone, any four dyes go in the best of their orders" {
+  for set in 0..1 << 11 {
+    colors = Dye.all[1..].filter(dye => ((set >> (Int(dye) - 1)) & 1) == 1)
+    if colors.size <= 4 { expect order_for(colors, []) == best_order(colors, []) }
+  }
 }
 
 // Green was added after she gave her order, and blue and pink no longer show.

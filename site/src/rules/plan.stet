@@ -1,6 +1,6 @@
 // Works out the order of waxing and dyeing. An egg is given as the color of each of its regions,
 // and a region is known by its place in that list.
-import ./order { is_order_of, order_for, keeps_order, runs_light_to_dark }
+import ./order { is_order_of, order_for, keeps_order }
 import ./covering { bath_covers }
 import ./dye { Dye }
 import ./shell { Spot, Step, bare_after, spot_after }
@@ -51,10 +51,9 @@ pub fn plan(colors: [Dye], preferred: [Dye]) -> List<Step> {
     if result[at] == :wash { is_needed_wash(result, at) }
   }
 
-  // Each dye has one bath. They come in her order, or from light to dark if she has given none.
+  // Each dye has one bath. They come in her order.
   claim is_order_of(dyes_in(result), colors)
   claim keeps_order(dyes_in(result), preferred)
-  claim if preferred.is_empty() { runs_light_to_dark(dyes_in(result)) }
 
   var steps = List<Step>()
   add(edit steps, :pencil)

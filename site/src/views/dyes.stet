@@ -24,9 +24,13 @@ fn swap(bath: Dye, other: Dye) {
   Window.focus([other, bath].first_where(dye => @dyes.has(dye)).map(swap_id) else "baths")
 }
 
-pub view Dyes() {
-  washes = studio.pattern.steps.count(step => step == :wash)
+// The button goes once it's pressed, so the focus moves to the heading.
+fn hand_back_order() {
+  studio.replace_design(Design { ..studio.design, dye_order: [] })
+  Window.focus("baths")
+}
 
+pub view Dyes() {
   <section>
     <h2 id="baths" tabindex="-1">"Order of the baths"</h2>
     if @dyes.is_empty() {
@@ -48,19 +52,7 @@ pub view Dyes() {
         view row(dye) { <Bath dye={dye}/> }
       </Sortable>
     }
-    if washes > 0 {
-      <aside class="note">
-        <span>
-          "Not every dye can cover the one before it, so this order needs {washes.with_noun("wash", "washes")}."
-        </span>
-        <button
-          class="small"
-          on.click={studio.replace_design(Design { ..studio.design, dye_order: [] })}
-        >
-          "Sort from light to dark"
-        </button>
-      </aside>
-    }
+    <Washes/>
   </section>
   <section>
     <h2>"Lines"</h2>
@@ -73,6 +65,29 @@ pub view Dyes() {
       on.pick={studio.replace_design(Design { ..studio.design, line: value })}
     />
   </section>
+}
+
+fn washes_named(count: Int) -> Text {
+  if count == 0 { "no wash" } else { count.with_noun("wash", "washes") }
+}
+
+view Washes() {
+  live extra = studio.pattern.extra_washes()
+
+  washes = studio.pattern.washes()
+
+  if washes == 0 { return }
+
+  <aside class="note washes">
+    if @extra > 0 {
+      <span>
+        "Your order needs {washes_named(washes)}. The page's needs {washes_named(washes - @extra)}."
+      </span>
+      <button class="small" on.click={hand_back_order()}>"Let the page choose the order"</button>
+    } else {
+      <span>"This order needs {washes_named(washes)}, and no other needs fewer."</span>
+    }
+  </aside>
 }
 
 view Bath(dye: Dye) {

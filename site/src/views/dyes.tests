@@ -22,9 +22,9 @@ test "a light dye after a dark one needs a wash, and the egg comes out the same"
   tab.drag("Move Yellow", "Move Walnut")
   expect tab.texts(css(".bath strong, .bath .badge")) == ["Walnut", "Yellow", "Wash first"]
   expect tab.has_text(css(".note"), "needs 1 wash.") and egg_shows(tab, 0.5, 0.5, :yellow)
-  tab.click("Sort from light to dark")
+  tab.click("Let the page choose the order")
   expect tab.texts(css(".bath strong, .bath .badge")) == ["Yellow", "Walnut"]
-  expect tab.count(css(".note")) == 0
+  expect tab.count(css(".note")) == 0 and tab.is_focused(css("#baths"))
 }
 
 test "swapping a dye recolors the egg, and its bath finds its own place" {
@@ -70,7 +70,7 @@ test "once she has ordered the baths, a new dye takes the old one's place" {
   expect baths_in(tab) == ["Walnut", "Blue", "Wash first", "Orange", "Wash first", "Scarlet"]
 }
 
-test "with no order of hers, the baths still run from light to dark after a swap" {
+test "with no order of hers, the page still chooses the order after a swap" {
   tab = open_rose()
   swap_dye(tab, "Yellow", "Blue")
   expect baths_in(tab) == ["Orange", "Scarlet", "Blue", "Wash first", "Black"]
@@ -143,7 +143,7 @@ test "a press that slips or lingers on a choice picks it, and moves no bath" {
     tab.pointer_up()
   }
 
-  expect baths_in(tab) == ["Orange", "Green", "Wash first", "Scarlet", "Wash first", "Black"]
+  expect baths_in(tab) == ["Green", "Orange", "Scarlet", "Black"]
   expect saved_design(tab).dye_order == []
 }
 

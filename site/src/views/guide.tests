@@ -74,7 +74,7 @@ test "the guide follows an undo while it's open" {
   tab.click("Start")
   tab.click("Start from Highland")
   tab.click("Guide")
-  expect tab.count(css(".step")) == 15
+  expect tab.count(css(".step")) == 13
   tab.click("Undo")
   expect tab.count(css(".step")) == 7 and shows(tab, 7, "side", Dye.wine.rgb)
 }

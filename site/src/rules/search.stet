@@ -1,0 +1,66 @@
+// Finds the best order for some dyes. Eleven dyes have 40 million orders, but what the rest of an
+// order costs depends only on the dyes that are left and the bare shell's color. So this tabulates
+// that.
+import ./covering { bath_covers }
+import ./dye { Dye }
+
+// There's a bit for each dye.
+type DyeSet = u16
+
+fn only(dye: Dye) -> DyeSet { u16(1) << Int(dye) }
+
+fn holds(set: DyeSet, dye: Dye) -> Bool { (set & only(dye)) != 0 }
+
+fn without(set: DyeSet, dye: Dye) -> DyeSet { set & ~only(dye) }
+
+fn set_of(dyes: [Dye]) -> DyeSet {
+  var set: DyeSet = 0
+  for dye in dyes { set |= only(dye) }
+  set
+}
+
+// `follows` has the dyes that she has placed before this one.
+data Move { dye: Dye, follows: DyeSet }
+
+fn Move.is_ready(self, left: DyeSet) -> Bool { holds(left, @dye) and (left & @follows) == 0 }
+
+// What it costs to make this move and then do the best with the rest.
+fn Move.cost(self, left: DyeSet, bare: Dye, least: [List<Int>]) -> Int {
+  washes = if bath_covers(@dye, bare) { 0 } else { 1 }
+  washes + least[without(left, @dye)][Int(@dye)]
+}
+
+// The least that it costs to finish, for each set of dyes that's left and each bare color.
+fn least_costs(moves: [Move], all: DyeSet) -> List<List<Int>> {
+  var least: List<List<Int>> = [List.filled(Dye.all.size, 0)]
+  for left in 1..=all {
+    if (left & ~all) != 0 {
+      least.push([])
+      continue
+    }
+
+    ready = moves.filter(move => move.is_ready(left))
+    least.push(Dye.all.map(bare => best_of(ready, left, bare, least).cost(left, bare, least)))
+  }
+
+  least
+}
+
+fn best_of(ready: [Move], left: DyeSet, bare: Dye, least: [List<Int>]) -> Move {
+  ready.min_by(move => move.cost(left, bare, least)) else panic("one of her dyes comes first")
+}
+
+// The order that keeps hers with the fewest washes. A tie goes to the dye that's listed first.
+pub fn cheapest_order(dyes: [Dye], preferred: [Dye]) -> List<Dye> {
+  moves = dyes.map(dye => Move { dye, follows: set_of(preferred[..preferred.find(dye) else 0]) })
+  var left = set_of(dyes), bare = Dye.white, order = List<Dye>()
+  least = least_costs(moves, left)
+  while left != 0 {
+    next = best_of(moves.filter(move => move.is_ready(left)), left, bare, least)
+    order.push(next.dye)
+    left = without(left, next.dye)
+    bare = next.dye
+  }
+
+  order
+}
