@@ -1,7 +1,7 @@
 // The words of the guide, for each step of a pattern.
 import ./art/figures { has_part }
 import ./art/pattern { Pattern, Place }
-import ./rules/covering { bath_strips }
+import ./rules/covering { Dyeing }
 import ./rules/design { Part }
 import ./rules/dye { Dye }
 import ./rules/layout { Ring }
@@ -20,8 +20,13 @@ pub fn instruction_for(pattern: Pattern, step: Int) -> Instruction {
       items: guidelines(pattern),
     }
     :wax(regions) => waxing(pattern, regions, step == pattern.last_step() - 1)
-    :wash => washing(pattern.steps[step + 1].dye() else panic("a dye follows each wash"), bare)
+    :wash => washing(pattern.steps[step + 1].dyeing()?.dye else panic("a dye follows a wash"), bare)
     :dip(dye) => dipping(dye, bare)
+    :dab(dye, regions) => Instruction {
+      title: "Dab on {name_of(dye)}",
+      advice: "Use a swab, and color only these parts. Let them dry.",
+      items: parts_named(pattern, regions),
+    }
     :melt => Instruction {
       title: "Melt off the wax",
       advice: "Warm the egg beside a flame, a little at a time, and wipe it clean.",
@@ -56,7 +61,12 @@ fn washing(next: Dye, bare: Dye) -> Instruction {
 }
 
 fn dipping(dye: Dye, bare: Dye) -> Instruction {
-  stripping = if bath_strips(dye, bare) { "This bath strips the {name_of(bare)}. " } else { "" }
+  stripping = if Dyeing { dye }.strips(bare) {
+    "This bath strips the {name_of(bare)}. "
+  } else {
+    ""
+  }
+
   Instruction {
     title: "Dip in {name_of(dye)}",
     advice: "{stripping}Leave it until the color is even, and pat it dry.",
@@ -64,6 +74,14 @@ fn dipping(dye: Dye, bare: Dye) -> Instruction {
 }
 
 fn waxing(pattern: Pattern, regions: [Int], is_last: Bool) -> Instruction {
+  Instruction {
+    title: "Wax what stays {name_of(pattern.regions[regions[0]].color)}",
+    advice: if is_last { "That's all of the shell that's still bare." } else { "" },
+    items: parts_named(pattern, regions),
+  }
+}
+
+fn parts_named(pattern: Pattern, regions: [Int]) -> List<Text> {
   places = regions.map(region => pattern.regions[region].place)
   var items = List<Text>()
   if places.has(:dividers) { items.push("All the dividing lines") }
@@ -72,11 +90,7 @@ fn waxing(pattern: Pattern, regions: [Int], is_last: Bool) -> Instruction {
     things_in(pattern.rings[index], index, places).join("; ")
   })
 
-  Instruction {
-    title: "Wax what stays {name_of(pattern.regions[regions[0]].color)}",
-    advice: if is_last { "That's all of the shell that's still bare." } else { "" },
-    items: items + by_band(in_bands),
-  }
+  items + by_band(in_bands)
 }
 
 // Names each of `places` that's in this ring.

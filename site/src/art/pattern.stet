@@ -4,7 +4,7 @@ import ../rules/order { has_no_repeats, keeps_order, order_after_swap, order_for
 import ../rules/design { BandId, Design, Part, Slot, most_bands }
 import ../rules/dye { Dye }
 import ../rules/layout { Ring, lay_out }
-import ../rules/plan { dyes_in, is_needed_wash, plan, source_of, waxings }
+import ../rules/plan { dyes_in, is_needed_wash, is_source, plan, waxings }
 import ../rules/shell { Spot, Step, spot_after }
 import ./painter { paint }
 import ./scan { row_from }
@@ -55,18 +55,18 @@ pub type Pattern {
   claim every index, ring in @rings { ring.follows(@design.band_at(index), @design.tool) }
   claim covers(@regions, @surface)
   claim every region in @regions { region.is_as_designed(@design) }
-  // Each region is waxed once, right after its own bath, and ends with its color.
+  // Each region is waxed once, right after its own bath or dab, and ends with its color.
   claim every index in 0..@regions.size { waxings(@steps, index) == 1 }
   claim every index, region in @regions {
     every at in 0..@steps.size {
-      if @steps[at].waxes(index) { at > 0 and @steps[at - 1] == source_of(region.color) }
+      if @steps[at].waxes(index) { at > 0 and is_source(@steps[at - 1], index, region.color) }
     }
   }
   claim every index, region in @regions {
     spot_after(@steps, index) == Spot { color: region.color }
   }
   claim @steps.last() == :melt
-  // The baths are for colors that show, and come once each, in her order.
+  // The dyes are for colors that show, and come once each, in her order.
   claim every dye in dyes_in(@steps) { @regions.any(region => region.color == dye) }
   claim has_no_repeats(dyes_in(@steps))
   claim keeps_order(dyes_in(@steps), @design.dye_order)
@@ -81,7 +81,7 @@ pub fn Pattern.new(design: Design, row_count: Int) -> Pattern {
   rings = lay_out(design)
   surface = paint(design, rings, row_count)
   regions = regions_of(design, rings, surface)
-  steps = plan(regions.map(region => region.color), design.dye_order)
+  steps = plan(regions.map(region => region.color), design.dye_order, [])
   Pattern { design, rings, surface, regions, steps }
 }
 
@@ -176,7 +176,7 @@ fn areas_of(map: Surface, design: Design) -> List<F64> {
 pub fn Pattern.dyes(self) -> List<Dye> {
   claim result == dyes_in(@steps)
 
-  @steps.filter_map(step => if step is :dip(dye) { some(dye) } else { none })
+  @steps.filter_map(step => step.dyeing()?.dye)
 }
 
 // The design that she gets by swapping the dye of one of these baths for another color.
@@ -194,10 +194,12 @@ pub fn Pattern.swapping(self, bath: Dye, other: Dye) -> Design {
 pub fn Pattern.washes(self) -> Int { @steps.count(step => step == :wash) }
 
 // How many washes she'd save by leaving the order to the page.
-pub fn Pattern.extra_washes(self) -> Int { @washes() - washes_for(order_for(@dyes(), []), :white) }
+pub fn Pattern.extra_washes(self) -> Int {
+  @washes() - washes_for(order_for(@dyes(), [], []), [], :white)
+}
 
 pub fn Pattern.is_washed_before(self, dye: Dye) -> Bool {
-  @steps.find(:dip(dye)) is some(at) and @steps[at - 1] == :wash
+  @steps.find_where(step => step.dyeing()?.dye == dye) is some(at) and @steps[at - 1] == :wash
 }
 
 // How much of the finished shell has this color, from 0 to 1.

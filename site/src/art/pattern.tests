@@ -68,7 +68,7 @@ test "whatever her order, a swap moves no bath, and a new dye has the old one's 
       if before.has(other) {
         expect after == before
       } else if dye_order.is_empty() {
-        expect after == order_for(replaced, [])
+        expect after == order_for(replaced, [], [])
       } else {
         expect after == replaced
       }

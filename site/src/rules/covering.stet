@@ -20,6 +20,18 @@ claim every dye: Dye {
   }
 }
 
-pub fn bath_strips(dye: Dye, under: Dye) -> Bool { dye == :orange and under is :sky | :green }
+// A dye, as a bath or as a dab.
+pub data Dyeing { dye: Dye, is_dab: Bool = false }
 
-pub fn bath_covers(dye: Dye, under: Dye) -> Bool { covers(dye, under) or bath_strips(dye, under) }
+pub fn dyeing_of(dye: Dye, dabs: [Dye]) -> Dyeing { Dyeing { dye, is_dab: dabs.has(dye) } }
+
+pub fn Dyeing.strips(self, under: Dye) -> Bool {
+  @dye == :orange and not @is_dab and under is :sky | :green
+}
+
+pub fn Dyeing.can_go_on(self, under: Dye) -> Bool { covers(@dye, under) or @strips(under) }
+
+// The bare shell's color after this, and after the wash that it may need first.
+pub fn Dyeing.leaves(self, bare: Dye) -> Dye {
+  if not @is_dab { @dye } else if @can_go_on(bare) { bare } else { :white }
+}

@@ -18,9 +18,9 @@ test "each color is covered by just the dyes that the table gives" {
   }
 }
 
-test "a bath covers no more than that, unless it's orange on sky blue or green" {
+test "only a bath of orange covers more than that, by stripping sky blue or green" (is_dab: Bool) {
   for dye in Dye.all {
-    more = Dye.all.filter(under => bath_covers(dye, under) != covers(dye, under))
-    expect more == if dye == :orange { [:sky, :green] } else { [] }
+    more = Dye.all.filter(under => Dyeing { dye, is_dab }.can_go_on(under) != covers(dye, under))
+    expect more == if dye == :orange and not is_dab { [:sky, :green] } else { [] }
   }
 }

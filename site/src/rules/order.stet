@@ -1,5 +1,5 @@
 // Which dyes an egg needs, and in what order.
-import ./covering { bath_covers }
+import ./covering { dyeing_of }
 import ./dye { Dye }
 import ./search { cheapest_order }
 
@@ -9,9 +9,9 @@ pub spec fn has_no_repeats(dyes: [Dye]) -> Bool {
   }
 }
 
-// There's one bath for each of `colors` but white, and no other.
-pub spec fn is_order_of(baths: [Dye], colors: [Dye]) -> Bool {
-  has_no_repeats(baths) and every dye: Dye { baths.has(dye) == (dye != :white and colors.has(dye)) }
+// It has each of `colors` but white once, and no other.
+pub spec fn is_order_of(order: [Dye], colors: [Dye]) -> Bool {
+  has_no_repeats(order) and every dye: Dye { order.has(dye) == (dye != :white and colors.has(dye)) }
 }
 
 // No two dyes that she has placed are the other way round. A dye that she names twice has the
@@ -28,20 +28,21 @@ pub spec fn keeps_order(baths: [Dye], preferred: [Dye]) -> Bool {
 }
 
 // How many washes these dyes need, on a shell that starts out as `bare`.
-pub fn washes_for(order: [Dye], bare: Dye) -> Int {
+pub fn washes_for(order: [Dye], dabs: [Dye], bare: Dye) -> Int {
   claim terminates
 
-  dye = order.first() else return 0
-  (if bath_covers(dye, bare) { 0 } else { 1 }) + washes_for(order[1..], dye)
+  dyeing = dyeing_of(order.first() else return 0, dabs)
+  (if dyeing.can_go_on(bare) { 0 } else { 1 }) + washes_for(order[1..], dabs, dyeing.leaves(bare))
 }
 
 // `preferred` is the order that the decorator has asked for. It may name dyes that the egg no
 // longer has, and leave out ones that she has added since.
-pub fn order_for(colors: [Dye], preferred: [Dye]) -> List<Dye> {
+pub fn order_for(colors: [Dye], preferred: [Dye], dabs: [Dye]) -> List<Dye> {
   claim is_order_of(result, colors)
   claim keeps_order(result, preferred)
 
-  cheapest_order(Dye.all.filter(dye => dye != :white and colors.has(dye)), preferred)
+  dyes = Dye.all.filter(dye => dye != :white and colors.has(dye))
+  cheapest_order(dyes.map(dye => dyeing_of(dye, dabs)), preferred).map(it => it.dye)
 }
 
 // Her order, once `fresh` has taken the place of `bath`. It names all of the baths, since one that

@@ -1,7 +1,7 @@
 // Finds the best order for some dyes. Eleven dyes have 40 million orders, but what the rest of an
 // order costs depends only on the dyes that are left and the bare shell's color. So this tabulates
 // that.
-import ./covering { bath_covers }
+import ./covering { Dyeing }
 import ./dye { Dye }
 
 // There's a bit for each dye.
@@ -20,14 +20,14 @@ fn set_of(dyes: [Dye]) -> DyeSet {
 }
 
 // `follows` has the dyes that she has placed before this one.
-data Move { dye: Dye, follows: DyeSet }
+data Move { dyeing: Dyeing, follows: DyeSet }
 
-fn Move.is_ready(self, left: DyeSet) -> Bool { holds(left, @dye) and (left & @follows) == 0 }
+fn Move.is_ready(self, left: DyeSet) -> Bool { holds(left, @dyeing.dye) and (left & @follows) == 0 }
 
 // What it costs to make this move and then do the best with the rest.
 fn Move.cost(self, left: DyeSet, bare: Dye, least: [List<Int>]) -> Int {
-  washes = if bath_covers(@dye, bare) { 0 } else { 1 }
-  washes + least[without(left, @dye)][Int(@dye)]
+  washes = if @dyeing.can_go_on(bare) { 0 } else { 1 }
+  washes + least[without(left, @dyeing.dye)][Int(@dyeing.leaves(bare))]
 }
 
 // The least that it costs to finish, for each set of dyes that's left and each bare color.
@@ -51,15 +51,18 @@ fn best_of(ready: [Move], left: DyeSet, bare: Dye, least: [List<Int>]) -> Move {
 }
 
 // The order that keeps hers with the fewest washes. A tie goes to the dye that's listed first.
-pub fn cheapest_order(dyes: [Dye], preferred: [Dye]) -> List<Dye> {
-  moves = dyes.map(dye => Move { dye, follows: set_of(preferred[..preferred.find(dye) else 0]) })
-  var left = set_of(dyes), bare = Dye.white, order = List<Dye>()
+pub fn cheapest_order(dyeings: [Dyeing], preferred: [Dye]) -> List<Dyeing> {
+  moves = dyeings.map(dyeing => {
+    Move { dyeing, follows: set_of(preferred[..preferred.find(dyeing.dye) else 0]) }
+  })
+
+  var left = set_of(dyeings.map(it => it.dye)), bare = Dye.white, order = List<Dyeing>()
   least = least_costs(moves, left)
   while left != 0 {
-    next = best_of(moves.filter(move => move.is_ready(left)), left, bare, least)
-    order.push(next.dye)
+    next = best_of(moves.filter(move => move.is_ready(left)), left, bare, least).dyeing
+    order.push(next)
     left = without(left, next.dye)
-    bare = next.dye
+    bare = next.leaves(bare)
   }
 
   order

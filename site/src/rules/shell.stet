@@ -1,14 +1,19 @@
 // What each step of the craft does to a spot on the shell. The plan is proved against this, and the
 // guide's pictures are drawn from it.
-import ./covering { bath_covers }
+import ./covering { Dyeing }
 import ./dye { Dye }
 
-pub type Step = pencil | wax(regions: List<Int>) | wash | dip(Dye) | melt
+// A waxing and a dab list the regions that they go on.
+pub type Step = pencil | wax(regions: List<Int>) | wash | dip(Dye) | dab(Dye, List<Int>) | melt
 
 pub fn Step.waxes(self, region: Int) -> Bool { self is :wax(regions) and regions.has(region) }
 
-pub fn Step.dye(self) -> Dye? {
-  if self is :dip(dye) { dye } else { none }
+pub fn Step.dyeing(self) -> Dyeing? {
+  match self {
+    :dip(dye) => Dyeing { dye }
+    :dab(dye, _) => Dyeing { dye, is_dab: true }
+    else => none
+  }
 }
 
 // A spot is muddy once it has had a dye that can't cover its color. A wash doesn't clear that, so
@@ -20,11 +25,17 @@ pub fn Spot.after(self, step: Step, region: Int) -> Spot {
     :pencil => self
     :wax(_) => Spot { ..self, is_waxed: @is_waxed or step.waxes(region) }
     :melt => Spot { ..self, is_waxed: false }
-    :wash | :dip(_) if @is_waxed => self
+    :wash | :dip(_) | :dab(_, _) if @is_waxed => self
     :wash => Spot { ..self, color: :white }
-    :dip(dye) if bath_covers(dye, @color) => Spot { ..self, color: dye }
-    :dip(_) => Spot { ..self, is_muddy: true }
+    :dip(dye) => @dyed(Dyeing { dye })
+    :dab(dye, regions) if regions.has(region) => @dyed(Dyeing { dye, is_dab: true })
+    :dab(_, _) => self
   }
+}
+
+fn Spot.dyed(self, dyeing: Dyeing) -> Spot {
+  if not dyeing.can_go_on(@color) { return Spot { ..self, is_muddy: true } }
+  Spot { ..self, color: dyeing.dye }
 }
 
 // How a region of a fresh egg looks once these steps have been taken.
@@ -35,7 +46,7 @@ pub fn spot_after(steps: [Step], region: Int) -> Spot {
   spot_after(steps[..steps.size - 1], region).after(last, region)
 }
 
-// The color of the shell that's still bare after these steps.
+// The color of the shell that's still bare after these steps, apart from any fresh dab.
 pub fn bare_after(steps: [Step]) -> Dye {
   claim terminates
 

@@ -19,3 +19,10 @@ test "a darker dye makes mud too if it can't cover, and a later wash doesn't exc
 expect spot_after([:dip(:green), :dip(:orange)], 0) == Spot { color: :orange }
 expect bare_after([:pencil, :dip(:green), :wax([0])]) == :green
 expect bare_after([:pencil, :dip(:green), :wax([0]), :wash]) == :white
+
+test "a dab colors only its regions, and strips nothing" {
+  steps: List<Step> = [:dip(:yellow), :dab(:green, [1])]
+  expect [0, 1].map(region => spot_after(steps, region).color) == [:yellow, :green]
+  expect bare_after(steps) == :yellow
+  expect spot_after([:dip(:green), :dab(:orange, [0])], 0).is_muddy
+}
