@@ -271,14 +271,15 @@ test "a part has a name just if its motif has that part" {
   }
 }
 
-test "every band with something to wax is named in that step" (
+test "every band with something to wax or to dab is named in that step" (
   bands: List<Band>,
   egg: Egg,
   tool: Tool,
+  dabs: List<Dye>,
 ) {
-  pattern = Pattern(design_from(bands, egg, tool), 60)
+  pattern = Pattern(Design { ..design_from(bands, egg, tool), dabs }, 60)
   for step, kind in pattern.steps {
-    :wax(regions) = kind else continue
+    (:wax(regions) | :dab(_, regions)) = kind else continue
     items = instruction_for(pattern, step).items
     named = items.flat_map(
       item => item.cut(':').0.replace(",", "").words().list().filter_map(word => word.to_int())

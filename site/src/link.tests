@@ -9,8 +9,9 @@ test "a link gives back its egg, unless it's cut short" (
   egg: Egg,
   tool: Tool,
   dye_order: List<Dye>,
+  dabs: List<Dye>,
 ) {
-  design = Design { ..design_from(bands, egg, tool), dye_order }
+  design = Design { ..design_from(bands, egg, tool), dye_order, dabs }
   fragment = fragment_for(design)
   expect design_in(fragment) == design
   expect design_in(fragment[..fragment.size - 4]) is none

@@ -4,7 +4,7 @@ import test_tabs { BrowserTab, TestColor, css, open_blank_tab, role, wait }
 import ./rules/design { Design }
 import ./rules/dye { Dye }
 import ./rules/samples { design_of }
-import ./starters { fill, ribbon }
+import ./starters { Starter, fill, ribbon }
 
 // The egg stands still, so that a test knows which side of it is showing.
 pub fn open_with(design: Design) -> BrowserTab {
@@ -24,6 +24,13 @@ pub fn rainbow() -> Design {
   design_of(Dye.all[1..].map(dye => ribbon(4, fill(:plain, dye, dye, dye))))
 }
 
+// Rose star, with green in place of its orange, and that green dabbed.
+pub fn dabbed_rose() -> Design {
+  var design = Starter.rose.design()
+  design.swap_dyes(:orange, :green)
+  Design { ..design, dabs: [:green] }
+}
+
 // The dyes and washes, as the strip under the egg has them.
 pub fn order_in(tab: BrowserTab) -> Text {
   List
@@ -33,6 +40,7 @@ pub fn order_in(tab: BrowserTab) -> Text {
     })
     .filter_map(title => {
       if title.starts_with("Wash") { return some("wash") }
+      if title.strip_prefix("Dab on ") is some(dye) { return some("{dye} (dab)") }
       title.strip_prefix("Dip in ").map(dye => Text(dye))
     })
     .join(", ")

@@ -1,5 +1,7 @@
 import ./rules/layout { lay_out }
 
+expect Starter.all.all(starter => starter.design().dabs.is_empty())
+
 test "every starter can be drawn as it's designed, on a hen's egg with a fine tool" {
   var simplified = List<(Starter, Motif)>()
   for starter in Starter.all {

@@ -1,4 +1,5 @@
 // The words that describe a design.
+import ./rules/dabs { whole_percent }
 import ./rules/design { Band, BandId, Slot }
 import ./rules/layout { Ring }
 import ./rules/motif { Fit, Motif }
@@ -77,5 +78,5 @@ fn tenths(count: Int) -> Text { "{count / 10}.{count % 10}" }
 pub fn percent(share: F64) -> Text {
   if share < 0.01 { return "under 1%" }
   if 0.99 < share < 0.999999 { return "over 99%" }
-  "{(share * 100.0).to_fixed(0)}%"
+  "{whole_percent(share)}%"
 }

@@ -1,4 +1,13 @@
+import ../rules/design { Design }
 import ../rules/samples { band_of, design_of }
+
+test "a dab goes on from the tip, as handwork does" {
+  var design = Design { ..design_of([band_of(10, :dot)]), dabs: [:scarlet] }
+  design.bands[0].repeats = 24
+  pattern = Pattern(design, 200)
+  expect pattern.steps[1] is :dab(:scarlet, _)
+  expect during(pattern, 1, 0.25).belts == [Rows { from: 0, to: 50 }]
+}
 
 test "dye rises from the base, and wax goes on from the tip" {
   pattern = Pattern(design_of([band_of(10, :plain)]), 200)

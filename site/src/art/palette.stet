@@ -1,6 +1,6 @@
 // The color that each region is shown in, after each step.
 import ../rules/dye { Dye }
-import ../rules/shell { spot_after }
+import ../rules/shell { bare_after, spot_after }
 import ./pattern { Pattern }
 import ./surface { code_count, divider_code }
 
@@ -8,7 +8,8 @@ import ./surface { code_count, divider_code }
 const graphite = 0x8d8a88
 const old_wax = 0x63401e
 
-// New wax has to stand out, so it's shown dark on a light egg and pale on a dark one.
+// New wax has to stand out from the bare shell round it, so it's shown dark on a light egg and pale
+// on a dark one, whatever the color of a dab that it's on.
 pub fn new_wax(open_color: Dye) -> Int {
   if open_color.is_darker_than(:scarlet) { 0xffe2a0 } else { 0x1d1209 }
 }
@@ -27,7 +28,7 @@ pub fn palette_after(pattern: Pattern, step: Int) -> List<Int> {
   for index, region in pattern.regions {
     spot = spot_after(pattern.steps[..step + 1], index)
     colors[region.code] = if pattern.steps[step].waxes(index) {
-      new_wax(spot.color)
+      new_wax(bare_after(pattern.steps[..step]))
     } else if spot.is_waxed {
       under_wax(spot.color)
     } else {

@@ -25,27 +25,41 @@ test "every picture shows what's waxed now, what was waxed before and what's sti
   bands: List<Band>,
   line: Dye,
   dye_order: List<Dye>,
+  dabs: List<Dye>,
 ) {
-  pattern = Pattern(Design { ..design_from(bands, :goose, :extra_fine), line, dye_order }, 120)
-  var bare = Dye.white, waxed = List<Dye>()
+  design = Design { ..design_from(bands, :goose, :extra_fine), line, dye_order, dabs }
+  pattern = Pattern(design, 120)
+  var bare = Dye.white, newest = Dye.white, waxed = List<Dye>()
   for step in 1..pattern.last_step() {
     kind = pattern.steps[step]
-    if kind is :dip(dye) { bare = dye }
+    if kind is :dip(dye) { (bare, newest) = (dye, dye) }
+    if kind is :dab(dye, _) { newest = dye }
     if kind == :wash { bare = :white }
     shown = palette_after(pattern, step)
     for region in pattern.regions {
       expect shown[region.code]
         == if waxed.has(region.color) {
           under_wax(region.color)
-        } else if kind is :wax(_) and region.color == bare {
+        } else if region.color != newest {
+          bare.rgb
+        } else if kind is :wax(_) {
           new_wax(bare)
         } else {
-          bare.rgb
+          newest.rgb
         }
     }
 
-    if kind is :wax(_) { waxed.push(bare) }
+    if kind is :wax(_) { waxed.push(newest) }
   }
+}
+
+test "wax on a dark dab stands out from the light shell round it" {
+  var design = Design { ..design_of([band_of(10, :dot)]), dabs: [:blue] }
+  design.bands[0].first.main = :blue
+  design.bands[0].repeats = 24
+  pattern = Pattern(design, 200)
+  expect pattern.steps[1] is :dab(:blue, _)
+  expect palette_after(pattern, 2)[code_of(0, :first, :main)] == 0x1d1209
 }
 
 expect mix(0x000000, 0xff8040, 0.5) == 0x804020

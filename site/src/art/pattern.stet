@@ -1,6 +1,7 @@
 // A design, worked out in full: its layout, the map of its shell, its regions and its steps.
 import math
 import ../rules/order { has_no_repeats, keeps_order, order_after_swap, order_for, washes_for }
+import ../rules/dabs { obstacle_to_dab, whole_percent }
 import ../rules/design { BandId, Design, Part, Slot, most_bands }
 import ../rules/dye { Dye }
 import ../rules/layout { Ring, lay_out }
@@ -43,12 +44,13 @@ spec fn Region.is_as_designed(self, design: Design) -> Bool {
   @place == place_of(@code) and @color == chosen_color(design, @place)
 }
 
-// The steps know a region by its place in `regions`.
+// The steps know a region by its place in `regions`. `dabs` has the dyes that really are dabbed.
 pub type Pattern {
   pub readonly design: Design,
   pub readonly rings: List<Ring>,
   pub readonly surface: Surface,
   pub readonly regions: List<Region>,
+  pub readonly dabs: List<Dye>,
   pub readonly steps: List<Step>,
 }
   claim @rings.size == @design.band_count()
@@ -73,6 +75,16 @@ pub type Pattern {
   claim every at in 0..@steps.size {
     if @steps[at] == :wash { is_needed_wash(@steps, at) }
   }
+  // A dye is dabbed just if she has asked for that, and it's small enough and not the lines' color.
+  claim every step in @steps {
+    if step.dyeing() is some(it) { it.is_dab == @dabs.has(it.dye) }
+  }
+  claim every dye in dyes_in(@steps) {
+    @dabs.has(dye)
+      == (@design.dabs.has(dye)
+        and dye != @design.line
+        and whole_percent(share_in(@regions, dye)) <= 20)
+  }
 
 // `row_count` is how finely the shell is mapped.
 pub fn Pattern.new(design: Design, row_count: Int) -> Pattern {
@@ -81,8 +93,15 @@ pub fn Pattern.new(design: Design, row_count: Int) -> Pattern {
   rings = lay_out(design)
   surface = paint(design, rings, row_count)
   regions = regions_of(design, rings, surface)
-  steps = plan(regions.map(region => region.color), design.dye_order, [])
-  Pattern { design, rings, surface, regions, steps }
+  colors = regions.map(region => region.color)
+  dabs = Dye.all.filter(dye => {
+    design.wants_dab(dye)
+      and colors.has(dye)
+      and obstacle_to_dab(dye, design.line, share_in(regions, dye)) is none
+  })
+
+  steps = plan(colors, design.dye_order, dabs)
+  Pattern { design, rings, surface, regions, dabs, steps }
 }
 
 // Wherever she looks on the egg, she has waxed that point once, and it has the color that she
@@ -195,7 +214,7 @@ pub fn Pattern.washes(self) -> Int { @steps.count(step => step == :wash) }
 
 // How many washes she'd save by leaving the order to the page.
 pub fn Pattern.extra_washes(self) -> Int {
-  @washes() - washes_for(order_for(@dyes(), [], []), [], :white)
+  @washes() - washes_for(order_for(@dyes(), [], @dabs), @dabs, :white)
 }
 
 pub fn Pattern.is_washed_before(self, dye: Dye) -> Bool {
@@ -203,8 +222,10 @@ pub fn Pattern.is_washed_before(self, dye: Dye) -> Bool {
 }
 
 // How much of the finished shell has this color, from 0 to 1.
-pub fn Pattern.share_of(self, color: Dye) -> F64 {
-  math.sum_of(@regions.filter(region => region.color == color), region => region.share)
+pub fn Pattern.share_of(self, color: Dye) -> F64 { share_in(@regions, color) }
+
+fn share_in(regions: [Region], color: Dye) -> F64 {
+  math.sum_of(regions.filter(region => region.color == color), region => region.share)
 }
 
 pub fn Pattern.last_step(self) -> Int { @steps.size - 1 }

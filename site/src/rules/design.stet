@@ -69,6 +69,7 @@ pub data Design {
   bands: List<Band>,
   is_mirrored: Bool = true,
   dye_order: List<Dye> = [],
+  dabs: List<Dye> = [],  // She has chosen to dab these, though the egg may not allow it just now.
 } where can_stack(bands, is_mirrored)
 
 pub Design is Json
@@ -151,8 +152,19 @@ pub fn Design.with_mirroring(self, is_mirrored: Bool) -> Design {
   apart
 }
 
-// Swaps two colors wherever they appear, so that what stood out before still does.
+// White counts as a dip, whatever a link says.
+pub fn Design.wants_dab(self, dye: Dye) -> Bool { dye != :white and @dabs.has(dye) }
+
+// The list runs from light to dark, so that the same choices always make the same design.
+pub fn Design.with_dabbing(self, dyes: [Dye], is_dab: Bool) -> Design {
+  dabs = Dye.all.filter(dye => if dyes.has(dye) { is_dab } else { @wants_dab(dye) })
+  Design { ..self, dabs }
+}
+
+// Swaps two colors wherever they appear, so that what stood out before still does. They trade her
+// choices of dip or dab too.
 pub fn Design.swap_dyes(edit self, a: Dye, b: Dye) {
+  @dabs = Dye.all.filter(dye => dye != :white and @wants_dab(dye.swapped(a, b)))
   @line = @line.swapped(a, b)
   for edit band in @bands {
     for slot in Slot.all {

@@ -50,6 +50,26 @@ test "swapping two dyes changes both, in the lines too" {
     == Fill { motif: :star, ground: :white, main: :yellow, accent: :scarlet }
 }
 
+test "a swap trades two dyes' choices, and white counts as a dip" {
+  for (a, b, dabs) in [
+    (Dye.green, Dye.blue, "yellow blue"),
+    (:blue, :green, "yellow blue"),
+    (:green, :yellow, "yellow green"),
+    (:green, :white, "yellow"),
+    (:blue, :white, "yellow green"),
+  ] {
+    var design = Design { ..mirrored(), dabs: [:green, :white, :yellow] }
+    design.swap_dyes(a, b)
+    expect design.dabs.map(dye => Text(dye.name)).join(" ") == dabs
+  }
+}
+
+test "a dye that's switched to a dab and back leaves the design as it was" {
+  design = mirrored().with_dabbing([:green, :yellow], true)
+  expect design.with_dabbing([:yellow], false).dabs == [:green]
+  expect design.with_dabbing([:yellow], false).with_dabbing([:yellow], true) == design
+}
+
 test "a design reads back, and one that breaks a limit doesn't" {
   text = json.encode(mirrored())
   expect json.try_decode<Design>(text) == mirrored()

@@ -3,6 +3,7 @@ import icons { Icon }
 import ../art/palette { new_wax, under_wax }
 import ../art/viewpoints { viewpoints_for }
 import ../instructions { instruction_for }
+import ../rules/shell { bare_after }
 import ../rules/tool { to_millimeters }
 import ../state/player
 import ../state/studio
@@ -11,7 +12,7 @@ import ./still { Still }
 import ./too_fine { TooFine }
 
 pub view Guide() {
-  design = studio.design
+  (design, dabs) = (studio.design, studio.pattern.dabs.size)
 
   <section>
     <header>
@@ -19,7 +20,8 @@ pub view Guide() {
         <h2>"How to make this egg"</h2>
         <p class="needs">
           "{design.egg.title} egg · {design.tool.title} tool, {to_millimeters(design.tool.line_width)} mm · "
-          {studio.pattern.dyes().size.with_noun("bath", "baths")}
+          {(studio.pattern.dyes().size - dabs).with_noun("bath", "baths")}
+          if dabs > 0 { " and {dabs.with_noun("dab", "dabs")}" }
         </p>
       </hgroup>
       <button class="screen-only" on.click={Window.print()}>
@@ -63,9 +65,9 @@ view Card(step: Int) {
       <ul>
         for item in words.items { <li>{item}</li> }
       </ul>
-      if kind is :wax(regions) {
+      if kind is :wax(_) {
         <p class="key">
-          <Blot rgb={new_wax(studio.pattern.regions[regions[0]].color)}/>"Wax now"
+          <Blot rgb={new_wax(bare_after(studio.pattern.steps[..step]))}/>"Wax now"
           if studio.pattern.steps[..step].any(earlier => earlier is :wax(_)) {
             <Blot rgb={under_wax(:white)}/>"Already waxed"
           }

@@ -1,6 +1,6 @@
 import test_tabs { BrowserTab, css, role }
 import ../art/palette { under_wax }
-import ../looking { color_in, looks_like, open_with }
+import ../looking { color_in, dabbed_rose, looks_like, open_with }
 import ../rules/design { Design }
 import ../rules/dye { Dye }
 import ../rules/samples { design_of }
@@ -67,6 +67,33 @@ test "the guide follows her order of dyes" {
     "8 Melt off the wax",
   ]
   expect shows(tab, 5, "front", Dye.white.rgb) and shows(tab, 5, "side", under_wax(:wine))
+}
+
+test "a dab is counted apart, names its parts and is shown from all four sides" {
+  tab = open_with(dabbed_rose())
+  tab.click("Guide")
+  expect tab.texts(css(".needs")) == ["Hen egg · Fine tool, 0.45 mm · 3 baths and 1 dab"]
+  expect tab.texts(css(".step h3"))[4..6] == ["5 Dab on green", "6 Wax what stays green"]
+  expect tab.texts(css(".step:nth-child(5) li"))
+    == ["Bands 2 and 8: the ground", "Band 5: the sprigs' leaves"]
+  for side in ["front", "side", "tip", "blunt end"] {
+    expect tab.is_visible(role(:img, "Step 5, from the {side}"))
+  }
+}
+
+// From the tip, the bands are scarlet, green, yellow and scarlet.
+test "a dab colors only its own parts, in the guide and on the large egg" {
+  bands = [(18, Dye.scarlet), (4, :green), (4, :yellow), (14, :scarlet)].map(((height, dye)) => {
+    ribbon(height, fill(:plain, dye, dye, dye))
+  })
+
+  tab = open_with(Design { ..design_of(bands), dabs: [:green] })
+  tab.click("Guide")
+  tab.click("Step 5: Dab on green")
+  for picture in [role(:img, "Step 5, from the front"), css("#egg")] {
+    expect looks_like(color_in(tab, picture, 0.5, 0.59), Dye.green.rgb)
+    expect looks_like(color_in(tab, picture, 0.5, 0.42), Dye.yellow.rgb)
+  }
 }
 
 test "the guide follows an undo while it's open" {
