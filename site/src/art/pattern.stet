@@ -1,7 +1,7 @@
 // A design, worked out in full: its layout, the map of its shell, its regions and its steps.
 import math
 import ../rules/order { has_no_repeats, keeps_order, order_after_swap, order_for, washes_for }
-import ../rules/dabs { obstacle_to_dab, whole_percent }
+import ../rules/dabs { Obstacle, obstacle_to_dab, whole_percent }
 import ../rules/design { BandId, Design, Part, Slot, most_bands }
 import ../rules/dye { Dye }
 import ../rules/layout { Ring, lay_out }
@@ -208,6 +208,10 @@ pub fn Pattern.swapping(self, bath: Dye, other: Dye) -> Design {
   }
 
   next
+}
+
+pub fn Pattern.obstacle_to_dab(self, dye: Dye) -> Obstacle? {
+  obstacle_to_dab(dye, @design.line, @share_of(dye))
 }
 
 pub fn Pattern.washes(self) -> Int { @steps.count(step => step == :wash) }

@@ -5,6 +5,7 @@ import ../rules/repeats { Repeats, most_repeats }
 import ../state/bench
 import ../state/studio
 import ../wording { fields_named }
+import ./dipped_instead { DippedInstead }
 import ./pickers { DyePicker, MotifPicker }
 import ./too_fine { TooFine }
 
@@ -69,6 +70,7 @@ pub view BandEditor() {
         on.pick={bench.change_fill(fill => fill.paint(part, value))}
       />
     }
+    <DippedInstead/>
     <TooFine only={bench.band.id}/>
   </section>
 }

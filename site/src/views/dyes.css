@@ -13,8 +13,23 @@
 
 .bath :global([role="menuitem"] .blot) { width: 1.25rem }
 
+.segmented { flex: none }
+
+/* There's no room for the badge in the row, so it goes above, where the wash comes. */
 @container bench (width < 32rem) {
-  .bath { gap: 0.4rem }
-  .badge :global(svg) { display: none }
+  .bath {
+    display: grid;
+    grid-template-columns: auto minmax(0, 1fr) auto auto;
+    gap: 0 0.4rem;
+  }
+
+  .badge {
+    order: -1;
+    grid-column: 1 / -1;
+    justify-self: start;
+    margin-bottom: 0.25rem;
+  }
+
   .name small { display: block }
+  .bath :global(button:not([role="menuitem"])) { padding-inline: 0.5rem }
 }

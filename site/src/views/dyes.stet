@@ -1,11 +1,13 @@
-// The dye baths that the egg needs, to put in order or to swap for other colors.
+// The dyes that the egg needs, to put in order, to dip or dab, or to swap for other colors.
 import icons { Icon }
 import extra/sortable { Sortable }
 import widgets/menus
+import ../rules/dabs { most_dab_percent }
 import ../rules/design { Design }
 import ../rules/dye { Dye }
 import ../state/studio
 import ../wording { percent }
+import ./dipped_instead { DippedInstead }
 import ./pickers { Blot, DyePicker }
 
 live dyes = studio.pattern.dyes()
@@ -24,6 +26,10 @@ fn swap(bath: Dye, other: Dye) {
   Window.focus([other, bath].first_where(dye => @dyes.has(dye)).map(swap_id) else "baths")
 }
 
+fn set_dabbing(chosen: [Dye], is_dab: Bool) {
+  studio.replace_design(studio.design.with_dabbing(chosen, is_dab))
+}
+
 // The button goes once it's pressed, so the focus moves to the heading.
 fn hand_back_order() {
   studio.replace_design(Design { ..studio.design, dye_order: [] })
@@ -32,27 +38,29 @@ fn hand_back_order() {
 
 pub view Dyes() {
   <section>
-    <h2 id="baths" tabindex="-1">"Order of the baths"</h2>
+    <h2 id="baths" tabindex="-1">"Order of the dyes"</h2>
     if @dyes.is_empty() {
       <p class="muted">
         "This egg is all white, so it needs no dye. Give it some color under Bands."
       </p>
     } else {
       <p class="muted">
-        "Dyes are see-through, so each covers only some colors. Drag them into the order you like."
+        "Dyes are see-through, so each covers only some colors. Drag them into the order you like. "
+        "A dye that's {most_dab_percent}% of the egg or less, and isn't the lines' color, can be dabbed on with a swab."
       </p>
       <Sortable
         class="baths"
         items={@dyes}
         id={dye => dye}
         name={dye => dye.title}
-        label="Dye baths"
+        label="Order of the dyes"
         on.move={move_bath(value)}
       >
         view row(dye) { <Bath dye={dye}/> }
       </Sortable>
     }
     <Washes/>
+    <DippedInstead/>
   </section>
   <section>
     <h2>"Lines"</h2>
@@ -100,7 +108,36 @@ view Bath(dye: Dye) {
     if studio.pattern.is_washed_before(dye) {
       <span class="badge warning"><Icon name={icons.droplets}/>"Wash first"</span>
     }
+    <DipOrDab dye={dye}/>
     <SwapMenu dye={dye}/>
+  </div>
+}
+
+// This shows what's really done. If she wanted a dab that the egg doesn't allow, Dip forgets that.
+view DipOrDab(dye: Dye) {
+  is_dab = studio.pattern.dabs.has(dye)
+
+  <div
+    class="segmented"
+    role="group"
+    aria-label="Dip or dab {dye.title}"
+    on.pointerdown={event.stop_propagation()}
+  >
+    <button
+      aria-label="Dip {dye.title}"
+      aria-pressed={not is_dab}
+      on.click={set_dabbing([dye], false)}
+    >
+      "Dip"
+    </button>
+    <button
+      aria-label="Dab {dye.title}"
+      aria-pressed={is_dab}
+      disabled={studio.pattern.obstacle_to_dab(dye) is not none}
+      on.click={set_dabbing([dye], true)}
+    >
+      "Dab"
+    </button>
   </div>
 }
 

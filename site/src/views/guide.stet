@@ -7,6 +7,7 @@ import ../rules/shell { bare_after }
 import ../rules/tool { to_millimeters }
 import ../state/player
 import ../state/studio
+import ./dipped_instead { DippedInstead }
 import ./pickers { Blot }
 import ./still { Still }
 import ./too_fine { TooFine }
@@ -31,6 +32,7 @@ pub view Guide() {
     <p class="muted">
       "The egg is shown from the front and the side. The round pictures are its tip and its blunt end."
     </p>
+    <DippedInstead/>
     <TooFine/>
     <ol class="steps">
       for step in 0..studio.pattern.steps.size { <Card step={step}/> }

@@ -7,6 +7,7 @@ import ../rules/tool { Tool, to_millimeters }
 import ../starters { Starter }
 import ../state/studio
 import ../surprise { surprise }
+import ./dipped_instead { DippedInstead }
 import ./still { Still }
 import ./too_fine { TooFine }
 
@@ -77,6 +78,7 @@ pub view Start() {
         </button>
       }
     </div>
+    <DippedInstead/>
     <TooFine/>
   </section>
 }

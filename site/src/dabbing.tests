@@ -1,0 +1,94 @@
+// Switching dyes between Dip and Dab, on the eggs that the owner tried.
+import test_tabs { BrowserTab, css }
+import ./looking { dabbed_rose, open_with, order_in, saved_design, swap_dye }
+import ./rules/design { Design }
+import ./starters { Starter }
+
+with test_tabs
+
+fn open_dyes(design: Design) -> BrowserTab {
+  tab = open_with(design)
+  tab.click("Dyes")
+  tab
+}
+
+fn switches(tab: BrowserTab) -> Text { tab.texts(css(".bath [aria-pressed=true]")).join(" ") }
+
+fn reasons(tab: BrowserTab) -> List<Text> { tab.texts(css(".dipped-instead li")) }
+
+test "dyes start as dips, and one that's over a fifth of the egg can't be dabbed" {
+  tab = open_dyes(Starter.rose.design())
+  expect switches(tab) == "Dip Dip Dip Dip" and reasons(tab) == []
+  expect tab.texts(css(".bath .name"))[3] == "Black 51% of the egg"
+  expect tab.is_disabled("Dab Black") and tab.is_enabled("Dab Scarlet")
+}
+
+test "a dab of orange strips nothing, so Highland then needs a wash" {
+  tab = open_dyes(Starter.highland.design())
+  tab.click("Dab Orange")
+  expect order_in(tab) == "yellow, orange (dab), green, wash, scarlet, walnut"
+  expect switches(tab) == "Dip Dab Dip Dip Dip"
+  tab.click("Dip Orange")
+  expect saved_design(tab) == Starter.highland.design()
+}
+
+test "by keyboard, the focus stays on the switch while its row moves up or down" {
+  tab = open_dyes(Starter.highland.design())
+  tab.focus("Dip Orange")
+  tab.press("tab")
+  tab.press(each("enter", "space"))
+  expect switches(tab) == "Dip Dab Dip Dip Dip" and tab.is_focused("Dab Orange")
+  tab.press("shift+tab")
+  tab.press("enter")
+  expect saved_design(tab) == Starter.highland.design() and tab.is_focused("Dip Orange")
+}
+
+test "a swapped dye is still dabbed, and has a place in the order" {
+  tab = open_dyes(dabbed_rose())
+  swap_dye(tab, "Green", "Blue")
+  expect order_in(tab) == "blue (dab), yellow, scarlet, black"
+  tab.drag("Move Blue", "Move Yellow")
+  expect order_in(tab) == "yellow, wash, blue (dab), scarlet, black"
+  expect tab.texts(css(".bath strong, .bath .badge"))[1..3] == ["Blue", "Wash first"]
+  tab.click("Let the page choose the order")
+  expect order_in(tab) == "blue (dab), yellow, scarlet, black"
+}
+
+test "the lines' color is dipped, and its dab comes back with white lines" {
+  tab = open_dyes(dabbed_rose())
+  tab.click("Lines: Green")
+  expect order_in(tab) == "yellow, green, wash, scarlet, black"
+  expect reasons(tab) == ["Green is dipped, since it's the lines' color."]
+  expect switches(tab) == "Dip Dip Dip Dip" and tab.is_disabled("Dab Green")
+  tab.click("Lines: White")
+  expect order_in(tab) == "yellow, green (dab), scarlet, black" and reasons(tab) == []
+}
+
+test "she can take back a choice that's only being remembered" {
+  tab = open_dyes(Design { ..dabbed_rose(), line: :green })
+  tab.click("Dip Green")
+  expect reasons(tab) == []
+  tab.click("Lines: White")
+  expect order_in(tab) == "yellow, green, wash, scarlet, black"
+}
+
+test "a dab that grows past a fifth of the egg is dipped, and every tab says why" {
+  set_time_limit(2m)
+  tab = open_with(Design { ..Starter.meadow.design(), dabs: [:yellow, :green] })
+  tab.click("Goose egg")
+  expect order_in(tab) == "yellow (dab), pink, violet, wash, green"
+  for name in ["Bands", "Dyes", "Guide", "Start"] {
+    tab.click(name)
+    expect reasons(tab)
+      == ["Green is dipped, since it's 21% of the egg, and a dab can be 20% at most."]
+  }
+
+  tab.click("Hen egg")
+  expect order_in(tab) == "yellow (dab), green (dab), pink, violet" and reasons(tab) == []
+}
+
+test "a starter or a surprise has none of her dabs" {
+  tab = open_with(dabbed_rose())
+  tab.click(each("Start from Meadow", "Surprise me"))
+  expect saved_design(tab).dabs == []
+}
