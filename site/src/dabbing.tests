@@ -1,5 +1,5 @@
 // Switching dyes between Dip and Dab, on the eggs that the owner tried.
-import test_tabs { BrowserTab, css }
+import test_tabs { BrowserTab, css, open_tab }
 import ./looking { dabbed_rose, open_with, order_in, saved_design, swap_dye }
 import ./rules/design { Design }
 import ./starters { Starter }
@@ -85,6 +85,56 @@ test "a dab that grows past a fifth of the egg is dipped, and every tab says why
 
   tab.click("Hen egg")
   expect order_in(tab) == "yellow (dab), green (dab), pink, violet" and reasons(tab) == []
+}
+
+fn offers(tab: BrowserTab) -> List<Text> { tab.texts(css(".offer span")) }
+
+test "of two dabs that would each save the wash, the smaller is offered" {
+  tab = open_dyes(Starter.rose.design())
+  swap_dye(tab, "Orange", "Green")
+  expect order_in(tab) == "yellow, green, wash, scarlet, black"
+  expect offers(tab) == ["Dabbing Green (7%) would save 1 wash."]
+  tab.click("Guide")
+  expect tab.has_text(css(".step:nth-child(7) p"), "Scarlet over green would turn muddy.")
+  tab.click("Dyes")
+  tab.click("Dab on Green")
+  expect order_in(tab) == "yellow, green (dab), scarlet, black" and offers(tab) == []
+  expect saved_design(tab) == dabbed_rose() and tab.is_focused(css("#baths"))
+}
+
+test "an offer of two dabs is one step, which a reload and a link both keep" {
+  set_time_limit(2m)
+  (washed, dabbed) =
+    ("yellow, green, wash, pink, violet", "yellow (dab), green (dab), pink, violet")
+  tab = open_dyes(Starter.meadow.design())
+  expect order_in(tab) == washed
+  tab.click("Dab on Yellow and Green")
+  expect order_in(tab) == dabbed
+  tab.reload()
+  expect order_in(tab) == dabbed
+  tab.click("Copy link")
+  (_, fragment) = (tab.copied() else "").cut('#')
+  expect order_in(open_tab("/#{fragment else ""}", browser: "friend")) == dabbed
+  tab.click("Undo")
+  expect order_in(tab) == washed and tab.is_disabled("Undo")
+}
+
+test "an offer keeps her order, her other dabs and the choices that are only remembered" {
+  tab = open_dyes(Design {
+    ..Starter.highland.design(),
+    dye_order: [:yellow, :orange, :green, :scarlet, :walnut],
+    dabs: [:orange, :blue],
+  })
+
+  expect order_in(tab) == "yellow, orange (dab), green, wash, scarlet, walnut"
+  tab.click("Dab on Green")
+  expect order_in(tab) == "yellow, orange (dab), green (dab), scarlet, walnut"
+  expect saved_design(tab).dabs == [:orange, :green, :blue]
+}
+
+test "a dye that can't be dabbed isn't offered" {
+  tab = open_dyes(Design { ..dabbed_rose(), line: :green })
+  expect offers(tab) == ["Dabbing Scarlet (12%) would save 1 wash."]
 }
 
 test "a starter or a surprise has none of her dabs" {

@@ -1,7 +1,7 @@
 // A design, worked out in full: its layout, the map of its shell, its regions and its steps.
 import math
 import ../rules/order { has_no_repeats, keeps_order, order_after_swap, order_for, washes_for }
-import ../rules/dabs { Obstacle, obstacle_to_dab, whole_percent }
+import ../rules/dabs { Obstacle, Patch, dabs_worth_adding, obstacle_to_dab, whole_percent }
 import ../rules/design { BandId, Design, Part, Slot, most_bands }
 import ../rules/dye { Dye }
 import ../rules/layout { Ring, lay_out }
@@ -214,12 +214,20 @@ pub fn Pattern.obstacle_to_dab(self, dye: Dye) -> Obstacle? {
   obstacle_to_dab(dye, @design.line, @share_of(dye))
 }
 
-pub fn Pattern.washes(self) -> Int { @steps.count(step => step == :wash) }
-
-// How many washes she'd save by leaving the order to the page.
-pub fn Pattern.extra_washes(self) -> Int {
-  @washes() - washes_for(order_for(@dyes(), [], @dabs), @dabs, :white)
+// The dyes that would save washes if she dabbed them too.
+pub fn Pattern.offer(self) -> List<Dye> {
+  spare = @dyes().filter(dye => not @dabs.has(dye) and @obstacle_to_dab(dye) is none)
+  patches = spare.map(dye => Patch { dye, share: @share_of(dye) })
+  dabs_worth_adding(@dyes(), @design.dye_order, @dabs, patches)
 }
+
+// How many washes the egg would need with these dabs as well, in an order that keeps `preferred`.
+pub fn Pattern.washes_with(self, preferred: [Dye], more_dabs: [Dye]) -> Int {
+  dabs = @dabs + more_dabs
+  washes_for(order_for(@dyes(), preferred, dabs), dabs, :white)
+}
+
+pub fn Pattern.washes(self) -> Int { @steps.count(step => step == :wash) }
 
 pub fn Pattern.is_washed_before(self, dye: Dye) -> Bool {
   @steps.find_where(step => step.dyeing()?.dye == dye) is some(at) and @steps[at - 1] == :wash

@@ -1,7 +1,7 @@
 // Which dyes an egg needs, and in what order.
 import ./covering { dyeing_of }
 import ./dye { Dye }
-import ./search { cheapest_order }
+import ./search { Choice, cheapest_order }
 
 pub spec fn has_no_repeats(dyes: [Dye]) -> Bool {
   every later in 0..dyes.size {
@@ -42,7 +42,8 @@ pub fn order_for(colors: [Dye], preferred: [Dye], dabs: [Dye]) -> List<Dye> {
   claim keeps_order(result, preferred)
 
   dyes = Dye.all.filter(dye => dye != :white and colors.has(dye))
-  cheapest_order(dyes.map(dye => dyeing_of(dye, dabs)), preferred).map(it => it.dye)
+  choices = dyes.map(dye => Choice { dyeing: dyeing_of(dye, dabs) })
+  cheapest_order(choices, preferred).map(it => it.dyeing.dye)
 }
 
 // Her order, once `fresh` has taken the place of `bath`. It names all of the baths, since one that

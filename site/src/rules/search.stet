@@ -4,6 +4,11 @@
 import ./covering { Dyeing }
 import ./dye { Dye }
 
+// One way to put on a dye, and what that costs besides any wash.
+pub data Choice { dyeing: Dyeing, price: Int = 0 }
+
+pub const wash_price = 1_000_000_000_000
+
 // There's a bit for each dye.
 type DyeSet = u16
 
@@ -20,14 +25,15 @@ fn set_of(dyes: [Dye]) -> DyeSet {
 }
 
 // `follows` has the dyes that she has placed before this one.
-data Move { dyeing: Dyeing, follows: DyeSet }
+data Move { choice: Choice, follows: DyeSet }
 
-fn Move.is_ready(self, left: DyeSet) -> Bool { holds(left, @dyeing.dye) and (left & @follows) == 0 }
+fn Move.is_ready(self, left: DyeSet) -> Bool { holds(left, @choice.dyeing.dye) and (left & @follows) == 0 }
 
 // What it costs to make this move and then do the best with the rest.
 fn Move.cost(self, left: DyeSet, bare: Dye, least: [List<Int>]) -> Int {
-  washes = if @dyeing.can_go_on(bare) { 0 } else { 1 }
-  washes + least[without(left, @dyeing.dye)][Int(@dyeing.leaves(bare))]
+  dyeing = @choice.dyeing
+  wash = if dyeing.can_go_on(bare) { 0 } else { wash_price }
+  wash + @choice.price + least[without(left, dyeing.dye)][Int(dyeing.leaves(bare))]
 }
 
 // The least that it costs to finish, for each set of dyes that's left and each bare color.
@@ -50,19 +56,20 @@ fn best_of(ready: [Move], left: DyeSet, bare: Dye, least: [List<Int>]) -> Move {
   ready.min_by(move => move.cost(left, bare, least)) else panic("one of her dyes comes first")
 }
 
-// The order that keeps hers with the fewest washes. A tie goes to the dye that's listed first.
-pub fn cheapest_order(dyeings: [Dyeing], preferred: [Dye]) -> List<Dyeing> {
-  moves = dyeings.map(dyeing => {
-    Move { dyeing, follows: set_of(preferred[..preferred.find(dyeing.dye) else 0]) }
+// The cheapest order that keeps hers, with one of `choices` for each of their dyes. A tie goes to
+// the choice that's listed first.
+pub fn cheapest_order(choices: [Choice], preferred: [Dye]) -> List<Choice> {
+  moves = choices.map(choice => {
+    Move { choice, follows: set_of(preferred[..preferred.find(choice.dyeing.dye) else 0]) }
   })
 
-  var left = set_of(dyeings.map(it => it.dye)), bare = Dye.white, order = List<Dyeing>()
+  var left = set_of(choices.map(it => it.dyeing.dye)), bare = Dye.white, order = List<Choice>()
   least = least_costs(moves, left)
   while left != 0 {
-    next = best_of(moves.filter(move => move.is_ready(left)), left, bare, least).dyeing
+    next = best_of(moves.filter(move => move.is_ready(left)), left, bare, least).choice
     order.push(next)
-    left = without(left, next.dye)
-    bare = next.leaves(bare)
+    left = without(left, next.dyeing.dye)
+    bare = next.dyeing.leaves(bare)
   }
 
   order

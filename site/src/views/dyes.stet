@@ -6,7 +6,7 @@ import ../rules/dabs { most_dab_percent }
 import ../rules/design { Design }
 import ../rules/dye { Dye }
 import ../state/studio
-import ../wording { percent }
+import ../wording { listed, percent }
 import ./dipped_instead { DippedInstead }
 import ./pickers { Blot, DyePicker }
 
@@ -30,7 +30,12 @@ fn set_dabbing(chosen: [Dye], is_dab: Bool) {
   studio.replace_design(studio.design.with_dabbing(chosen, is_dab))
 }
 
-// The button goes once it's pressed, so the focus moves to the heading.
+// These two buttons go once they're pressed, so the focus moves to the heading.
+fn take_offer(offered: [Dye]) {
+  set_dabbing(offered, true)
+  Window.focus("baths")
+}
+
 fn hand_back_order() {
   studio.replace_design(Design { ..studio.design, dye_order: [] })
   Window.focus("baths")
@@ -60,6 +65,7 @@ pub view Dyes() {
       </Sortable>
     }
     <Washes/>
+    <Offer/>
     <DippedInstead/>
   </section>
   <section>
@@ -80,21 +86,38 @@ fn washes_named(count: Int) -> Text {
 }
 
 view Washes() {
-  live extra = studio.pattern.extra_washes()
+  live fewest = studio.pattern.washes_with([], [])
 
   washes = studio.pattern.washes()
 
   if washes == 0 { return }
 
   <aside class="note washes">
-    if @extra > 0 {
+    if @fewest < washes {
       <span>
-        "Your order needs {washes_named(washes)}. The page's needs {washes_named(washes - @extra)}."
+        "Your order needs {washes_named(washes)}. The page's needs {washes_named(@fewest)}."
       </span>
       <button class="small" on.click={hand_back_order()}>"Let the page choose the order"</button>
     } else {
       <span>"This order needs {washes_named(washes)}, and no other needs fewer."</span>
     }
+  </aside>
+}
+
+view Offer() {
+  live offered = studio.pattern.offer()
+  live saved =
+    studio.pattern.washes() - studio.pattern.washes_with(studio.design.dye_order, @offered)
+
+  if @offered.is_empty() { return }
+
+  with_shares = @offered.map(dye => "{dye.title} ({percent(studio.pattern.share_of(dye))})")
+
+  <aside class="note offer">
+    <span>"Dabbing {listed(with_shares)} would save {washes_named(@saved)}."</span>
+    <button class="small" on.click={take_offer(@offered)}>
+      "Dab on {listed(@offered.map(dye => Text(dye.title)))}"
+    </button>
   </aside>
 }
 
