@@ -28,18 +28,27 @@ small {
   opacity: 0.8;
 }
 
-/* The small eggs shrink to fit, so that every step is always in view. */
+/* The small eggs shrink as far as 24 pixels and then take more rows, so that every step is always in
+   view. */
 .frames {
-  display: flex;
-  justify-content: center;
+  --widest: 48px;
+  display: grid;
+  grid-template-columns: repeat(auto-fit, minmax(24px, 1fr));
+  justify-self: center;
+  width: min(100%, var(--count) * var(--widest));
 }
 
 .frames button {
-  flex: 0 1 48px;
   min-width: 0;
-  padding: 3px min(4px, 0.6%);
+  min-height: 0;
+  padding: 3px 6%;
   border-radius: 0.5rem;
   justify-content: center;
+}
+
+.frames :global(.still) {
+  width: 100%;
+  height: auto !important;
 }
 
 .frames button[aria-pressed="true"] {
@@ -53,6 +62,6 @@ small {
   .caption button { height: 2.1rem; min-height: 0; padding-block: 0; font-size: 0.875rem }
   strong { font-size: 1rem }
   small { display: none }
-  .frames button { flex-basis: 32px; min-height: 0 }
-  .frames :global(.still) { max-height: 34px }
+  .frames { --widest: 32px }
+  .frames button { padding-block: 1px }
 }

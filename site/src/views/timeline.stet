@@ -30,7 +30,7 @@ pub view Timeline() {
         }
       </button>
     </div>
-    <div class="frames" role="group" aria-label="Steps">
+    <div class="frames" role="group" aria-label="Steps" style.--count={count}>
       for step in 0..count { <Frame step={step}/> }
     </div>
   </div>
