@@ -62,7 +62,7 @@ test "all eleven dyes need two washes, and ten if she goes from dark to light" {
   tab.click("Dyes")
   expect tab.count(css(".frames button")) == 35 and tab.count(css(".bath .badge")) == 10
   expect tab.texts(css(".washes span"))
-    == ["Your order needs 10 washes. The page's needs 2 washes."]
+    == ["This egg needs 10 washes in your order, and 2 washes in the page's."]
   tab.click(hand_back)
   expect order_in(tab)
     == "yellow, green, orange, wash, sky blue, blue, violet, wash, pink, scarlet, wine, walnut, black"

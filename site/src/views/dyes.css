@@ -33,3 +33,8 @@
   .name small { display: block }
   .bath :global(button:not([role="menuitem"])) { padding-inline: 0.5rem }
 }
+
+@container bench (width < 24rem) {
+  .bath :global(.blot) { width: 1.5rem }
+  .bath :global(button > svg) { display: none }
+}

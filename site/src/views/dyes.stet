@@ -95,7 +95,7 @@ view Washes() {
   <aside class="note washes">
     if @fewest < washes {
       <span>
-        "Your order needs {washes_named(washes)}. The page's needs {washes_named(@fewest)}."
+        "This egg needs {washes_named(washes)} in your order, and {washes_named(@fewest)} in the page's."
       </span>
       <button class="small" on.click={hand_back_order()}>"Let the page choose the order"</button>
     } else {

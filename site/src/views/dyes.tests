@@ -21,7 +21,8 @@ test "a light dye after a dark one needs a wash, and the egg comes out the same"
   tab = open_dyes()
   tab.drag("Move Yellow", "Move Walnut")
   expect tab.texts(css(".bath strong, .bath .badge")) == ["Walnut", "Yellow", "Wash first"]
-  expect tab.has_text(css(".note"), "needs 1 wash.") and egg_shows(tab, 0.5, 0.5, :yellow)
+  expect tab.has_text(css(".note"), "needs 1 wash in your order, and no wash in the page's.")
+    and egg_shows(tab, 0.5, 0.5, :yellow)
   tab.click("Let the page choose the order")
   expect tab.texts(css(".bath strong, .bath .badge")) == ["Yellow", "Walnut"]
   expect tab.count(css(".note")) == 0 and tab.is_focused(css("#baths"))
