@@ -1,6 +1,6 @@
 // A design, worked out in full: its layout, the map of its shell, its regions and its steps.
 import math
-import ../rules/order { has_no_repeats, keeps_order, order_after_swap, order_for, washes_for }
+import ../rules/order { has_no_repeats, keeps_order, order_after_swap, has_fewest_washes }
 import ../rules/dabs { Obstacle, Patch, dabs_worth_adding, obstacle_to_dab, whole_percent }
 import ../rules/design { BandId, Design, Part, Slot, most_bands }
 import ../rules/dye { Dye }
@@ -75,6 +75,12 @@ pub type Pattern {
   claim every at in 0..@steps.size {
     if @steps[at] == :wash { is_needed_wash(@steps, at) }
   }
+  claim has_fewest_washes(
+    @steps.count(step => step == :wash),
+    @regions.map(region => region.color),
+    @design.dye_order,
+    @dabs,
+  )
   // A dye is dabbed just if she has asked for that, and it's small enough and not the lines' color.
   claim every step in @steps {
     if step.dyeing() is some(it) { it.is_dab == @dabs.has(it.dye) }
@@ -224,7 +230,7 @@ pub fn Pattern.offer(self) -> List<Dye> {
 // How many washes the egg would need with these dabs as well, in an order that keeps `preferred`.
 pub fn Pattern.washes_with(self, preferred: [Dye], more_dabs: [Dye]) -> Int {
   dabs = @dabs + more_dabs
-  washes_for(order_for(@dyes(), preferred, dabs), dabs, :white)
+  plan(@dyes(), preferred, dabs).count(step => step == :wash)
 }
 
 pub fn Pattern.washes(self) -> Int { @steps.count(step => step == :wash) }

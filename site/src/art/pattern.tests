@@ -1,5 +1,6 @@
 import ../rules/design { Band, Fill }
 import ../rules/egg { Egg }
+import ../rules/order { order_for }
 import ../rules/samples { band_of, design_from, design_of, fill_of }
 import ../rules/shell { Spot, spot_after }
 import ../rules/tool { Tool }

@@ -1,7 +1,9 @@
 // Which dyes an egg needs, and in what order.
 import ./covering { dyeing_of }
 import ./dye { Dye }
-import ./search { Choice, cheapest_order }
+import ./search { Choice, cheapest_order, dyes_of, is_allowed, price_of, wash_price }
+
+part proofs/order
 
 pub spec fn has_no_repeats(dyes: [Dye]) -> Bool {
   every later in 0..dyes.size {
@@ -28,11 +30,19 @@ pub spec fn keeps_order(baths: [Dye], preferred: [Dye]) -> Bool {
 }
 
 // How many washes these dyes need, on a shell that starts out as `bare`.
-pub fn washes_for(order: [Dye], dabs: [Dye], bare: Dye) -> Int {
-  claim terminates
-
-  dyeing = dyeing_of(order.first() else return 0, dabs)
+pub spec fn washes_for(order: [Dye], dabs: [Dye], bare: Dye) -> Int {
+  dye = order.first() else return 0
+  dyeing = dyeing_of(dye, dabs)
   (if dyeing.can_go_on(bare) { 0 } else { 1 }) + washes_for(order[1..], dabs, dyeing.leaves(bare))
+}
+
+// No order that keeps hers needs fewer washes than this, with the same dabs.
+pub spec fn has_fewest_washes(washes: Int, colors: [Dye], preferred: [Dye], dabs: [Dye]) -> Bool {
+  every other: List<Dye> {
+    if is_order_of(other, colors) and keeps_order(other, preferred) {
+      washes <= washes_for(other, dabs, :white)
+    }
+  }
 }
 
 // `preferred` is the order that the decorator has asked for. It may name dyes that the egg no
@@ -40,10 +50,14 @@ pub fn washes_for(order: [Dye], dabs: [Dye], bare: Dye) -> Int {
 pub fn order_for(colors: [Dye], preferred: [Dye], dabs: [Dye]) -> List<Dye> {
   claim is_order_of(result, colors)
   claim keeps_order(result, preferred)
+  claim has_fewest_washes(washes_for(result, dabs, :white), colors, preferred, dabs)
 
   dyes = Dye.all.filter(dye => dye != :white and colors.has(dye))
   choices = dyes.map(dye => Choice { dyeing: dyeing_of(dye, dabs) })
-  cheapest_order(choices, preferred).map(it => it.dyeing.dye)
+  best = cheapest_order(choices, preferred)
+  prove every dye: Dye { dyes_of(choices).has(dye) == dyes.has(dye) }
+  proof cheapest_has_fewest_washes(best, choices, colors, preferred, dabs)
+  best.map(it => it.dyeing.dye)
 }
 
 // Her order, once `fresh` has taken the place of `bath`. It names all of the baths, since one that

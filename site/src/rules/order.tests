@@ -1,3 +1,4 @@
+import ./plan { plan }
 import ./slow { best_order, count_washes }
 
 expect order_for([], [:black], []) == []
@@ -25,9 +26,9 @@ test "the order is the best of all that keep hers" (
   preferred: List<Dye>,
   dabs: List<Dye>,
 ) {
-  order = order_for(colors, preferred, dabs)
-  expect order == best_order(colors, preferred, dabs)
-  expect washes_for(order, dabs, :white) == count_washes(order, dabs)
+  order = best_order(colors, preferred, dabs)
+  expect order_for(colors, preferred, dabs) == order
+  expect plan(colors, preferred, dabs).count(step => step == :wash) == count_washes(order, dabs)
 }
 
 test "left alone, any four dyes go in the best of their orders, with or without a dab" {

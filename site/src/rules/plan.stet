@@ -1,6 +1,6 @@
 // Works out the order of waxing and dyeing. An egg is given as the color of each of its regions,
 // and a region is known by its place in that list.
-import ./order { is_order_of, order_for, keeps_order }
+import ./order { has_fewest_washes, washes_for, is_order_of, order_for, keeps_order }
 import ./covering { dyeing_of }
 import ./dye { Dye }
 import ./shell { Spot, Step, bare_after, spot_after }
@@ -28,6 +28,16 @@ pub spec fn is_needed_wash(steps: [Step], at: Int) -> Bool {
     and not next.can_go_on(bare_after(steps[..at]))
 }
 
+spec fn goes_on_cleanly(steps: [Step], at: Int) -> Bool {
+  dyeing = steps[at].dyeing() else return true
+  dyeing.can_go_on(bare_after(steps[..at]))
+}
+
+spec fn dabs_only_its_own(step: Step, colors: [Dye]) -> Bool {
+  :dab(dye, regions) = step else return true
+  every region in regions { 0 <= region < colors.size and colors[region] == dye }
+}
+
 pub fn plan(colors: [Dye], preferred: [Dye], dabs: [Dye]) -> List<Step> {
   // Each region is waxed exactly once.
   claim every region in 0..colors.size { waxings(result, region) == 1 }
@@ -53,11 +63,10 @@ pub fn plan(colors: [Dye], preferred: [Dye], dabs: [Dye]) -> List<Step> {
   }
 
   // A dab goes on no region of another color.
-  claim every step in result {
-    if step is :dab(dye, regions) {
-      every region in regions { colors.get(region) == dye }
-    }
-  }
+  claim every step in result { dabs_only_its_own(step, colors) }
+
+  // Each dye can cover the shell that's bare at its turn.
+  claim every at in 0..result.size { goes_on_cleanly(result, at) }
 
   // She washes the egg only before a dye that can't cover the bare shell.
   claim every at in 0..result.size {
@@ -67,6 +76,7 @@ pub fn plan(colors: [Dye], preferred: [Dye], dabs: [Dye]) -> List<Step> {
   // Each dye is used once. They come in her order.
   claim is_order_of(dyes_in(result), colors)
   claim keeps_order(dyes_in(result), preferred)
+  claim has_fewest_washes(result.count(step => step == :wash), colors, preferred, dabs)
 
   var steps = List<Step>()
   add(edit steps, :pencil)
@@ -77,6 +87,10 @@ pub fn plan(colors: [Dye], preferred: [Dye], dabs: [Dye]) -> List<Step> {
   for done, dye in order {
     invariant dyes_in(steps) == order[..done]
     invariant bare == bare_after(steps)
+    invariant every at in 0..steps.size { goes_on_cleanly(steps, at) }
+    invariant every step in steps { dabs_only_its_own(step, colors) }
+    invariant steps.count(step => step == :wash) + washes_for(order[done..], dabs, bare)
+      == washes_for(order, dabs, :white)
     invariant every at in 0..steps.size {
       if steps[at] == :wash { is_needed_wash(steps, at) }
     }
@@ -106,6 +120,12 @@ fn add(edit steps: List<Step>, take step: Step) {
   claim steps == old steps + [step]
   claim dyes_in(steps)
     == if step.dyeing() is some(it) { dyes_in(old steps) + [it.dye] } else { dyes_in(old steps) }
+  claim bare_after(steps) == match step {
+    :dip(dye) => dye
+    :wash => :white
+    else => bare_after(old steps)
+  }
+
   claim every region: Int {
     spot_after(steps, region) == spot_after(old steps, region).after(step, region)
   }

@@ -21,6 +21,8 @@ pub fn Step.dyeing(self) -> Dyeing? {
 pub data Spot { color: Dye = :white, is_waxed: Bool = false, is_muddy: Bool = false }
 
 pub fn Spot.after(self, step: Step, region: Int) -> Spot {
+  claim if @is_muddy { result.is_muddy }
+
   match step {
     :pencil => self
     :wax(_) => Spot { ..self, is_waxed: @is_waxed or step.waxes(region) }

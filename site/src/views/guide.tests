@@ -70,7 +70,8 @@ test "the guide follows her order of dyes" {
 }
 
 test "a dab is counted apart, names its parts and is shown from all four sides" {
-  tab = open_with(dabbed_rose())
+  // Her choices for black, which is too large, and blue, which doesn't show, aren't counted.
+  tab = open_with(dabbed_rose().with_dabbing([:black, :blue], true))
   tab.click("Guide")
   expect tab.texts(css(".needs")) == ["Hen egg · Fine tool, 0.45 mm · 3 baths and 1 dab"]
   expect tab.texts(css(".step h3"))[4..6] == ["5 Dab on green", "6 Wax what stays green"]
