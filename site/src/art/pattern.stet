@@ -1,10 +1,10 @@
 // A design, worked out in full: its layout, the map of its shell, its regions and its steps.
 import math
-import ../rules/order { has_no_repeats, keeps_order, order_after_swap, has_fewest_washes }
 import ../rules/dabs { Obstacle, Patch, dabs_worth_adding, obstacle_to_dab, whole_percent }
 import ../rules/design { BandId, Design, Part, Slot, most_bands }
 import ../rules/dye { Dye }
 import ../rules/layout { Ring, lay_out }
+import ../rules/order { has_fewest_washes, has_no_repeats, keeps_order, order_after_swap }
 import ../rules/plan { dyes_in, is_needed_wash, is_source, plan, waxings }
 import ../rules/shell { Spot, Step, spot_after }
 import ./painter { paint }

@@ -1,8 +1,8 @@
 // Works out the order of waxing and dyeing. An egg is given as the color of each of its regions,
 // and a region is known by its place in that list.
-import ./order { has_fewest_washes, washes_for, is_order_of, order_for, keeps_order }
 import ./covering { dyeing_of }
 import ./dye { Dye }
+import ./order { has_fewest_washes, is_order_of, keeps_order, order_for, washes_for }
 import ./shell { Spot, Step, bare_after, spot_after }
 
 // Whether this is the step that gives a region its color. White is there from the start.
@@ -76,6 +76,9 @@ pub fn plan(colors: [Dye], preferred: [Dye], dabs: [Dye]) -> List<Step> {
   // Each dye is used once. They come in her order.
   claim is_order_of(dyes_in(result), colors)
   claim keeps_order(dyes_in(result), preferred)
+
+  // No order that keeps hers needs fewer washes, counted as these ones are.
+  claim result.count(step => step == :wash) == washes_for(dyes_in(result), dabs, :white)
   claim has_fewest_washes(result.count(step => step == :wash), colors, preferred, dabs)
 
   var steps = List<Step>()
@@ -124,6 +127,10 @@ fn add(edit steps: List<Step>, take step: Step) {
     :dip(dye) => dye
     :wash => :white
     else => bare_after(old steps)
+  }
+
+  claim every region: Int {
+    waxings(steps, region) == waxings(old steps, region) + if step.waxes(region) { 1 } else { 0 }
   }
 
   claim every region: Int {

@@ -94,6 +94,7 @@ fn least_costs(moves: [Move], all: DyeSet) -> List<List<Int>> {
 
   var least: List<List<Int>> = [List.filled(Dye.all.size, 0)]
   for left in 1..=all {
+    // Each row so far has the cost of its best move, given the rows above it.
     invariant least.size == left and is_table(least, moves, all)
 
     row = if is_within(left, all) { row_for(moves, left, least) } else { [] }

@@ -13,7 +13,6 @@ proof fn washes_are_priced(order: [Choice], dabs: [Dye], bare: Dye) {
 
   if order.first() is some(first) {
     washes_are_priced(order[1..], dabs, first.dyeing.leaves(bare))
-    prove dyes_of(order)[1..] == dyes_of(order[1..])
   }
 }
 
@@ -21,12 +20,6 @@ proof fn has_each_choice(order: [Choice], choices: [Choice], dabs: [Dye]) {
   require are_free(order, dabs) and are_free(choices, dabs)
   require every dye: Dye { dyes_of(order).has(dye) == dyes_of(choices).has(dye) }
   claim every choice in order { choices.has(choice) }
-
-  prove every choice in order { choices.has(choice) } by {
-    prove dyes_of(order).has(choice.dyeing.dye)
-    prove dyes_of(choices).has(choice.dyeing.dye)
-    if dyes_of(choices).find(choice.dyeing.dye) is some(at) { prove choices[at] == choice }
-  }
 }
 
 proof fn cheapest_has_fewest_washes(
@@ -56,7 +49,6 @@ proof fn cheapest_has_fewest_washes(
     rival = other.map(dye => Choice { dyeing: dyeing_of(dye, dabs) })
     prove dyes_of(rival) == other
     has_each_choice(rival, choices, dabs)
-    prove is_allowed(rival, choices, preferred)
     washes_are_priced(rival, dabs, :white)
   }
 }

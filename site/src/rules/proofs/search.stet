@@ -105,12 +105,6 @@ proof fn allowed_is_route(
   }
 }
 
-proof fn one_more_keeps_order(dye: Dye, rest: [Dye], preferred: [Dye]) {
-  require has_no_repeats(rest) and keeps_order(rest, preferred)
-  require every other in rest { other != dye and not is_placed_before(other, dye, preferred) }
-  claim has_no_repeats([dye] + rest) and keeps_order([dye] + rest, preferred)
-}
-
 proof fn route_is_allowed(
   order: [Choice],
   choices: [Choice],
@@ -128,6 +122,5 @@ proof fn route_is_allowed(
     prove holds(left, dye) and choices.has(first)
     prove every other in rest { holds(left, other) and other != dye }
     prove every other in rest { not is_placed_before(other, dye, preferred) }
-    one_more_keeps_order(dye, rest, preferred)
   }
 }
