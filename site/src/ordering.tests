@@ -77,5 +77,17 @@ test "an order of hers that costs no extra wash has no button to hand it back" {
 
   tab.click("Dyes")
   expect order_in(tab) == "pink, violet, wash, yellow, green" and not tab.is_visible(hand_back)
-  expect tab.has_text(css(".washes"), "This order needs 1 wash, and no other needs fewer.")
+  expect tab.has_text(
+    css(".washes"),
+    "This order needs 1 wash, and reordering alone wouldn't save a step.",
+  )
+}
+
+test "Meadow's note speaks only of reordering, since the offer under it saves the wash" {
+  tab = open_with(Starter.meadow.design())
+  tab.click("Dyes")
+  expect tab.texts(css(".note span")) == [
+    "This order needs 1 wash, and reordering alone wouldn't save a step.",
+    "Dabbing Yellow (7%) and Green (19%) would save 1 wash.",
+  ]
 }

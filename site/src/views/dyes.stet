@@ -99,7 +99,7 @@ view Washes() {
       </span>
       <button class="small" on.click={hand_back_order()}>"Let the page choose the order"</button>
     } else {
-      <span>"This order needs {washes_named(washes)}, and no other needs fewer."</span>
+      <span>"This order needs {washes_named(washes)}, and reordering alone wouldn't save a step."</span>
     }
   </aside>
 }
