@@ -6,6 +6,7 @@ import ./rules/design { Part }
 import ./rules/dye { Dye }
 import ./rules/layout { Ring }
 import ./rules/motif { Motif }
+import ./rules/rinse { obstacle_to_rinse, orange_rinse }
 import ./rules/shell { bare_after }
 import ./wording { bands_named, fields_named, listed }
 
@@ -20,7 +21,11 @@ pub fn instruction_for(pattern: Pattern, step: Int) -> Instruction {
       items: guidelines(pattern),
     }
     :wax(regions) => waxing(pattern, regions, step == pattern.last_step() - 1)
-    :wash => washing(pattern.steps[step + 1].dyeing()?.dye else panic("a dye follows a wash"), bare)
+    :wash => washing(pattern, step, bare)
+    :rinse => Instruction {
+      title: "Rinse in orange",
+      advice: "This rinse strips the {name_of(bare)}. Put the egg in the orange jar for a moment, and pat it dry.",
+    }
     :dip(dye) => dipping(dye, bare)
     :dab(dye, regions) => Instruction {
       title: "Dab on {name_of(dye)}",
@@ -52,8 +57,15 @@ fn spacing(ring: Ring) -> Text {
   }
 }
 
-fn washing(next: Dye, bare: Dye) -> Instruction {
-  reason = "{next.title} over {name_of(bare)} would turn muddy."
+fn washing(pattern: Pattern, step: Int, bare: Dye) -> Instruction {
+  to_come = pattern.steps[step..].filter_map(later => later.dyeing()?.dye)
+  next = to_come.first() else panic("a dye follows a wash")
+  var reason = "{next.title} over {name_of(bare)} would turn muddy."
+  expects_rinse = pattern.design.wants_rinses and orange_rinse.strips(bare)
+  if expects_rinse and obstacle_to_rinse(to_come, pattern.dabs) is some(dye) {
+    reason += " A rinse won't do, since {name_of(dye)} can't go on an orange shell."
+  }
+
   Instruction {
     title: "Wash back to white",
     advice: "{reason} Wash the bare shell in cool, soapy water.",

@@ -184,6 +184,26 @@ test "a wash says what would turn muddy, and a bath of orange what it strips" {
   ]
 }
 
+fn advice_with_rinses(dye_order: List<Dye>, wants_rinses: Bool = true) -> Text {
+  bands =
+    dye_order.map(dye => ribbon(if dye == :scarlet { 2 } else { 20 }, fill(:plain, dye, dye, dye)))
+  design = Design { ..design_of(bands), dye_order, dabs: [:scarlet], wants_rinses }
+  instruction_for(Pattern(design, 200), 4).advice
+}
+
+test "a rinse says what it strips, and a wash that it can't replace says why" {
+  (wash, no_rinse) = ("Wash the bare shell in cool, soapy water.", "A rinse won't do, since")
+  expect advice_with_rinses([:sky, :wine])
+    == "This rinse strips the sky blue. Put the egg in the orange jar for a moment, and pat it dry."
+  expect advice_with_rinses([:green, :pink])
+    == "Pink over green would turn muddy. {no_rinse} pink can't go on an orange shell. {wash}"
+  expect advice_with_rinses([:green, :scarlet, :blue])
+    == "Scarlet over green would turn muddy. {no_rinse} blue can't go on an orange shell. {wash}"
+  expect advice_with_rinses([:blue, :pink]) == "Pink over blue would turn muddy. {wash}"
+  expect advice_with_rinses([:green, :pink], wants_rinses: false)
+    == "Pink over green would turn muddy. {wash}"
+}
+
 test "only the last waxing is said to cover all that's still bare" {
   pattern = Pattern(design_of([band_of(10, :ring)]), 200)
   told = List

@@ -24,7 +24,7 @@ pub fn during(pattern: Pattern, step: Int, progress: F64) -> Coat {
 
   rows = pattern.surface.rows.size
   done = (progress * F64(rows)).to_int_clamped(0, rows)
-  is_bath = pattern.steps[step] is :dip(_) | :wash
+  is_bath = pattern.steps[step] is :dip(_) | :wash | :rinse
   Coat {
     colors: palette_after(pattern, step - 1),
     belt_colors: after,

@@ -18,3 +18,11 @@ test "dye rises from the base, and wax goes on from the tip" {
   expect during(pattern, 2, 0.25).belts == [Rows { from: 0, to: 50 }]
   expect during(pattern, 2, 1.0) == Coat { colors: palette_after(pattern, 2) }
 }
+
+test "a rinse rises from the base, as a bath does" {
+  var design = Design { ..design_of([band_of(10, :dot)]), wants_rinses: true }
+  design.swap_dyes(:black, :green)
+  pattern = Pattern(design, 200)
+  expect pattern.steps[3] == :rinse
+  expect during(pattern, 3, 0.25).belts == [Rows { from: 150, to: 200 }]
+}

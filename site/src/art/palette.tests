@@ -26,8 +26,9 @@ test "every picture shows what's waxed now, what was waxed before and what's sti
   line: Dye,
   dye_order: List<Dye>,
   dabs: List<Dye>,
+  wants_rinses: Bool,
 ) {
-  design = Design { ..design_from(bands, :goose, :extra_fine), line, dye_order, dabs }
+  design = Design { ..design_from(bands, :goose, :extra_fine), line, dye_order, dabs, wants_rinses }
   pattern = Pattern(design, 120)
   var bare = Dye.white, newest = Dye.white, waxed = List<Dye>()
   for step in 1..pattern.last_step() {
@@ -35,6 +36,7 @@ test "every picture shows what's waxed now, what was waxed before and what's sti
     if kind is :dip(dye) { (bare, newest) = (dye, dye) }
     if kind is :dab(dye, _) { newest = dye }
     if kind == :wash { bare = :white }
+    if kind == :rinse { bare = :orange }
     shown = palette_after(pattern, step)
     for region in pattern.regions {
       expect shown[region.code]

@@ -73,10 +73,10 @@ pub type Pattern {
   claim has_no_repeats(dyes_in(@steps))
   claim keeps_order(dyes_in(@steps), @design.dye_order)
   claim every at in 0..@steps.size {
-    if @steps[at] == :wash { is_needed_wash(@steps, at) }
+    if @steps[at].is_cleaning() { is_needed_wash(@steps, at) }
   }
   claim has_fewest_washes(
-    @steps.count(step => step == :wash),
+    @steps.count(step => step.is_cleaning()),
     @regions.map(region => region.color),
     @design.dye_order,
     @dabs,
@@ -106,7 +106,7 @@ pub fn Pattern.new(design: Design, row_count: Int) -> Pattern {
       and obstacle_to_dab(dye, design.line, share_in(regions, dye)) is none
   })
 
-  steps = plan(colors, design.dye_order, dabs)
+  steps = plan(colors, design.dye_order, dabs, wants_rinses: design.wants_rinses)
   Pattern { design, rings, surface, regions, dabs, steps }
 }
 

@@ -81,3 +81,14 @@ test "a swap with white, or with another bath, leaves her order as it was" {
   pattern = striped([:black, :yellow, :green], :white, [:black, :blue, :yellow])
   expect pattern.swapping(:black, each(Dye.white, Dye.green)).dye_order == [:black, :blue, :yellow]
 }
+
+test "the switch changes no egg's regions, order or dabs, and no step but a wash" (
+  bands: List<Band>,
+  dye_order: List<Dye>,
+  dabs: List<Dye>,
+) {
+  design = Design { ..design_from(bands, :hen, :fine), dye_order, dabs }
+  (off, on) = (Pattern(design, 120), Pattern(Design { ..design, wants_rinses: true }, 120))
+  expect on.regions == off.regions and on.dabs == off.dabs and on.offer() == off.offer()
+  expect on.steps.map(step => if step == :rinse { Step.wash } else { step }) == off.steps
+}

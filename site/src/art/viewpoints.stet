@@ -13,7 +13,7 @@ pub fn viewpoints_for(rings: [Ring], step: Step) -> List<Viewpoint> {
   round: List<Viewpoint> = [Viewpoint { name: "front" }, Viewpoint { name: "side", turns }]
 
   // A bath does the same to all of the bare shell, so it needs no pictures of the ends.
-  if step is :dip(_) | :wash { return round }
+  if step is :dip(_) | :wash | :rinse { return round }
   round
     + [Viewpoint { name: "tip", tilt: pi / 2.0 }, Viewpoint { name: "blunt end", tilt: -pi / 2.0 }]
 }

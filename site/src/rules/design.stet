@@ -70,6 +70,7 @@ pub data Design {
   is_mirrored: Bool = true,
   dye_order: List<Dye> = [],
   dabs: List<Dye> = [],  // She has chosen to dab these, though the egg may not allow it just now.
+  wants_rinses: Bool = false,
 } where can_stack(bands, is_mirrored)
 
 pub Design is Json

@@ -3,6 +3,7 @@
 import ./covering { dyeing_of }
 import ./dye { Dye }
 import ./order { has_fewest_washes, is_order_of, keeps_order, order_for, washes_for }
+import ./rinse { can_rinse }
 import ./shell { Spot, Step, bare_after, spot_after }
 
 // Whether this is the step that gives a region its color. White is there from the start.
@@ -38,7 +39,13 @@ spec fn dabs_only_its_own(step: Step, colors: [Dye]) -> Bool {
   every region in regions { 0 <= region < colors.size and colors[region] == dye }
 }
 
-pub fn plan(colors: [Dye], preferred: [Dye], dabs: [Dye]) -> List<Step> {
+// With `wants_rinses`, a rinse takes the place of each wash that it can.
+pub fn plan(
+  colors: [Dye],
+  preferred: [Dye],
+  dabs: [Dye],
+  wants_rinses: Bool = false,
+) -> List<Step> {
   // Each region is waxed exactly once.
   claim every region in 0..colors.size { waxings(result, region) == 1 }
 
@@ -68,18 +75,18 @@ pub fn plan(colors: [Dye], preferred: [Dye], dabs: [Dye]) -> List<Step> {
   // Each dye can cover the shell that's bare at its turn.
   claim every at in 0..result.size { goes_on_cleanly(result, at) }
 
-  // She washes the egg only before a dye that can't cover the bare shell.
+  // She washes or rinses the egg only before a dye that can't cover the bare shell.
   claim every at in 0..result.size {
-    if result[at] == :wash { is_needed_wash(result, at) }
+    if result[at].is_cleaning() { is_needed_wash(result, at) }
   }
 
   // Each dye is used once. They come in her order.
   claim is_order_of(dyes_in(result), colors)
   claim keeps_order(dyes_in(result), preferred)
 
-  // No order that keeps hers needs fewer washes, counted as these ones are.
-  claim result.count(step => step == :wash) == washes_for(dyes_in(result), dabs, :white)
-  claim has_fewest_washes(result.count(step => step == :wash), colors, preferred, dabs)
+  // No order that keeps hers needs fewer washes, counted as these ones and their rinses are.
+  claim result.count(step => step.is_cleaning()) == washes_for(dyes_in(result), dabs, :white)
+  claim has_fewest_washes(result.count(step => step.is_cleaning()), colors, preferred, dabs)
 
   var steps = List<Step>()
   add(edit steps, :pencil)
@@ -92,10 +99,10 @@ pub fn plan(colors: [Dye], preferred: [Dye], dabs: [Dye]) -> List<Step> {
     invariant bare == bare_after(steps)
     invariant every at in 0..steps.size { goes_on_cleanly(steps, at) }
     invariant every step in steps { dabs_only_its_own(step, colors) }
-    invariant steps.count(step => step == :wash) + washes_for(order[done..], dabs, bare)
+    invariant steps.count(step => step.is_cleaning()) + washes_for(order[done..], dabs, bare)
       == washes_for(order, dabs, :white)
     invariant every at in 0..steps.size {
-      if steps[at] == :wash { is_needed_wash(steps, at) }
+      if steps[at].is_cleaning() { is_needed_wash(steps, at) }
     }
 
     // The regions whose dyes are behind us are under wax, and the others all have one color.
@@ -108,7 +115,12 @@ pub fn plan(colors: [Dye], preferred: [Dye], dabs: [Dye]) -> List<Step> {
     }
 
     (dyeing, regions) = (dyeing_of(dye, dabs), regions_of(dye, colors))
-    if not dyeing.can_go_on(bare) { add(edit steps, :wash) }
+    if not dyeing.can_go_on(bare) {
+      is_rinsed = wants_rinses and can_rinse(bare, order[done..], dabs)
+      add(edit steps, if is_rinsed { :rinse } else { :wash })
+      bare = if is_rinsed { :orange } else { :white }
+    }
+
     add(edit steps, if dyeing.is_dab { :dab(dye, regions) } else { :dip(dye) })
     add(edit steps, :wax(regions))
     bare = dyeing.leaves(bare)
@@ -126,6 +138,7 @@ fn add(edit steps: List<Step>, take step: Step) {
   claim bare_after(steps) == match step {
     :dip(dye) => dye
     :wash => :white
+    :rinse => :orange
     else => bare_after(old steps)
   }
 

@@ -2,12 +2,24 @@
 // guide's pictures are drawn from it.
 import ./covering { Dyeing }
 import ./dye { Dye }
+import ./rinse { orange_rinse }
 
 // A waxing and a dab list the regions that they go on.
-pub type Step = pencil | wax(regions: List<Int>) | wash | dip(Dye) | dab(Dye, List<Int>) | melt
+pub type Step =
+  | pencil
+  | wax(regions: List<Int>)
+  | wash
+  | rinse
+  | dip(Dye)
+  | dab(Dye, List<Int>)
+  | melt
 
 pub fn Step.waxes(self, region: Int) -> Bool { self is :wax(regions) and regions.has(region) }
 
+// A rinse counts as the wash that it replaces.
+pub fn Step.is_cleaning(self) -> Bool { self is :wash | :rinse }
+
+// A rinse isn't one of the egg's dyes, so it has none.
 pub fn Step.dyeing(self) -> Dyeing? {
   match self {
     :dip(dye) => Dyeing { dye }
@@ -27,8 +39,9 @@ pub fn Spot.after(self, step: Step, region: Int) -> Spot {
     :pencil => self
     :wax(_) => Spot { ..self, is_waxed: @is_waxed or step.waxes(region) }
     :melt => Spot { ..self, is_waxed: false }
-    :wash | :dip(_) | :dab(_, _) if @is_waxed => self
+    :wash | :rinse | :dip(_) | :dab(_, _) if @is_waxed => self
     :wash => Spot { ..self, color: :white }
+    :rinse => @dyed(orange_rinse)
     :dip(dye) => @dyed(Dyeing { dye })
     :dab(dye, regions) if regions.has(region) => @dyed(Dyeing { dye, is_dab: true })
     :dab(_, _) => self
@@ -56,6 +69,7 @@ pub fn bare_after(steps: [Step]) -> Dye {
   match last {
     :dip(dye) => dye
     :wash => :white
+    :rinse => :orange
     else => bare_after(steps[..steps.size - 1])
   }
 }

@@ -26,3 +26,11 @@ test "a dab colors only its regions, and strips nothing" {
   expect bare_after(steps) == :yellow
   expect spot_after([:dip(:green), :dab(:orange, [0])], 0).is_muddy
 }
+
+test "a rinse leaves the bare shell orange, and makes mud of a color that it can't strip" {
+  steps: List<Step> = [:dip(each(Dye.green, Dye.sky)), :wax([0]), :rinse]
+  expect spot_after(steps, 0) == spot_after(steps[..2], 0)
+  expect spot_after(steps, 1) == Spot { color: :orange } and bare_after(steps) == :orange
+  expect spot_after(steps + [Step.dip(:pink)], 1).is_muddy
+  expect spot_after([:dip(:blue), :rinse], 0).is_muddy
+}
