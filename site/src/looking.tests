@@ -31,7 +31,7 @@ pub fn dabbed_rose() -> Design {
   Design { ..design, dabs: [:green] }
 }
 
-// The dyes and washes, as the strip under the egg has them.
+// The dyes, washes and rinses, as the strip under the egg has them.
 pub fn order_in(tab: BrowserTab) -> Text {
   List
     .filled_by(tab.count(css(".frames button")), at => {
@@ -40,6 +40,7 @@ pub fn order_in(tab: BrowserTab) -> Text {
     })
     .filter_map(title => {
       if title.starts_with("Wash") { return some("wash") }
+      if title == "Rinse in orange" { return some("rinse") }
       if title.strip_prefix("Dab on ") is some(dye) { return some("{dye} (dab)") }
       title.strip_prefix("Dip in ").map(dye => Text(dye))
     })

@@ -233,10 +233,14 @@ pub fn Pattern.washes_with(self, preferred: [Dye], more_dabs: [Dye]) -> Int {
   plan(@dyes(), preferred, dabs).count(step => step == :wash)
 }
 
-pub fn Pattern.washes(self) -> Int { @steps.count(step => step == :wash) }
+pub fn Pattern.washes(self) -> Int { @steps.count(step => step.is_cleaning()) }
 
-pub fn Pattern.is_washed_before(self, dye: Dye) -> Bool {
-  @steps.find_where(step => step.dyeing()?.dye == dye) is some(at) and @steps[at - 1] == :wash
+pub fn Pattern.is_washed_before(self, dye: Dye) -> Bool { @step_before(dye) == :wash }
+
+pub fn Pattern.is_rinsed_before(self, dye: Dye) -> Bool { @step_before(dye) == :rinse }
+
+fn Pattern.step_before(self, dye: Dye) -> Step? {
+  @steps.find_where(step => step.dyeing()?.dye == dye).map(at => @steps[at - 1])
 }
 
 // How much of the finished shell has this color, from 0 to 1.

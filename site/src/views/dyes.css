@@ -15,6 +15,8 @@
 
 .segmented { flex: none }
 
+.rinsing { display: grid; justify-items: start }
+
 /* There's no room for the badge in the row, so it goes above, where the wash comes. */
 @container bench (width < 32rem) {
   .bath {

@@ -64,6 +64,7 @@ pub view Dyes() {
         view row(dye) { <Bath dye={dye}/> }
       </Sortable>
     }
+    <RinseSwitch/>
     <Washes/>
     <Offer/>
     <DippedInstead/>
@@ -79,6 +80,24 @@ pub view Dyes() {
       on.pick={studio.replace_design(Design { ..studio.design, line: value })}
     />
   </section>
+}
+
+view RinseSwitch() {
+  <div class="rinsing">
+    <label class="check">
+      <input
+        type="checkbox"
+        role="switch"
+        aria-describedby="rinse-hint"
+        checked={studio.design.wants_rinses}
+        on.change={studio.replace_design(Design { ..studio.design, wants_rinses: checked })}
+      />
+      "Rinse in orange"
+    </label>
+    <small id="rinse-hint" class="muted">
+      "Takes off green or sky blue without soap, wherever the dyes that follow can cover orange."
+    </small>
+  </div>
 }
 
 fn washes_named(count: Int) -> Text {
@@ -99,7 +118,9 @@ view Washes() {
       </span>
       <button class="small" on.click={hand_back_order()}>"Let the page choose the order"</button>
     } else {
-      <span>"This order needs {washes_named(washes)}, and reordering alone wouldn't save a step."</span>
+      <span>
+        "This order needs {washes_named(washes)}, and reordering alone wouldn't save a step."
+      </span>
     }
   </aside>
 }
@@ -130,6 +151,8 @@ view Bath(dye: Dye) {
     </span>
     if studio.pattern.is_washed_before(dye) {
       <span class="badge warning"><Icon name={icons.droplets}/>"Wash first"</span>
+    } else if studio.pattern.is_rinsed_before(dye) {
+      <span class="badge warning"><Icon name={icons.droplets}/>"Rinse first"</span>
     }
     <DipOrDab dye={dye}/>
     <SwapMenu dye={dye}/>

@@ -13,9 +13,15 @@ import ./too_fine { TooFine }
 
 live examples = Starter.all.map(starter => Frozen.of(Pattern(starter.design(), 640)))
 
+// A new pattern leaves her egg, her tool and her choice of rinsing as they are.
+fn made_hers(design: Design) -> Design {
+  present = studio.design
+  Design { ..design, egg: present.egg, tool: present.tool, wants_rinses: present.wants_rinses }
+}
+
 fn make_up_an_egg() {
   seed = u64(Random.below(1_000_000_000))
-  studio.replace_design(surprise(seed, studio.design.egg, studio.design.tool))
+  studio.replace_design(made_hers(surprise(seed, studio.design.egg, studio.design.tool)))
 }
 
 pub view Start() {
@@ -31,7 +37,7 @@ pub view Start() {
     <div class="starters">
       for index, starter in Starter.all key starter {
         example = @examples[index]
-        hers = Design { ..example.design, egg: studio.design.egg, tool: studio.design.tool }
+        hers = made_hers(example.design)
         <button
           class="tile"
           aria-label="Start from {starter.title}"
