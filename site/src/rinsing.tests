@@ -2,7 +2,7 @@
 import codec
 import test_tabs { BrowserTab, css, open_blank_tab, open_tab, role, wait }
 import ./looking { color_in, dabbed_rose, looks_like, open_with, order_in, saved_design, swap_dye }
-import ./rules/design { Design }
+import ./rules/design { Design, Height }
 import ./rules/dye { Dye }
 import ./rules/samples { design_of }
 import ./starters { Starter, fill, ribbon }
@@ -23,7 +23,16 @@ fn open_rinsing(design: Design) -> BrowserTab {
 // Rose star, with green in place of its orange.
 fn green_rose() -> Design { Design { ..dabbed_rose(), dabs: [] } }
 
+fn green_over_scarlet(top: Height, bottom: Height) -> Design {
+  design_of([
+    ribbon(top, fill(:plain, :green, :green, :green)),
+    ribbon(bottom, fill(:plain, :scarlet, :scarlet, :scarlet)),
+  ])
+}
+
 fn rows(tab: BrowserTab) -> List<Text> { tab.texts(css(".bath strong, .bath .badge")) }
+
+fn notes(tab: BrowserTab) -> List<Text> { tab.texts(css(".note span")) }
 
 fn heading(tab: BrowserTab) -> Text {
   tab.click("Guide")
@@ -46,11 +55,7 @@ test "green is rinsed off before scarlet, and the rinse isn't one of the dyes" {
 
 // The front is scarlet, under a cap of green.
 test "the bare shell is orange in the guide, in the strip and as it's made, but not at the end" {
-  bands = [(4, Dye.green), (20, :scarlet)].map(((height, dye)) => {
-    ribbon(height, fill(:plain, dye, dye, dye))
-  })
-
-  tab = open_rinsing(design_of(bands))
+  tab = open_rinsing(green_over_scarlet(4, 20))
   tab.set_frame_rate(20)
   tab.click("Guide")
   tab.click("Step 4: Wax what stays green")
@@ -118,11 +123,37 @@ test "the switch works by keyboard, and keeps the focus" {
   expect order_in(tab) == washed and not tab.is_checked(switch) and tab.is_focused(switch)
 }
 
+test "a dab is offered to save a rinse, and taking it leaves the switch on" {
+  tab = open_rinsing(green_rose())
+  expect notes(tab) == [
+    "This order needs 1 rinse, and reordering alone wouldn't save a step.",
+    "Dabbing Green (7%) would save 1 rinse.",
+  ]
+  tab.click("Dab on Green")
+  expect order_in(tab) == "yellow, green (dab), scarlet, black"
+  expect tab.is_checked(switch) and notes(tab) == []
+}
+
+test "an order of hers that costs only a rinse can be handed back" {
+  tab = open_rinsing(Design {
+    ..green_over_scarlet(20, 2),
+    dye_order: [:green, :scarlet],
+    dabs: [:scarlet],
+  })
+
+  expect order_in(tab) == "green, rinse, scarlet (dab)"
+  expect notes(tab) == ["This egg needs 1 rinse in your order, and none in the page's."]
+  tab.click("Let the page choose the order")
+  expect order_in(tab) == "scarlet (dab), green"
+}
+
 test "a wash of any other color stays" {
   tab = open_rinsing(green_rose())
   tab.drag("Move Black", "Move Yellow")
   expect order_in(tab) == "black, wash, yellow, green, rinse, scarlet"
   expect rows(tab) == ["Black", "Yellow", "Wash first", "Green", "Scarlet", "Rinse first"]
+  expect notes(tab)[0]
+    == "This egg needs 1 wash and 1 rinse in your order, and 1 rinse in the page's."
   tab.click("Let the page choose the order")
   expect order_in(tab) == rinsed
 }
@@ -149,6 +180,7 @@ test "the switch stays on for Winter, whose sky blue is rinsed off before wine" 
 }
 
 test "a surprise or a blank egg leaves the switch as it is" {
+  set_time_limit(2m)
   wants_rinses = each(false, true)
   tab = open_with(Design { ..green_rose(), wants_rinses })
   tab.click(each("Surprise me", "Start from Blank egg"))

@@ -40,3 +40,18 @@ test "a wave's warning gives the room that its drops have" {
   expect simplifications(2, ring)
     == ["Band 2: Wave needs 4.5 mm and has 3.7, so it becomes Ripple."]
 }
+
+fn saving(before: (Int, Int), after: (Int, Int)) -> Text {
+  saving_named(
+    Cleanings { washes: before.0, rinses: before.1 },
+    Cleanings { washes: after.0, rinses: after.1 },
+  )
+}
+
+test saving {
+  (3, 0), (1, 0) => "save 2 washes"
+  (1, 1), (1, 0) => "save 1 rinse"
+  (1, 2), (0, 0) => "save 1 wash and 2 rinses"
+  (2, 0), (0, 1) => "save 2 washes, but add 1 rinse"
+  (0, 2), (1, 0) => "save 2 rinses, but add 1 wash"
+}

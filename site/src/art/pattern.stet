@@ -5,7 +5,7 @@ import ../rules/design { BandId, Design, Part, Slot, most_bands }
 import ../rules/dye { Dye }
 import ../rules/layout { Ring, lay_out }
 import ../rules/order { has_fewest_washes, has_no_repeats, keeps_order, order_after_swap }
-import ../rules/plan { dyes_in, is_needed_wash, is_source, plan, waxings }
+import ../rules/plan { Cleanings, cleanings_in, dyes_in, is_needed_wash, is_source, plan, waxings }
 import ../rules/shell { Spot, Step, spot_after }
 import ./painter { paint }
 import ./scan { row_from }
@@ -227,13 +227,13 @@ pub fn Pattern.offer(self) -> List<Dye> {
   dabs_worth_adding(@dyes(), @design.dye_order, @dabs, patches)
 }
 
-// How many washes the egg would need with these dabs as well, in an order that keeps `preferred`.
-pub fn Pattern.washes_with(self, preferred: [Dye], more_dabs: [Dye]) -> Int {
+// What the egg would need with these dabs as well, in an order that keeps `preferred`.
+pub fn Pattern.cleanings_with(self, preferred: [Dye], more_dabs: [Dye]) -> Cleanings {
   dabs = @dabs + more_dabs
-  plan(@dyes(), preferred, dabs).count(step => step == :wash)
+  cleanings_in(plan(@dyes(), preferred, dabs, wants_rinses: @design.wants_rinses))
 }
 
-pub fn Pattern.washes(self) -> Int { @steps.count(step => step.is_cleaning()) }
+pub fn Pattern.cleanings(self) -> Cleanings { cleanings_in(@steps) }
 
 pub fn Pattern.is_washed_before(self, dye: Dye) -> Bool { @step_before(dye) == :wash }
 

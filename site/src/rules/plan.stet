@@ -130,6 +130,15 @@ pub fn plan(
   steps
 }
 
+// How many washes and rinses some steps have. In comparing orders, only the total counts.
+pub data Cleanings { washes: Int, rinses: Int }
+
+pub fn cleanings_in(steps: [Step]) -> Cleanings {
+  Cleanings { washes: steps.count(step => step == :wash), rinses: steps.count(step => step == :rinse) }
+}
+
+pub fn Cleanings.total(self) -> Int { @washes + @rinses }
+
 // The claims spare the prover from unfolding `spot_after` in the middle of `plan`.
 fn add(edit steps: List<Step>, take step: Step) {
   claim steps == old steps + [step]

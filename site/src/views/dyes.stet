@@ -6,7 +6,7 @@ import ../rules/dabs { most_dab_percent }
 import ../rules/design { Design }
 import ../rules/dye { Dye }
 import ../state/studio
-import ../wording { listed, percent }
+import ../wording { cleanings_named, listed, percent, saving_named }
 import ./dipped_instead { DippedInstead }
 import ./pickers { Blot, DyePicker }
 
@@ -100,42 +100,34 @@ view RinseSwitch() {
   </div>
 }
 
-fn washes_named(count: Int) -> Text {
-  if count == 0 { "no wash" } else { count.with_noun("wash", "washes") }
-}
-
 view Washes() {
-  live fewest = studio.pattern.washes_with([], [])
+  live fewest = studio.pattern.cleanings_with([], [])
 
-  washes = studio.pattern.washes()
+  hers = studio.pattern.cleanings()
 
-  if washes == 0 { return }
+  if hers.total() == 0 { return }
 
   <aside class="note washes">
-    if @fewest < washes {
-      <span>
-        "This egg needs {washes_named(washes)} in your order, and {washes_named(@fewest)} in the page's."
-      </span>
+    if @fewest.total() < hers.total() {
+      pages = if @fewest.total() == 0 and hers.rinses > 0 { "none" } else { cleanings_named(@fewest) }
+      <span>"This egg needs {cleanings_named(hers)} in your order, and {pages} in the page's."</span>
       <button class="small" on.click={hand_back_order()}>"Let the page choose the order"</button>
     } else {
-      <span>
-        "This order needs {washes_named(washes)}, and reordering alone wouldn't save a step."
-      </span>
+      <span>"This order needs {cleanings_named(hers)}, and reordering alone wouldn't save a step."</span>
     }
   </aside>
 }
 
 view Offer() {
   live offered = studio.pattern.offer()
-  live saved =
-    studio.pattern.washes() - studio.pattern.washes_with(studio.design.dye_order, @offered)
+  live after = studio.pattern.cleanings_with(studio.design.dye_order, @offered)
 
   if @offered.is_empty() { return }
 
   with_shares = @offered.map(dye => "{dye.title} ({percent(studio.pattern.share_of(dye))})")
 
   <aside class="note offer">
-    <span>"Dabbing {listed(with_shares)} would save {washes_named(@saved)}."</span>
+    <span>"Dabbing {listed(with_shares)} would {saving_named(studio.pattern.cleanings(), @after)}."</span>
     <button class="small" on.click={take_offer(@offered)}>
       "Dab on {listed(@offered.map(dye => Text(dye.title)))}"
     </button>

@@ -15,7 +15,7 @@ import ./too_fine { TooFine }
 
 // As in "4 baths, 1 dab and 1 rinse".
 fn dyeings_named() -> Text {
-  (dabs, rinses) = (studio.pattern.dabs.size, studio.pattern.steps.count(step => step == :rinse))
+  (dabs, rinses) = (studio.pattern.dabs.size, studio.pattern.cleanings().rinses)
   var counts: List<Text> = [(studio.pattern.dyes().size - dabs).with_noun("bath", "baths")]
   if dabs > 0 { counts.push(dabs.with_noun("dab", "dabs")) }
   if rinses > 0 { counts.push(rinses.with_noun("rinse", "rinses")) }
