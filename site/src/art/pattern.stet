@@ -5,7 +5,9 @@ import ../rules/design { BandId, Design, Part, Slot, most_bands }
 import ../rules/dye { Dye }
 import ../rules/layout { Ring, lay_out }
 import ../rules/order { has_fewest_washes, has_no_repeats, keeps_order, order_after_swap }
-import ../rules/plan { Cleanings, cleanings_in, dyes_in, is_needed_wash, is_source, plan, waxings }
+import ../rules/plan {
+  Cleanings, cleanings_in, could_be_rinse, dyes_in, is_needed_wash, is_source, plan, waxings,
+}
 import ../rules/shell { Spot, Step, spot_after }
 import ./painter { paint }
 import ./scan { row_from }
@@ -74,6 +76,12 @@ pub type Pattern {
   claim keeps_order(dyes_in(@steps), @design.dye_order)
   claim every at in 0..@steps.size {
     if @steps[at].is_cleaning() { is_needed_wash(@steps, at) }
+  }
+  claim every at in 0..@steps.size {
+    if @steps[at].is_cleaning() {
+      (@steps[at] == :rinse)
+        == (@design.wants_rinses and could_be_rinse(@steps, at, dyes_in(@steps), @dabs))
+    }
   }
   claim has_fewest_washes(
     @steps.count(step => step.is_cleaning()),

@@ -3,7 +3,7 @@
 import ./covering { dyeing_of }
 import ./dye { Dye }
 import ./order { has_fewest_washes, is_order_of, keeps_order, order_for, washes_for }
-import ./rinse { can_rinse }
+import ./rinse { can_rinse, suits_orange }
 import ./shell { Spot, Step, bare_after, spot_after }
 
 // Whether this is the step that gives a region its color. White is there from the start.
@@ -27,6 +27,14 @@ pub spec fn is_needed_wash(steps: [Step], at: Int) -> Bool {
   0 <= at < steps.size - 1
     and steps[at + 1].dyeing() is some(next)
     and not next.can_go_on(bare_after(steps[..at]))
+}
+
+// The step at `at` takes off green or sky blue, and what's left of `order` by then suits orange.
+pub spec fn could_be_rinse(steps: [Step], at: Int, order: [Dye], dabs: [Dye]) -> Bool {
+  done = dyes_in(steps[..at]).size
+  bare_after(steps[..at]) is :green | :sky
+    and done <= order.size
+    and suits_orange(order[done..], dabs)
 }
 
 spec fn goes_on_cleanly(steps: [Step], at: Int) -> Bool {
@@ -80,7 +88,15 @@ pub fn plan(
     if result[at].is_cleaning() { is_needed_wash(result, at) }
   }
 
-  // Each dye is used once. They come in her order.
+  // It's a rinse just if she wants those, and this could be one.
+  claim every at in 0..result.size {
+    if result[at].is_cleaning() {
+      (result[at] == :rinse) == (wants_rinses and could_be_rinse(result, at, dyes_in(result), dabs))
+    }
+  }
+
+  // Each dye is used once. They come in her order, and rinsing has no say in that.
+  claim dyes_in(result) == order_for(colors, preferred, dabs)
   claim is_order_of(dyes_in(result), colors)
   claim keeps_order(dyes_in(result), preferred)
 
@@ -103,6 +119,12 @@ pub fn plan(
       == washes_for(order, dabs, :white)
     invariant every at in 0..steps.size {
       if steps[at].is_cleaning() { is_needed_wash(steps, at) }
+    }
+
+    invariant every at in 0..steps.size {
+      if steps[at].is_cleaning() {
+        (steps[at] == :rinse) == (wants_rinses and could_be_rinse(steps, at, order, dabs))
+      }
     }
 
     // The regions whose dyes are behind us are under wax, and the others all have one color.
@@ -130,11 +152,31 @@ pub fn plan(
   steps
 }
 
+// Turning rinses on moves no dye, turns no dip into a dab or back, and costs her no extra wash.
+pub proof fn rinsing_changes_no_dye(colors: [Dye], preferred: [Dye], dabs: [Dye]) {
+  claim if plan(colors, preferred, dabs, wants_rinses: false) returns off
+      and plan(colors, preferred, dabs, wants_rinses: true) returns on {
+    dyes_in(on) == dyes_in(off)
+      and not off.has(:rinse)
+      and on.count(step => step.is_cleaning()) == off.count(step => step.is_cleaning())
+      and every a in on {
+        every b in off {
+          if a.dyeing() is some(hers) and b.dyeing() is some(plain) and hers.dye == plain.dye {
+            hers == plain
+          }
+        }
+      }
+  }
+}
+
 // How many washes and rinses some steps have. In comparing orders, only the total counts.
 pub data Cleanings { washes: Int, rinses: Int }
 
 pub fn cleanings_in(steps: [Step]) -> Cleanings {
-  Cleanings { washes: steps.count(step => step == :wash), rinses: steps.count(step => step == :rinse) }
+  Cleanings {
+    washes: steps.count(step => step == :wash),
+    rinses: steps.count(step => step == :rinse),
+  }
 }
 
 pub fn Cleanings.total(self) -> Int { @washes + @rinses }

@@ -109,11 +109,19 @@ view Washes() {
 
   <aside class="note washes">
     if @fewest.total() < hers.total() {
-      pages = if @fewest.total() == 0 and hers.rinses > 0 { "none" } else { cleanings_named(@fewest) }
-      <span>"This egg needs {cleanings_named(hers)} in your order, and {pages} in the page's."</span>
+      pages = if @fewest.total() == 0 and hers.rinses > 0 {
+        "none"
+      } else {
+        cleanings_named(@fewest)
+      }
+      <span>
+        "This egg needs {cleanings_named(hers)} in your order, and {pages} in the page's."
+      </span>
       <button class="small" on.click={hand_back_order()}>"Let the page choose the order"</button>
     } else {
-      <span>"This order needs {cleanings_named(hers)}, and reordering alone wouldn't save a step."</span>
+      <span>
+        "This order needs {cleanings_named(hers)}, and reordering alone wouldn't save a step."
+      </span>
     }
   </aside>
 }
@@ -127,7 +135,9 @@ view Offer() {
   with_shares = @offered.map(dye => "{dye.title} ({percent(studio.pattern.share_of(dye))})")
 
   <aside class="note offer">
-    <span>"Dabbing {listed(with_shares)} would {saving_named(studio.pattern.cleanings(), @after)}."</span>
+    <span>
+      "Dabbing {listed(with_shares)} would {saving_named(studio.pattern.cleanings(), @after)}."
+    </span>
     <button class="small" on.click={take_offer(@offered)}>
       "Dab on {listed(@offered.map(dye => Text(dye.title)))}"
     </button>
