@@ -1,7 +1,9 @@
 // Rinsing in orange instead of washing, on the eggs that the owner tried.
 import codec
 import test_tabs { BrowserTab, css, open_blank_tab, open_tab, role, wait }
-import ./looking { color_in, dabbed_rose, looks_like, open_with, order_in, saved_design, swap_dye }
+import ./looking {
+  color_in, dabbed_rose, looks_like, open_with, order_in, rainbow, saved_design, swap_dye,
+}
 import ./rules/design { Design, Height }
 import ./rules/dye { Dye }
 import ./rules/samples { design_of }
@@ -194,4 +196,16 @@ test "Highland needs a rinse only once its own orange is dabbed" {
   tab.click("Dab Orange")
   expect order_in(tab) == "yellow, orange (dab), green, rinse, scarlet, walnut"
   expect heading(tab) == "4 baths, 1 dab and 1 rinse"
+}
+
+test "all eleven dyes can have two rinses, with orange of their own" {
+  set_time_limit(2m)
+  dye_order: List<Dye> = [
+    :black, :walnut, :violet, :blue, :green, :wine, :sky, :scarlet, :pink, :orange, :yellow,
+  ]
+  tab = open_rinsing(Design { ..rainbow(), dye_order })
+  expect order_in(tab).contains("green, rinse, wine, wash, sky blue, rinse, scarlet, wash, pink")
+  expect notes(tab)[0]
+    == "This egg needs 8 washes and 2 rinses in your order, and 2 washes in the page's."
+  expect heading(tab) == "11 baths and 2 rinses" and tab.count(css(".step")) == 35
 }
