@@ -49,3 +49,64 @@ These look deliberate, but could cost a user something.
    "Your changes couldn't be saved on this device."
 5. **The waxing after a black dab looks just like the dab,** on a light shell, since new wax is shown
    dark there. The step's words are right.
+
+## 2027-01-09, at 09de63e
+
+A second review of the same code, looking where the first didn't. I too found no wrong plan, no lost
+egg and no panic. There are three small bugs in the controls and the layout.
+
+### What I tried
+
+All of it was on the built page, in headless Chromium. Touch, zoom and high contrast were emulated.
+
+- About 1,100 random actions under Bands, such as adding, removing, moving, mirroring and undoing,
+  with the guide open in a second tab. No edit touched another band. At 96 points on the way, every
+  picture in both tabs matched a fresh load.
+- 250 clicks on the large egg, turned and tilted. Each chose the band and fill under the pointer.
+- The percentages and the pencil's millimeters for eleven ribbons, against my own sums.
+- 36 random eggs saved by real builds from before each of the last three tickets. All opened with
+  the same picture, and those from just before rinses kept their steps. Twelve from the first
+  finished build opened too, though the painter has been mended since, and most differ.
+- "Watch it made", "Save picture", "Copy link", Back after a change in another tab, and blocked
+  storage, which gets a warning.
+- 400 changes in a row. Memory stayed level, and 200 Undos and Redos worked after a reload.
+- Fingers, Ctrl+Z on a Ukrainian keyboard, dark mode, high contrast, and zoom.
+
+### Bugs
+
+**1. In high contrast, the colors to choose from are blank.**
+
+- Input: turn on forced colors, as a Windows contrast theme does, light or dark. Open Bands.
+- Right answer: each of the twelve buttons for Ground, Motif and Accent shows its dye, as the egg
+  and the motifs still do. The color is all that she has to choose by.
+- What it did: all but the chosen one are the same empty circle, so she has to point at each to get
+  its name. The same goes for Lines. The blots in the list of dyes and in the guide's key vanish.
+
+**2. The chosen band changes by itself, so Remove or an edit goes to another band.** The highlight
+does move, and Undo mends it. It happens only until she first clicks a band after loading the page.
+
+- Input: load Rose star, and open Bands. Band 5, with the rose stars, is highlighted. Drag it up one
+  place by its handle, and press Remove.
+- Right answer: the band that was highlighted, and that she dragged, is still the chosen one.
+- What it did: the highlight went to the plain yellow ribbon, and Remove deleted that.
+- Likewise, turning Mirror off in place of the drag moves the editor from band 5 to band 9.
+
+**3. At high zoom, or in a very low window, the egg all but vanishes and the controls overlap.**
+
+- Input: Rose star in a window of 320 by 256 pixels, which is 1280 by 1024 zoomed to 400%.
+- Right answer: she can see the egg and read the panel, by scrolling if need be.
+- What it did: the egg is 28 pixels tall, no larger than those in the strip, and partly under Turn.
+  "Watch it made" spills under the panel's words. With the 35 steps of case 8 of the ticket on dabs,
+  the egg has no height at all at 568 by 270, which is a small phone on its side.
+
+### For the owner to decide
+
+1. **The guide's name for a part can fit the band's other motif too.** Take a band of panels, with
+   yellow Dots in the first, and Clovers with a scarlet accent in the second. The yellow waxing says
+   "Band 2: the dots", though the clovers' dots have to stay bare until scarlet. Petal beside Flower
+   gives "the petals" in the same way. She has to go by the pictures, or read ahead.
+2. **On a phone, a scroll that starts on a slider changes the egg.** Swiping up from the left of
+   Height took Rose star's middle band from 34 to 6. Chromium's plain slider does the same, and one
+   Undo mends it, but the two sliders lie across the panel that she scrolls.
+3. **A click on the large egg loses her place in the guide.** It opens Bands and shows the finished
+   egg, and the guide is back at its top when she returns. A right click opened Bands too.
