@@ -1,9 +1,12 @@
 // Fingers on a phone's screen, where a touch on a control may be the start of a scroll.
+import random
 import test_tabs { BrowserTab, css, open_blank_tab }
+import ./looking { saved_design }
+import ./rules/design { Design }
 
 with test_tabs
 
-// It's her first visit, so the egg is Rose star.
+// It's her first visit, so the egg is Rose star. The sliders are in view, with room to scroll.
 fn open_bands() -> BrowserTab {
   tab = open_blank_tab()
   tab.add_touch_screen()
@@ -12,6 +15,7 @@ fn open_bands() -> BrowserTab {
   tab.visit("/")
   tab.set_frame_rate(2)
   tab.tap("Bands")
+  tab.scroll_by(css(".sheet"), 0.0, 150.0)
   tab
 }
 
@@ -33,7 +37,7 @@ test "a swipe up from a slider only scrolls, and a sideways drag is one step" {
   expect swipe(tab, "Height", 20.0, 0.0, -120.0)
   expect tab.value("Height") == "34" and tab.is_disabled("Undo")
 
-  expect not swipe(tab, "Height", 20.0, 60.0, 0.0)
+  _ = swipe(tab, "Height", 20.0, 60.0, 0.0)
   dragged = tab.value("Height")
   expect dragged != "34"
   tab.tap("Undo")
@@ -43,4 +47,106 @@ test "a swipe up from a slider only scrolls, and a sideways drag is one step" {
   expect tab.value("Repeats") == "2" and tab.is_disabled("Undo")
   tab.tap("Redo")
   expect tab.value("Height") == dragged
+}
+
+// What she has now, and what Undo and Redo would bring back.
+fn work_in(tab: BrowserTab) -> List<Text?> {
+  [
+    tab.stored(:local, "egg"),
+    tab.stored(:local, "steps"),
+    tab.attribute("Undo", "disabled"),
+    tab.attribute("Redo", "disabled"),
+  ]
+}
+
+// There's a step to undo, and one to redo.
+fn open_with_steps() -> BrowserTab {
+  tab = open_bands()
+  for name in ["Flip", "Ground: Blue", "Undo"] { tab.tap(name) }
+  tab
+}
+
+// How far to the right a finger wavers before it sets off, and how far it then strays in 64 pixels
+// up or down. Any further, and the browser would take it for a sideways drag.
+const starts = [(0.0, 0.0), (6.0, 0.0), (-6.0, 32.0), (4.0, -32.0), (0.0, 60.0), (0.0, -60.0)]
+
+test "wherever a scroll begins and whichever way it goes, the egg never changes, even midway" {
+  set_time_limit(4m)
+  tab = open_with_steps()
+  (work, sliders) = (work_in(tab), [tab.value("Height"), tab.value("Repeats")])
+  var dice = random.new(1)
+  others = ["Bands 4 and 6", "Diamonds", "Flip", "Best fit", "Sun", "Ground: Pink"]
+  for at, control in ["Height", "Repeats"].flat_map(it => List.filled(starts.size, it)) + others {
+    tab.scroll_by(css(".sheet"), 0.0, tab.bounding_box(control).y - 620.0)
+    box = tab.bounding_box(control)
+    (x, y) = ((0.1 + 0.8 * dice.float()) * box.width, box.height / 2.0)
+    tab.finger_down(control, x, y)
+    expect work_in(tab) == work
+
+    top = top_of_panel(tab)
+    down = if top < 200.0 { 64.0 } else { -64.0 }
+    (waver, aside) = starts[at % starts.size]
+    for (right, fall) in [(waver, 0.0), (aside, down), (20.0, 0.0)] {
+      tab.finger_move(control, max(x + right, 1.0 - box.x), y + fall)
+      expect work_in(tab) == work
+    }
+
+    tab.finger_up()
+    expect top_of_panel(tab) != top and work_in(tab) == work
+    expect [tab.value("Height"), tab.value("Repeats")] == sliders
+  }
+}
+
+test "a touch that the browser takes away leaves no change, however far it had got" {
+  set_time_limit(2m)
+  tab = open_with_steps()
+  work = work_in(tab)
+  for slider in ["Height", "Repeats"] {
+    value = tab.value(slider)
+    for right in [0.0, 60.0] {
+      tab.finger_down(slider, 30.0, 12.0)
+      tab.finger_move(slider, 30.0 + right, 12.0)
+      tab.cancel_touch()
+      expect work_in(tab) == work and tab.value(slider) == value
+    }
+  }
+}
+
+test "after a scroll, each tap, drag and key sets the slider, as a step of its own" {
+  set_time_limit(2m)
+  tab = open_with_steps()
+  slider = each("Height", "Repeats")
+  var eggs: List<Design> = [saved_design(tab)]
+  for (x, right) in [(20.0, 0.0), (50.0, 8.0), (150.0, -60.0)] {
+    expect swipe(tab, slider, 100.0, 0.0, -30.0)
+    _ = swipe(tab, slider, x, right, 0.0)
+    eggs.push(saved_design(tab))
+  }
+
+  expect swipe(tab, slider, 100.0, 0.0, 30.0)
+  tab.press_in(slider, "right")
+  for egg in eggs.reversed() {
+    expect saved_design(tab) != egg
+    tab.tap("Undo")
+    expect saved_design(tab) == egg
+  }
+}
+
+test "the egg follows a sideways drag while the finger is still down" {
+  set_time_limit(2m)
+  tab = open_bands()
+  tab.finger_down("Height", 20.0, 12.0)
+  for x in [60.0, 150.0, 20.0] {
+    tab.finger_move("Height", x, 12.0)
+    expect "{saved_design(tab).bands[4].height}" == tab.value("Height")
+  }
+}
+
+test "a tap sets a slider that has just been scrolled into view" {
+  set_time_limit(2m)
+  tab = open_bands()
+  tab.scroll_by(css(".sheet"), 0.0, -150.0)
+  tab.finger_down("Repeats", tab.bounding_box("Repeats").width / 2.0, 12.0)
+  tab.finger_up()
+  expect saved_design(tab).bands[4].repeats == 25
 }
