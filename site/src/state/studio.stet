@@ -55,6 +55,12 @@ pub fn stop_sliding() {
   @is_sliding = false
 }
 
+// The saved steps still have the egg from before the drag, and what Redo would have brought back.
+pub fn take_back_slide() {
+  if @is_sliding { @saved.set(@saved_steps.value.present) }
+  @is_sliding = false
+}
+
 pub fn change(make_change: fn(edit Design)) {
   var next = copy @design
   make_change(edit next)

@@ -7,6 +7,7 @@ import ../state/studio
 import ../wording { fields_named }
 import ./dipped_instead { DippedInstead }
 import ./pickers { DyePicker, MotifPicker }
+import ./slider { Slider }
 import ./too_fine { TooFine }
 
 // A mirrored band has two rings, and the sliders describe the upper one.
@@ -82,34 +83,27 @@ table cut_lines(cut: Cut) -> Literal {
   :diamonds  => "M0 0L12 12L24 0M0 12L12 0L24 12"
 }
 
-// A slider that's let go where it began sends no change, so lifting the pointer ends a drag too.
 view Sliders() {
   ring = @rings.first() else return
 
   <div class="sliders">
     <label for="height">"Height"</label>
-    <input
+    <Slider
       id="height"
-      type="range"
       min="2"
       max="48"
       disabled={studio.design.bands.size == 1}
-      value={Int(bench.band.height)}
-      on.input={bench.slide_band(Band { ..bench.band, height: Height.of(value) else return })}
-      on.change={studio.stop_sliding()}
-      on.pointerup={studio.stop_sliding()}
+      setting={Int(bench.band.height)}
+      on.slide={bench.slide_band(Band { ..bench.band, height: Height.of(value) else return })}
     />
     <output for="height">"{(ring.bottom - ring.top).to_fixed(1)} mm"</output>
     <label for="repeats">"Repeats"</label>
-    <input
+    <Slider
       id="repeats"
-      type="range"
       min="2"
       max={most_repeats}
-      value={Int(ring.repeats)}
-      on.input={bench.slide_band(Band { ..bench.band, repeats: Repeats.of(value) })}
-      on.change={studio.stop_sliding()}
-      on.pointerup={studio.stop_sliding()}
+      setting={Int(ring.repeats)}
+      on.slide={bench.slide_band(Band { ..bench.band, repeats: Repeats.of(value) })}
     />
     <div class="line">
       <output for="repeats">"{ring.repeats}"</output>
