@@ -12,6 +12,8 @@ fn open_bands(design: Design) -> BrowserTab {
   tab
 }
 
+fn highlighted(tab: BrowserTab) -> List<Text> { tab.texts(css(".band[aria-pressed=true] strong")) }
+
 fn striped() -> Design {
   Design {
     bands: numbered([
@@ -35,13 +37,13 @@ test "without mirroring, every band is listed by itself" {
   tab.click("Band 5")
   tab.click("Remove")
   expect saved_design(tab).bands.map(band => band.first.ground) == [:green, :blue, :yellow, :blue]
-  expect tab.texts(css(".band[aria-pressed=true] strong")) == ["Band 4"]
+  expect highlighted(tab) == ["Band 4"]
 }
 
 test "a new band goes below the chosen one, but never takes the middle" {
   tab = open_bands(striped())
   tab.click("Add a band")
-  expect tab.texts(css(".band[aria-pressed=true] strong")) == ["Bands 3 and 5"]
+  expect highlighted(tab) == ["Bands 3 and 5"]
   tab.click("Bands 1 and 7")
   tab.click("Add a band")
   expect saved_design(tab).bands.map(band => band.first.motif)
@@ -61,7 +63,7 @@ test "undoing a new band leaves another one chosen" {
   tab = open_bands(striped())
   tab.click("Add a band")
   tab.click("Undo")
-  expect tab.texts(css(".band[aria-pressed=true] strong")) == ["Band 3"]
+  expect highlighted(tab) == ["Band 3"]
 }
 
 test "dragging a band to the end of the list puts it round the middle of the egg" {
@@ -69,4 +71,23 @@ test "dragging a band to the end of the list puts it round the middle of the egg
   expect egg_shows(tab, 0.5, 0.55, :yellow)
   tab.drag("Bands 1 and 5", "Band 3")
   expect egg_shows(tab, 0.5, 0.55, :green)
+}
+
+test "the band that's highlighted from the start stays chosen when it's dragged" {
+  tab = open_bands(Starter.rose.design())
+  tab.drag("Move Band 5", "Move Bands 4 and 6")
+  expect tab.texts(css(".band[aria-pressed=true]")) == ["Bands 4 and 6 2 × Rose star, 2 × Sprig"]
+  tab.click("Remove")
+  expect saved_design(tab).bands.map(band => band.first.motif) == [:petal, :teeth, :wave, :plain]
+}
+
+test "turning Mirror off leaves the highlight where it is, even on a band that stands in" {
+  set_time_limit(2m)
+  tab = open_bands(Starter.rose.design())
+  tab.click("Mirror top and bottom")
+  expect highlighted(tab) == ["Band 5"] and tab.texts(css(".line h2")) == ["Rose star"]
+  for name in ["Undo", "Band 5", "Start", "Start from Winter", "Bands"] { tab.click(name) }
+  expect highlighted(tab) == ["Band 4"]
+  tab.click("Mirror top and bottom")
+  expect highlighted(tab) == ["Band 4"]
 }
