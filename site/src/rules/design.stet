@@ -143,13 +143,20 @@ pub fn Design.remove_band(edit self, id: BandId) {
 
 // Mirroring replaces the lower half. Stopping leaves the egg as it looks, with every band its own.
 pub fn Design.with_mirroring(self, is_mirrored: Bool) -> Design {
+  claim result.bands[0] == @bands[0]
+
   if is_mirrored == @is_mirrored { return self }
   if is_mirrored {
     return Design { ..self, bands: @bands[..@bands.size / 2 + 1], is_mirrored }
   }
 
   var apart = Design { ..self, is_mirrored }
-  for band in @bands_on_egg()[@bands.size..] { _ = apart.add_band(apart.bands.size, band) }
+  for band in @bands_on_egg()[@bands.size..] {
+    invariant apart.bands[0] == @bands[0]
+
+    _ = apart.add_band(apart.bands.size, band)
+  }
+
   apart
 }
 

@@ -1,4 +1,5 @@
 // Which tab is open, and which band is being worked on.
+import ../rules/choice { Choice, last_band_of }
 import ../rules/design { Band, BandId, Fill, Slot }
 import ./player
 import ./studio
@@ -12,11 +13,19 @@ pub table Tab | title: Str {
 
 pub var tab = Tab.start
 
-// The chosen band may have been removed or undone since. Then the last one stands in for it.
-var chosen: BandId? = none
+var last_choice = last_band_of(studio.design)
+
+// That band may have been removed or undone since. Then another takes its place, for good.
+live choice = @last_choice.following(studio.design)
+
+task keep_choice {
+  restart on studio.design
+
+  @last_choice = @choice
+}
 
 pub live place =
-  studio.design.bands.find_where(it => it.id == @chosen) else (studio.design.bands.size - 1)
+  studio.design.bands.find_where(it => it.id == @choice.id) else panic("the choice is in the list")
 
 pub live band = studio.design.bands[@place]
 
@@ -29,7 +38,7 @@ pub live fill = @band.fill(@slot)
 pub fn open(next: Tab) { @tab = next }
 
 pub fn choose(id: BandId, slot_in_band: Slot = :first) {
-  @chosen = id
+  @last_choice = Choice { id, is_hers: true, among: studio.design.bands }
   @chosen_slot = slot_in_band
 }
 
