@@ -1,6 +1,6 @@
 import ./art/marks { at }
 import ./art/tracing { part_at }
-import ./rules/design { Band, Cut, Design, numbered }
+import ./rules/design { Band, Cut, Design, Fill, numbered }
 import ./rules/egg { Egg }
 import ./rules/repeats { Repeats, full_turn }
 import ./rules/samples { band_of, design_from, design_of }
@@ -63,6 +63,35 @@ test "one motif in two colors is told apart by its fields" {
   expect guide[0] == ["Pencil the guidelines", "Band 1: 4 triangles up and 4 down"]
   expect guide[1] == ["Wax what stays white", "All the dividing lines", "Band 1: the ground"]
   expect guide[3] == ["Wax what stays yellow", "Band 1: the dots in the up triangles"]
+}
+
+fn panels_of(first: Fill, second: Fill) -> Design {
+  edge = ribbon(10, fill(:plain, :black, :black, :black))
+  design_of([edge, divided(14, :panels, first, second, repeats: 4), edge])
+}
+
+test "the dots are told apart from a clover's, unless those are in the same step" {
+  dots = fill(:dot, :black, :yellow, :yellow)
+  design = panels_of(dots, fill(:clover, :black, :orange, :scarlet))
+  expect guide_to(design)[3] == ["Wax what stays yellow", "Band 2: the dots in the first panels"]
+  expect guide_to(design)[7] == ["Wax what stays scarlet", "Band 2: the clovers' dots"]
+  expect guide_to(Design { ..design, dabs: [:yellow] })[2..4] == [
+    ["Dab on yellow", "Band 2: the dots in the first panels"],
+    ["Wax what stays yellow", "Band 2: the dots in the first panels"],
+  ]
+  expect guide_to(panels_of(dots, fill(:clover, :black, :orange, :yellow)))[3]
+    == ["Wax what stays yellow", "Band 2: the dots; the clovers' dots"]
+}
+
+test "petals, leaves and rings are told apart from a flower's, a twig's and a sun's" {
+  (first, second, name) = each(
+    (Motif.petal, Motif.flower, "the petals"),
+    (Motif.leaf, Motif.twig, "the leaves"),
+    (Motif.ring, Motif.sun, "the rings"),
+  )
+  design =
+    panels_of(fill(first, :black, :yellow, :orange), fill(second, :black, :scarlet, :scarlet))
+  expect guide_to(design)[3] == ["Wax what stays yellow", "Band 2: {name} in the first panels"]
 }
 
 test "the guide gives each band's count, and tells the diamonds' two fills apart" {
