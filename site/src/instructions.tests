@@ -1,11 +1,12 @@
 import ./art/marks { at }
 import ./art/tracing { part_at }
-import ./rules/design { Band, Cut, Design, Fill, numbered }
+import ./rules/design { Band, Cut, Design, Fill, Height, Slot, numbered }
 import ./rules/egg { Egg }
+import ./rules/layout { lay_out }
 import ./rules/repeats { Repeats, full_turn }
-import ./rules/samples { band_of, design_from, design_of }
+import ./rules/samples { band_of, design_from, design_of, fill_of }
 import ./rules/tool { Tool }
-import ./starters { divided, fill, ribbon }
+import ./starters { Starter, divided, fill, ribbon }
 
 fn guide_to(design: Design) -> List<List<Text>> {
   pattern = Pattern(design, 400)
@@ -93,6 +94,89 @@ test "petals, leaves and rings are told apart from a flower's, a twig's and a su
     panels_of(fill(first, :black, :yellow, :orange), fill(second, :black, :scarlet, :scarlet))
   expect guide_to(design)[3] == ["Wax what stays yellow", "Band 2: {name} in the first panels"]
 }
+
+fn words_of(name: Str) -> List<Text> { name.replace(",", "").words().list().map(it => Text(it)) }
+
+// Whether someone who's told `name` could take this part for it. That's so if the part's own name
+// has all of those words. And a sun's center is the center of a ring.
+fn could_mean(name: Str, motif: Motif, part: Part) -> Bool {
+  words_of(name).all(word => words_of(part_name(motif, part)).has(word))
+    or (name == "the rings' centers" and motif == :sun and part == :main)
+}
+
+test "for any two motifs, a name says which fields just if it fits a part that's not in the step" {
+  set_time_limit(2m)
+  for first in Motif.all {
+    for second in Motif.all {
+      band = divided(48, :panels, fill_of(first), fill_of(second), repeats: 2)
+      ring = lay_out(Design { bands: [band], egg: :goose, tool: :extra_fine })[0]
+      parts = [(Slot.first, first), (Slot.second, second)].flat_map(((slot, motif)) => {
+        [Part.main, :accent].filter(part => has_part(motif, part)).map(part => (slot, motif, part))
+      })
+
+      for bits in 1..1 << parts.size {
+        in_step = parts.filter(it => (bits >> (parts.find(it) else panic("it's there"))) & 1 == 1)
+        names = in_step.map(((slot, motif, part)) => {
+          name = part_name(motif, part)
+          left_out = parts.filter(it => it.0 != slot and not in_step.has(it))
+          is_unclear = left_out.any(it => could_mean(name, it.1, it.2))
+          if is_unclear { "{name} in the {slot.name} panels" } else { "{name}" }
+        })
+
+        places = in_step.map(it => Place.part(0, it.0, it.2))
+        expect Set.of(things_in(ring, 0, places)) == Set.of(names)
+      }
+    }
+  }
+}
+
+// These share words, and so do their simpler forms. With so few colors, parts often share a step.
+type Namesake = Motif
+  where it is :dot | :ring | :sun | :clover | :flower | :twig | :sprig | :tulip | :horns | :leaf
+    | :petal
+
+type Bright = Dye where it is :yellow | :orange | :scarlet
+
+test "in any cut, with any tool and dabs, no words fit a part of the other fill that must wait" (
+  first: (Namesake, Bright, Bright),
+  second: (Namesake, Bright, Bright),
+  cut: Cut,
+  height: Height,
+  tool: Tool,
+  dabs: List<Bright>,
+) {
+  (one, other) =
+    (fill(first.0, :black, first.1, first.2), fill(second.0, :black, second.1, second.2))
+  design = panels_of(one, other)
+  band = Band { ..design.bands[1], cut, height }
+  pattern = Pattern(Design { ..design.with_band(band), tool, dabs: dabs.map(dye => dye) }, 300)
+  for step, kind in pattern.steps {
+    (:wax(regions) | :dab(_, regions)) = kind else continue
+    item = instruction_for(pattern, step).items.first_where(it => it.starts_with("Band 2: "))
+    names = (item else continue)["Band 2: ".size..].split_text("; ").map(name => Text(name))
+    places = regions.map(region => pattern.regions[region].place)
+    for slot in Slot.all {
+      // Naming its fields can't tell a fill's own forms apart, so only the other's names count.
+      forms = pattern.rings[1].fields.filter(it => it.field.slot == slot).map(it => it.fit.drawn)
+      own = forms.flat_map(form => Part.all.map(part => Text(part_name(form, part))))
+      for part in Part.all.filter(it => not places.has(:part(1, slot, it))) {
+        expect names.all(name => own.has(name) or not forms.any(it => could_mean(name, it, part)))
+      }
+    }
+  }
+}
+
+const starters_guides: [u8] = embed "golden/starters_guides.txt"
+
+fn all_starters_guides() -> Text {
+  Starter.all
+    .flat_map(
+      starter => ["# {starter.title}"] + guide_to(starter.design()).map(it => it.join(" | "))
+    )
+    .join("\n")
+}
+
+expect "{all_starters_guides()}\n" == starters_guides.utf8_lossy()
 
 test "the guide gives each band's count, and tells the diamonds' two fills apart" {
   (yellow, blue) = (fill(:star, :white, :yellow, :scarlet), fill(:star, :white, :blue, :scarlet))
