@@ -114,11 +114,13 @@ fn things_in(ring: Ring, index: Int, places: [Place]) -> List<Text> {
       if not places.has(:part(index, slot, part)) or not has_part(motif, part) { continue }
       name = part_name(motif, part)
 
-      // If the other fill has something of that name that isn't waxed now, this says which is
+      // If the name fits something in the other fill that isn't in this step, this says which is
       // meant.
       is_unclear = ring.fields.any(other => {
-        part_name(other.fit.drawn, part) == name
-          and not places.has(:part(index, other.field.slot, part))
+        other.field.slot != slot and Part.all.any(other_part => {
+          name_fits(motif, part, other.fit.drawn, other_part)
+            and not places.has(:part(index, other.field.slot, other_part))
+        })
       })
 
       thing = if is_unclear {
@@ -150,6 +152,12 @@ fn part_name(motif: Motif, part: Part) -> Str {
     :main => names_of(motif).0
     :accent => names_of(motif).1
   }
+}
+
+// Whether the name of one part is that of another, or describes it too.
+fn name_fits(motif: Motif, part: Part, other: Motif, other_part: Part) -> Bool {
+  part_name(motif, part) == part_name(other, other_part)
+    or also_fits(motif, part, other, other_part)
 }
 
 // What to call a motif's main part, and its accent.
@@ -184,4 +192,15 @@ table names_of(motif: Motif) -> (Str, Str) {
   :net      => ("the net", "")
   :sieve    => ("the sieve", "")
   :checker  => ("the checks", "")
+}
+
+// The names that describe a part of another motif, as "the dots" does a clover's.
+table also_fits(motif: Motif, part: Part, other: Motif, other_part: Part) -> Bool {
+  :dot   | :main   | :clover or :flower or :horns | :accent => true
+  :ring  | :main   | :sun                         | :accent => true
+  :ring  | :accent | :sun                         | :main   => true
+  :leaf  | :main   | :clover or :twig or :sprig   | :main   => true
+  :leaf  | :main   | :tulip                       | :accent => true
+  :petal | :main   | :flower or :tulip            | :main   => true
+  _      | _       | _                            | _       => false
 }
