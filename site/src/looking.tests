@@ -7,8 +7,9 @@ import ./rules/samples { design_of }
 import ./starters { Starter, fill, ribbon }
 
 // The egg stands still, so that a test knows which side of it is showing.
-pub fn open_with(design: Design) -> BrowserTab {
+pub fn open_with(design: Design, is_touch: Bool = false) -> BrowserTab {
   tab = open_blank_tab()
+  if is_touch { tab.add_touch_screen() }
   tab.set_reduced_motion(true)
   tab.store(:local, "egg", json.encode(design))
   tab.visit("/")
