@@ -1,9 +1,10 @@
 // The page in small windows, such as a phone's, or a screen that's zoomed to 400%.
+import random
 import test_tabs { BoundingBox, BrowserTab, css }
 import ./looking { open_with, rainbow }
-import ./rules/design { Design }
+import ./rules/design { Design, numbered }
 import ./rules/dye { Dye }
-import ./starters { Starter }
+import ./starters { Starter, divided, fill }
 
 with test_tabs
 
@@ -69,4 +70,85 @@ test "a long offer of dabs stays in its box on a phone" {
   offer = tab.bounding_box(css(".offer"))
   expect tab.bounding_boxes(css(".offer > *")).all(box => is_inside(box, offer))
   expect not tab.overflows_horizontally(css(".sheet, .offer, .offer > *"))
+}
+
+// It has long names for its bands and their contents, and every kind of note and badge.
+fn wordiest() -> Design {
+  bands = List.filled_by(7, at => {
+    first = fill(:horns, :black, Dye.all[at + 1], Dye.all[at + 4])
+    second = fill(:teeth, Dye.all[at + 3], Dye.all[at + 5], :white)
+    divided(if at == 6 { 20 } else { 8 }, :triangles, first, second, repeats: 12)
+  })
+
+  Design {
+    tool: :heavy,
+    line: :sky,
+    bands: numbered(bands),
+    dye_order: [:green, :wine, :sky, :pink],
+    dabs: [:sky, :black],
+    wants_rinses: true,
+  }
+}
+
+// What she reads or uses. None of these is inside another.
+const things =
+  ":is(button, input, output, h1, h2, h3, p, .name, .badge, .note > *, .words li, #egg)"
+
+// Boxes that only share an edge may be rounded into each other.
+fn shrunk(box: BoundingBox) -> BoundingBox {
+  BoundingBox { x: box.x + 0.5, y: box.y + 0.5, width: box.width - 1.0, height: box.height - 1.0 }
+}
+
+fn overlaps_in(boxes: [BoundingBox]) -> List<(BoundingBox, BoundingBox)> {
+  var pairs = List<(BoundingBox, BoundingBox)>()
+  for at, box in boxes {
+    for other in boxes[..at] {
+      if shrunk(box).overlaps(other) { pairs.push((box, other)) }
+    }
+  }
+
+  pairs
+}
+
+fn check_fit(tab: BrowserTab, width: Int, height: Int) {
+  tab.resize(width, height)
+  expect egg_height(tab) >= 120.0
+  expect not tab.overflows_horizontally(
+    css("html, .stage, [role=tablist], .sheet, section, li, .note, .name, button")
+  )
+  expect tab.bounding_boxes(css(".frames button")).all(box => min(box.width, box.height) >= 24.0)
+
+  // A part that scrolls may hold more than it shows, so each part's things are compared by
+  // themselves. The panel is always tall enough to use.
+  parts = [".masthead", ".stage", "[role=tablist]", ".sheet"]
+  expect overlaps_in(parts.map(part => tab.bounding_box(css(part)))) == []
+  expect tab.bounding_box(css(".sheet")).height >= 100.0
+  for part in parts {
+    frame = tab.bounding_box(css(part))
+    boxes = tab.bounding_boxes(css("{part} {things}:not(button *, .note > ul)"))
+    expect overlaps_in(boxes) == []
+    expect boxes.all(box => frame.x <= box.x and box.x + box.width <= frame.x + frame.width)
+  }
+}
+
+// Each layout is tightest at its least size, and is stretched just before the next one begins.
+const tight_sizes = [
+  (320, 256), (320, 519), (320, 520), (567, 256), (567, 520), (568, 256), (568, 569), (819, 256),
+  (820, 256), (820, 520), (820, 1100), (1090, 600), (1192, 600),
+]
+
+test "in any window, every word and control has a place of its own, and none is off to the side" {
+  set_time_limit(4m)
+  design = each(Starter.rose.design(), longest(), wordiest())
+  tab = open_in(design, 1280, 800, is_touch: each(false, true))
+  tab.click("Turn")
+  var dice = random.new(1)
+  for name in ["Start", "Bands", "Dyes", "Guide"] {
+    tab.click(name)
+    for (width, height) in tight_sizes { check_fit(tab, width, height) }
+    for _ in 0..4 { check_fit(tab, 320 + dice.below(600), 256 + dice.below(600)) }
+
+    // The next tab has a step's longer caption over the strip.
+    tab.click(css(".frames button:nth-child(4)"))
+  }
 }
