@@ -158,6 +158,15 @@ h2 { font-size: 1.15rem }
   font-size: 0.875rem;
 }
 
+.note button {
+  height: auto;
+  min-height: 1.75rem;
+  padding-block: 0.25rem;
+  white-space: normal;
+  line-height: 1.25;
+  text-align: start;
+}
+
 .note ul {
   margin: 0;
   padding: 0;
@@ -168,13 +177,19 @@ h2 { font-size: 1.15rem }
   .masthead p { display: none }
 }
 
-/* On a narrow screen the egg stays in view above the controls, which scroll under it. */
-@media screen and (width < 820px) and (orientation: portrait) {
-  .workshop { grid-template: minmax(15rem, 44%) minmax(0, 1fr) / minmax(0, 1fr) }
+@media screen and (width < 820px) and (orientation: landscape) {
+  .workshop { grid-template-columns: minmax(15.5rem, 2fr) minmax(0, 3fr) }
 }
 
-@media screen and (width < 820px) and (orientation: landscape) {
-  .workshop { grid-template-columns: minmax(0, 2fr) minmax(0, 3fr) }
+/* On a narrow screen the egg stays in view above the controls, which scroll under it. */
+@media screen and (width < 820px) and (orientation: portrait), screen and (width < 568px) {
+  .workshop { grid-template: minmax(min-content, max(15rem, 44%)) minmax(0, 1fr) / minmax(0, 1fr) }
+}
+
+/* If it's low too, that would leave no room for the controls, so the whole page scrolls. */
+@media screen and (width < 568px) and (height < 520px) {
+  .page, .workshop { display: block; height: auto }
+  .sheet { flex: none; overflow: visible }
 }
 
 @media screen and (width < 820px) {
@@ -184,6 +199,10 @@ h2 { font-size: 1.15rem }
   .tools button { padding-inline: 0.6rem }
   .bench > [role="tablist"] { padding: 0 0.9rem }
   .sheet { padding-inline: 0.9rem }
+}
+
+@container bench (width < 22rem) {
+  .bench > [role="tablist"] { padding: 0 0.4rem }
 }
 
 /* On paper, the open tab has the whole sheet. */

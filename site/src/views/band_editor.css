@@ -12,6 +12,11 @@ section {
   gap: 0.4rem 0.75rem;
 }
 
+.segmented {
+  flex-wrap: wrap;
+  max-width: 100%;
+}
+
 .segmented svg {
   width: 24px;
   height: 12px;
@@ -31,4 +36,8 @@ output { font-variant-numeric: tabular-nums }
 
 @container bench (width < 32rem) {
   .segmented svg { display: none }
+}
+
+@container bench (width < 24rem) {
+  .segmented button { padding-inline: 0.3rem }
 }

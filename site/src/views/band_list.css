@@ -34,7 +34,7 @@ canvas {
   white-space: normal;
 }
 
-@container bench (width < 32rem) {
+@container bench (width < 35rem) {
   .band { grid-template-columns: 6.6rem 3rem minmax(0, 1fr); gap: 0.4rem }
   .optional { display: none }
   .badge { grid-area: 2 / 3; justify-self: start }

@@ -18,7 +18,7 @@
 .rinsing { display: grid; justify-items: start }
 
 /* There's no room for the badge in the row, so it goes above, where the wash comes. */
-@container bench (width < 32rem) {
+@container bench (width < 35rem) {
   .bath {
     display: grid;
     grid-template-columns: auto minmax(0, 1fr) auto auto;
@@ -39,4 +39,12 @@
 @container bench (width < 24rem) {
   .bath :global(.blot) { width: 1.5rem }
   .bath :global(button > svg) { display: none }
+}
+
+/* Now there's no room for the buttons either, so they go under the name. */
+@container bench (width < 22rem) {
+  .bath { grid-template-columns: auto minmax(0, 1fr) auto; row-gap: 0.2rem }
+  .name { grid-column: 2 / -1 }
+  .name small { display: inline }
+  .segmented { grid-column: 2; justify-self: start }
 }

@@ -15,7 +15,7 @@ header {
   position: relative;
   display: flex;
   align-items: start;
-  gap: 0.5rem 1.1rem;
+  gap: 13px 1.1rem;
   margin: 0;
   padding: 0.75rem 0.5rem;
   border-top: 1px solid var(--edge);

@@ -73,3 +73,7 @@ polyline {
   .dyes { grid-template-columns: repeat(12, minmax(0, 1fr)) }
   .dyes > span { grid-column: 1 / -1 }
 }
+
+@container bench (width < 24rem) {
+  .dyes { grid-template-columns: repeat(6, minmax(0, 1fr)); row-gap: 0.25rem }
+}

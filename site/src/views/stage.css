@@ -4,23 +4,37 @@
   flex-direction: column;
   min-width: 0;
   padding: 1.25rem 1rem 0.75rem;
+  overflow-y: auto;
   background: radial-gradient(ellipse 75% 65% at 50% 40%, var(--linen-lit), var(--linen));
 }
 
+/* At its least, this leaves the egg itself 120 pixels tall. */
 .stand {
   position: relative;
-  flex: 1;
-  min-height: 0;
+  flex: 1 0 125px;
   margin-bottom: 1.25rem;
   container-type: size;
   display: grid;
   place-items: center;
 }
 
+/* The egg is centered, unless it has to move left to stay clear of the button in the corner. */
 .stand::before,
 canvas {
-  --egg-height: min(100cqh, 115cqw, 760px);
+  --corner: 6.75rem;
+  --egg-height: min(100cqh, (100cqw - var(--corner)) / 0.8, 760px);
   grid-area: 1 / 1;
+  margin-right: max(0px, var(--egg-height) * 0.8 + 2 * var(--corner) - 100cqw);
+}
+
+/* Where there's height to spare, it moves down instead. */
+@container (aspect-ratio < 1.4) and (height >= 10rem) {
+  .stand::before,
+  canvas {
+    --corner: 2rem;
+    --egg-height: min(100cqh - var(--corner), 115cqw, 760px);
+    margin: max(0px, var(--egg-height) + 2 * var(--corner) - 100cqh) 0 0;
+  }
 }
 
 /* The egg's shadow. */
@@ -53,4 +67,9 @@ canvas.held { cursor: grabbing }
   .stage { padding: 0.6rem 0.5rem 0.4rem }
   .stand { margin-bottom: 0.3rem }
   .spin { top: 0.3rem; right: 0.3rem }
+}
+
+/* The whole page scrolls, so there's no set height for the egg to fill. */
+@media (width < 568px) and (height < 520px) {
+  .stand { flex-basis: max(125px, 45dvh) }
 }

@@ -38,3 +38,7 @@ svg {
 @container bench (width < 32rem) {
   .choices { grid-template-columns: 1fr 1fr }
 }
+
+@container bench (width < 22rem) {
+  .starters { grid-template-columns: repeat(3, minmax(0, 1fr)) }
+}

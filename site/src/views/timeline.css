@@ -28,8 +28,7 @@ small {
   opacity: 0.8;
 }
 
-/* The small eggs shrink as far as 24 pixels and then take more rows, so that every step is always in
-   view. */
+/* The small eggs shrink as far as 24 pixels and then take more rows. */
 .frames {
   --widest: 48px;
   display: grid;
@@ -58,9 +57,12 @@ small {
 
 @media (width < 820px), (height < 520px) {
   .timeline { gap: 0.2rem }
-  .caption p { margin: 0 }
+  .caption { flex-wrap: wrap; row-gap: 0.2rem }
+
+  /* Two lines fit beside the button, so the strip doesn't move from one step to the next. */
+  .caption p { flex: 1 1 5.5rem; margin: 0; line-height: 1.05rem }
   .caption button { height: 2.1rem; min-height: 0; padding-block: 0; font-size: 0.875rem }
-  strong { font-size: 1rem }
+  strong { display: block; font-size: 1rem; line-height: inherit }
   small { display: none }
   .frames { --widest: 32px }
   .frames button { padding-block: 1px }
