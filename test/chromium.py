@@ -50,6 +50,10 @@ class Tab:
             assert time.monotonic() < deadline, f"never true: {condition}"
             time.sleep(0.05)
 
+    def resize(self, width, height):
+        self.call("Emulation.setDeviceMetricsOverride",
+                  width=width, height=height, deviceScaleFactor=1, mobile=False)
+
     def visit(self):
         self.call("Page.navigate", url=self.address)
         self.wait_for("document.querySelector('.frames button')")
@@ -76,6 +80,5 @@ def open_tab(width, height):
         stdin=subprocess.PIPE, stdout=subprocess.PIPE,
     ) as browser:
         tab = Tab(browser, f"http://127.0.0.1:{server.server_port}/")
-        tab.call("Emulation.setDeviceMetricsOverride",
-                 width=width, height=height, deviceScaleFactor=1, mobile=False)
+        tab.resize(width, height)
         yield tab
