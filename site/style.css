@@ -205,6 +205,21 @@ h2 { font-size: 1.15rem }
   .bench > [role="tablist"] { padding: 0 0.4rem }
 }
 
+/* Whatever is chosen keeps its own colors when the rest are forced, so it has to take the theme's. */
+@media (forced-colors: active) {
+  .tile[aria-pressed="true"] {
+    border-color: Highlight;
+    background: Canvas;
+    box-shadow: 0 0 0 3px Highlight;
+    color: CanvasText;
+  }
+
+  .bench [role="tab"]::before { color: inherit }
+
+  /* The tabs get padding of their own, which takes the place of the gap. */
+  .bench > [role="tablist"] { gap: 0 }
+}
+
 /* On paper, the open tab has the whole sheet. */
 @media print {
   :root { color-scheme: light }

@@ -133,6 +133,17 @@ def faults_in(tab, scheme):
     tab.run("localStorage.clear()")
 
 
+def overflows_in(tab):
+    """Forced colors add borders and padding, which the smallest window must have room for."""
+    tab.resize(320, 256)
+    tab.visit()
+    for name in ["Start", "Bands", "Dyes", "Guide"]:
+        tab.click(name)
+        if any(each(tab, "html, .stage, [role=tablist], .sheet", "it.scrollWidth > it.clientWidth")):
+            yield f"{name} scrolls sideways"
+
+
 with open_tab(1280, 900) as tab:
     faults = [f"{scheme}: {fault}" for scheme in ["light", "dark"] for fault in faults_in(tab, scheme)]
+    faults += overflows_in(tab)
     assert not faults, "\n" + "\n".join(dict.fromkeys(faults))

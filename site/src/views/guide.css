@@ -75,3 +75,7 @@ ul li { margin: 0 }
 @container bench (width < 30rem) {
   .step { flex-direction: column }
 }
+
+@media (forced-colors: active) {
+  .step.current { outline: 3px solid Highlight; outline-offset: -3px }
+}

@@ -63,6 +63,13 @@ polyline {
   border-radius: 50%;
   box-shadow: inset 0 0 0 1px rgb(128 110 90 / 0.45);
   print-color-adjust: exact;
+  forced-color-adjust: none;
+}
+
+@media (forced-colors: active) {
+  .blot { box-shadow: inset 0 0 0 1px CanvasText }
+  .dyes button { border: none }
+  .dyes button[aria-pressed="true"] { box-shadow: 0 0 0 3px Highlight }
 }
 
 @container bench (width < 36rem) {

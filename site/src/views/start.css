@@ -25,6 +25,7 @@ header {
   border-radius: 50% / 58% 58% 42% 42%;
   background: radial-gradient(circle at 38% 32%, #fffaf0, #cdb999);
   box-shadow: 0 0 0 1px rgb(90 60 20 / 0.25);
+  forced-color-adjust: none;
 }
 
 svg {

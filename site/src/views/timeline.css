@@ -67,3 +67,7 @@ small {
   .frames { --widest: 32px }
   .frames button { padding-block: 1px }
 }
+
+@media (forced-colors: active) {
+  .frames button[aria-pressed="true"] { background: Highlight; box-shadow: 0 0 0 2px Highlight }
+}
