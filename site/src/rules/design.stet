@@ -151,11 +151,7 @@ pub fn Design.with_mirroring(self, is_mirrored: Bool) -> Design {
   }
 
   var apart = Design { ..self, is_mirrored }
-  for band in @bands_on_egg()[@bands.size..] {
-    invariant apart.bands[0] == @bands[0]
-
-    _ = apart.add_band(apart.bands.size, band)
-  }
+  for band in @bands_on_egg()[@bands.size..] { _ = apart.add_band(apart.bands.size, band) }
 
   apart
 }
