@@ -1,9 +1,10 @@
 import test_tabs { css, open_tab, wait }
-import ./looking { egg_shows, open_with, saved_design }
 import ./rules/design { Design }
 import ./rules/dye { Dye }
-import ./rules/samples { design_of }
 import ./starters { Starter, divided, fill, ribbon }
+import ./testing/page { open_with, saved_design }
+import ./testing/pictures { egg_shows }
+import ./testing/samples { design_of }
 
 with test_tabs
 

@@ -1,9 +1,9 @@
 // Which band is highlighted, as the egg changes under it.
 import random
 import test_tabs { BrowserTab, css, open_tab }
-import ./looking { open_with, saved_design, swap_dye }
 import ./rules/design { BandId }
 import ./starters { Starter }
+import ./testing/page { open_with, saved_design, swap_dye }
 
 with test_tabs
 

@@ -1,8 +1,9 @@
 // Switching dyes between Dip and Dab, on the eggs that the owner tried.
 import test_tabs { BrowserTab, css, open_tab }
-import ./looking { dabbed_rose, open_with, order_in, saved_design, swap_dye }
 import ./rules/design { Design }
 import ./starters { Starter }
+import ./testing/page { open_with, order_in, saved_design, swap_dye }
+import ./testing/samples { dabbed_rose }
 
 with test_tabs
 

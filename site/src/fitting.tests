@@ -1,10 +1,11 @@
 // The page in small windows, such as a phone's, or a screen that's zoomed to 400%.
 import random
 import test_tabs { BoundingBox, BrowserTab, css }
-import ./looking { open_with, rainbow }
 import ./rules/design { Design, numbered }
 import ./rules/dye { Dye }
 import ./starters { Starter, divided, fill }
+import ./testing/page { open_with }
+import ./testing/samples { rainbow }
 
 with test_tabs
 

@@ -4,9 +4,9 @@ import ./rules/design { Band, Cut, Design, Fill, Height, Slot, numbered }
 import ./rules/egg { Egg }
 import ./rules/layout { lay_out }
 import ./rules/repeats { Repeats, full_turn }
-import ./rules/samples { band_of, design_from, design_of, fill_of }
 import ./rules/tool { Tool }
 import ./starters { Starter, divided, fill, ribbon }
+import ./testing/samples { band_of, design_from, design_of, fill_of }
 
 fn guide_to(design: Design) -> List<List<Text>> {
   pattern = Pattern(design, 400)

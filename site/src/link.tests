@@ -1,8 +1,8 @@
 import ./rules/design { Band }
 import ./rules/dye { Dye }
 import ./rules/egg { Egg }
-import ./rules/samples { design_from }
 import ./rules/tool { Tool }
+import ./testing/samples { design_from }
 
 test "a link gives back its egg, unless it's cut short" (
   bands: List<Band>,

@@ -1,9 +1,10 @@
 // The order that the page chooses, on the eggs that the owner tried.
 import test_tabs { css, open_tab }
-import ./looking { open_with, order_in, rainbow, saved_design }
 import ./rules/design { Design }
 import ./rules/dye { Dye }
 import ./starters { Starter }
+import ./testing/page { open_with, order_in, saved_design }
+import ./testing/samples { rainbow }
 
 with test_tabs
 

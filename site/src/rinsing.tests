@@ -1,13 +1,12 @@
 // Rinsing in orange instead of washing, on the eggs that the owner tried.
 import codec
 import test_tabs { BrowserTab, css, open_blank_tab, open_tab, role, wait }
-import ./looking {
-  color_in, dabbed_rose, looks_like, open_with, order_in, rainbow, saved_design, swap_dye,
-}
 import ./rules/design { Design, Height }
 import ./rules/dye { Dye }
-import ./rules/samples { design_of }
 import ./starters { Starter, fill, ribbon }
+import ./testing/page { open_with, order_in, saved_design, swap_dye }
+import ./testing/pictures { color_in, looks_like }
+import ./testing/samples { dabbed_rose, design_of, rainbow }
 
 with test_tabs
 

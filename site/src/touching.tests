@@ -1,8 +1,8 @@
 // Fingers on a phone's screen, where a touch on a control may be the start of a scroll.
 import random
 import test_tabs { BrowserTab, css, open_blank_tab }
-import ./looking { saved_design }
-import ./rules/design { Design }
+import ./rules/design { Design, Height }
+import ./testing/page { saved_design }
 
 with test_tabs
 

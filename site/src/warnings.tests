@@ -7,10 +7,10 @@ import ./rules/design { Band, Cut, Design, Part, Slot }
 import ./rules/egg { Egg }
 import ./rules/motif { Motif }
 import ./rules/repeats { full_turn }
-import ./rules/samples { band_of, design_from, design_of, fill_of }
 import ./rules/tool { Tool, to_millimeters }
 import ./starters { Starter }
 import ./state/studio { map_rows }
+import ./testing/samples { band_of, design_from, design_of, fill_of }
 import ./wording { fields_named }
 
 // The middle and the rim of a circle, as their depths and their turns round from its middle.

@@ -1,6 +1,6 @@
 import ./rules/design { Band, Design, numbered }
 import ./rules/layout { lay_out }
-import ./rules/samples { band_of, design_of, fill_of }
+import ./testing/samples { band_of, design_of, fill_of }
 
 expect [bands_named([2]), bands_named([1, 9]), bands_named([1, 2, 3])]
   == ["Band 2", "Bands 1 and 9", "Bands 1, 2 and 3"]

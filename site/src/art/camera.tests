@@ -1,7 +1,7 @@
 import math { pi, tau }
 import ../rules/design { Band, Design, Fill }
 import ../rules/repeats { Repeats }
-import ../rules/samples { band_of, design_of }
+import ../testing/samples { band_of, design_of }
 import ./surface { code_count, code_of }
 
 // Only the first fill's ground has any red in it, and so it's told from the rest under any light.

@@ -1,5 +1,5 @@
 import ../rules/design { Design }
-import ../rules/samples { band_of, design_of }
+import ../testing/samples { band_of, design_of }
 
 test "a dab goes on from the tip, as handwork does" {
   var design = Design { ..design_of([band_of(10, :dot)]), dabs: [:scarlet] }

@@ -5,8 +5,8 @@ import ../rules/design { Band, Cut, Design, Height, Part }
 import ../rules/layout { lay_out }
 import ../rules/motif { Motif }
 import ../rules/repeats { Repeats, full_turn }
-import ../rules/samples { band_of, design_of, fill_of }
 import ../rules/tool { Tool, to_millimeters }
+import ../testing/samples { band_of, belted, design_of, fill_of }
 import ./figures { has_part }
 import ./painter { paint }
 import ./surface { Surface, code_of }
@@ -15,10 +15,7 @@ import ./surface { Surface, code_of }
 const row_count = 1200
 const row_height = 79.3 / 1200.0
 
-fn belted(belt: Band, cap_height: Height, tool: Tool) -> Design {
-  cap = band_of(cap_height, :plain)
-  Design { ..design_of([cap, belt, cap]), tool }
-}
+fn egg_for(belt: Band) -> Design { belted(belt, cap_height: 30, tool: :medium) }
 
 fn painted(design: Design) -> Surface { paint(design, lay_out(design), row_count) }
 
@@ -48,8 +45,8 @@ fn has_room_for(width: F64, design: Design, map: Surface, code: u8) -> Bool {
 // The lowest belt that keeps the motif, and the most crowded.
 fn tightest_belts(motif: Motif, cut: Cut) -> List<Design> {
   belt = Band { ..band_of(48, motif), cut, repeats: 2 }
-  lower = List.filled_by(47, less => belted(Band { ..belt, height: 48 - less }, 30, :medium))
-  fuller = List.filled_by(47, more => belted(Band { ..belt, repeats: 2 + more }, 30, :medium))
+  lower = List.filled_by(47, less => egg_for(Band { ..belt, height: 48 - less }))
+  fuller = List.filled_by(47, more => egg_for(Band { ..belt, repeats: 2 + more }))
   [lower, fuller].filter_map(designs => designs.last_where(it => drawn_in_belt(it) == motif))
 }
 
@@ -91,7 +88,7 @@ test "a cross gives way to a dot just where it would be painted under five lines
   var forms = Set<Motif>()
   for height in 5..=14 {
     for cap_height in [48, 46, 44] {
-      design = belted(band_of(height, :cross), cap_height, tool)
+      design = belted(band_of(height, :cross), cap_height: cap_height, tool: tool)
       (form, measured) = (drawn_in_belt(design), height_of(:main, painted(design)))
       forms.add(form)
       if form == :cross { expect measured + row_height >= 0.9 * 5.0 * line + line }
@@ -120,12 +117,12 @@ test "a zigzag round the tip has room for the tool" {
 // The drop is three quarters of the way down, where a down triangle has a quarter of its width.
 test "a wave isn't kept in a triangle whose point leaves no room for its drop" {
   belt = Band { ..band_of(20, :plain), cut: :triangles, repeats: 8, second: fill_of(:wave) }
-  expect lay_out(belted(belt, 30, :medium))[1].fields[1].fit.drawn == :ripple
+  expect lay_out(egg_for(belt))[1].fields[1].fit.drawn == :ripple
 }
 
 // A panel is 8.4 mm wide. A drop on its edge reaches 0.5 into it, of which the line takes 0.35.
 test "a wave in a panel leaves no sliver of a drop beside the dividing line" {
-  design = belted(Band { ..band_of(10, :wave), cut: :panels, repeats: 8 }, 30, :medium)
+  design = egg_for(Band { ..band_of(10, :wave), cut: :panels, repeats: 8 })
   (map, drop) = (painted(design), code_of(1, :first, :accent))
   expect map.cells_of(643).has(drop) and not map.cells_of(557).has(drop)
 }

@@ -7,9 +7,9 @@ import ../rules/egg { Egg }
 import ../rules/layout { Placed }
 import ../rules/motif { Motif }
 import ../rules/repeats { Repeats }
-import ../rules/samples { band_of, design_from, design_of }
 import ../rules/tool { Tool, to_millimeters }
 import ../starters { Starter }
+import ../testing/samples { band_of, design_from, design_of }
 import ./figures { marks_of }
 import ./marks { Mark, Point, at }
 import ./palette { palette_after }

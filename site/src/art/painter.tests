@@ -3,16 +3,18 @@ import ../rules/egg { Egg }
 import ../rules/layout { lay_out }
 import ../rules/motif { Motif }
 import ../rules/repeats { Repeats, full_turn }
-import ../rules/samples { band_of, design_from, design_of, fill_of }
 import ../rules/tool { Tool }
+import ../testing/samples { band_of, belted, design_from, design_of, fill_of }
 import ./marks { polar }
 import ./surface { divider_code }
 
 const test_rows = 800
 
-fn belted(belt: Band) -> Design { design_of([band_of(15, :plain), belt, band_of(15, :plain)]) }
-
 fn painted(design: Design) -> Surface { paint(design, lay_out(design), test_rows) }
+
+fn painted_belt(belt: Band, tool: Tool = :fine) -> Surface {
+  painted(belted(belt, cap_height: 15, tool: tool))
+}
 
 // How many separate stretches of a region someone would meet, going once round the egg.
 fn stretches(map: Surface, row: u16, code: u8) -> Int {
@@ -29,7 +31,7 @@ fn runs_in(codes: [u8], code: u8) -> Int {
 }
 
 test "going round a band meets each motif whole" (repeats: Repeats) {
-  map = painted(belted(Band { ..band_of(2, :dot), repeats }))
+  map = painted_belt(Band { ..band_of(2, :dot), repeats })
   expect stretches(map, 400, code_of(1, :first, :main)) == repeats
   expect stretches(map, 400, divider_code) == 0
 }
@@ -42,7 +44,7 @@ test "a border goes round as many times as its band says" (repeats: Repeats) {
   ]
   for (motif, count) in crossings {
     design = Design {
-      ..belted(Band { ..band_of(10, motif), repeats }),
+      ..belted(Band { ..band_of(10, motif), repeats }, cap_height: 15),
       egg: :goose,
       tool: :extra_fine,
     }
@@ -96,7 +98,7 @@ test "no dividing line cuts into an emblem or its outline" (band: Band, egg: Egg
 
 test "each cut takes turns with its two fills, with a line between them" (cut: Cut) {
   if cut == :ribbon { return }
-  map = painted(belted(Band { ..band_of(10, :plain), cut, repeats: 5 }))
+  map = painted_belt(Band { ..band_of(10, :plain), cut, repeats: 5 })
   expect stretches(map, 350, code_of(1, :first, :ground)) == 5
   expect stretches(map, 350, code_of(1, :second, :ground)) == 5
   expect stretches(map, 350, divider_code) == 10
@@ -112,7 +114,7 @@ test "the line between two bands is as wide as the tool" {
 }
 
 test "a flipped band has its teeth pointing down" (is_flipped: Bool) {
-  map = painted(belted(Band { ..band_of(10, :teeth), is_flipped }))
+  map = painted_belt(Band { ..band_of(10, :teeth), is_flipped })
   tooth = code_of(1, :first, :main)
   (upper, lower) =
     (map.cells_of(330).count(it => it == tooth), map.cells_of(470).count(it => it == tooth))
@@ -120,9 +122,9 @@ test "a flipped band has its teeth pointing down" (is_flipped: Bool) {
 }
 
 test "a motif that's too fine is painted just as its simpler form would be" {
-  rose = painted(belted(Band { ..band_of(4, :rose), repeats: 8 }))
-  expect rose == painted(belted(Band { ..band_of(4, :star), repeats: 8 }))
-  expect rose != painted(belted(Band { ..band_of(4, :spark), repeats: 8 }))
+  rose = painted_belt(Band { ..band_of(4, :rose), repeats: 8 })
+  expect rose == painted_belt(Band { ..band_of(4, :star), repeats: 8 })
+  expect rose != painted_belt(Band { ..band_of(4, :spark), repeats: 8 })
 }
 
 // How many millimeters of one repeat a region takes, half way down, where the egg is 135.3 round.
@@ -132,7 +134,7 @@ fn width_at_middle(map: Surface, code: u8) -> F64 {
 }
 
 test "a line in a motif is as wide as the tool" {
-  map = painted(Design { ..belted(Band { ..band_of(10, :bar), repeats: 4 }), tool: :heavy })
+  map = painted_belt(Band { ..band_of(10, :bar), repeats: 4 }, tool: :heavy)
   expect width_at_middle(map, code_of(1, :first, :main)).is_near(1.0, 0.1)
 }
 
@@ -209,13 +211,13 @@ test "however low or crowded its band, every spot is whole, and as wide as the t
 // Each side of a triangle goes 16.9 mm across for 19.8 down, so a row cuts 1.31 mm of it.
 test "a slanting divider is as wide as the tool" {
   belt = Band { ..band_of(10, :plain), cut: :triangles, repeats: 4 }
-  map = painted(Design { ..belted(belt), tool: :heavy })
+  map = painted_belt(belt, tool: :heavy)
   expect width_at_middle(map, divider_code).is_near(2.0 * 1.31, 0.15)
 }
 
 // The emblem has the band's 19.8 mm, less two lines and a margin, and a dot is half of that.
 test "a dot is round, and of the size that its band allows" {
-  map = painted(belted(Band { ..band_of(10, :dot), repeats: 4 }))
+  map = painted_belt(Band { ..band_of(10, :dot), repeats: 4 })
   dot = code_of(1, :first, :main)
   rows = List.filled_by(test_rows, row => map.code_at(u16(row), 0)).count(code => code == dot)
   expect width_at_middle(map, dot).is_near(8.9, 0.15) and (F64(rows) * 0.0991).is_near(8.9, 0.15)
@@ -223,7 +225,7 @@ test "a dot is round, and of the size that its band allows" {
 
 // Two tiles fit the band's height, and three of those fit a quarter of its girth.
 test "a lattice closes round the egg in whole tiles" {
-  map = painted(belted(Band { ..band_of(10, :lattice), repeats: 4 }))
+  map = painted_belt(Band { ..band_of(10, :lattice), repeats: 4 })
   expect stretches(map, 325, code_of(1, :first, :main)) == 4 * 3 * 2
 }
 
@@ -231,7 +233,7 @@ test "a lattice closes round the egg in whole tiles" {
 test "each mesh has as many tiles across and down as its room allows" {
   (motif, across, down) =
     each((Motif.lattice, 3, 2), (Motif.checker, 4, 3), (Motif.net, 6, 4), (Motif.sieve, 11, 7))
-  map = painted(belted(Band { ..band_of(10, motif), repeats: 4 }))
+  map = painted_belt(Band { ..band_of(10, motif), repeats: 4 })
   main = code_of(1, :first, :main)
 
   // The tiles are met through their centers, where each has one check or one crossing.
@@ -271,7 +273,7 @@ test "a mesh's tiles are three lines wide at both ends of its field" (
 // A triangle's box is the same as a ribbon's field, so it has the same tiles.
 test "a mesh is cut off by a triangle, and not squeezed into it" {
   ribbon = Band { ..band_of(10, :net), repeats: 2 }
-  (whole, cut) = (painted(belted(ribbon)), painted(belted(Band { ..ribbon, cut: :triangles })))
+  (whole, cut) = (painted_belt(ribbon), painted_belt(Band { ..ribbon, cut: :triangles }))
   shown = [code_of(1, :first, :ground), code_of(1, :first, :main)]
   for row in 300..500 {
     for column, code in cut.cells_of(row) {
@@ -281,7 +283,7 @@ test "a mesh is cut off by a triangle, and not squeezed into it" {
 }
 
 test "the first fill's triangles point up, unless the band is flipped" (is_flipped: Bool) {
-  map = painted(belted(Band { ..band_of(10, :plain), cut: :triangles, is_flipped }))
+  map = painted_belt(Band { ..band_of(10, :plain), cut: :triangles, is_flipped })
   first = code_of(1, :first, :ground)
   upper = map.cells_of(330).count(it => it == first)
   expect (upper > map.cells_of(470).count(it => it == first)) == is_flipped

@@ -1,5 +1,5 @@
 import ../rules/design { Band, Design }
-import ../rules/samples { band_of, design_from, design_of }
+import ../testing/samples { band_of, design_from, design_of }
 import ./surface { code_of }
 
 test "each stage shows the lines, the dots and the ground as they are by then" {

@@ -1,11 +1,9 @@
 import ../rules/design { Band, Fill }
 import ../rules/egg { Egg }
 import ../rules/order { order_for }
-import ../rules/samples { band_of, design_from, design_of, fill_of }
 import ../rules/shell { Spot, spot_after }
 import ../rules/tool { Tool }
-
-fn belted(belt: Band) -> Design { design_of([band_of(18, :plain), belt, band_of(18, :plain)]) }
+import ../testing/samples { band_of, belted, design_from, design_of, fill_of }
 
 test "an egg that's one plain band is one region" {
   pattern = Pattern(design_of([band_of(10, :plain)]), 200)

@@ -1,5 +1,5 @@
 import ../rules/design { Band }
-import ../rules/samples { design_from }
+import ../testing/samples { design_from }
 import ./camera { Framing, point_under }
 import ./pattern { Pattern }
 import ./surface { code_count }

@@ -1,4 +1,4 @@
-import ./samples { band_of, design_of }
+import ../testing/samples { band_of, design_of }
 
 fn mirrored() -> Design {
   Design { bands: numbered([band_of(10, :petal), band_of(4, :wave), band_of(20, :star)]) }

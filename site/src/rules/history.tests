@@ -1,4 +1,4 @@
-import ./samples { band_of, design_of }
+import ../testing/samples { band_of, design_of }
 
 // Each number under 1,600 gives a different egg.
 fn egg(number: Int) -> Design {

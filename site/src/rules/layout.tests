@@ -1,8 +1,5 @@
 import math { tau }
-import ./samples { band_of, design_from, design_of, fill_of }
-
-// A hen's egg is 79.3 mm from tip to base, and 135.3 mm round at half that depth.
-fn belted(belt: Band) -> Design { design_of([band_of(18, :plain), belt, band_of(18, :plain)]) }
+import ../testing/samples { band_of, belted, design_from, design_of, fill_of }
 
 test "the bands share the shell in proportion to their heights" {
   rings = lay_out(design_of([band_of(10, :plain), band_of(20, :plain), band_of(10, :plain)]))

@@ -1,6 +1,6 @@
-import test_tabs { BrowserTab, becomes_true, css, open_tab, role }
-import ../looking { open_with, saved_design }
+import test_tabs { becomes_true, css, open_tab, role }
 import ../starters { Starter }
+import ../testing/page { open_with, saved_design }
 
 with test_tabs
 

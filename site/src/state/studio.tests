@@ -2,10 +2,10 @@ import json
 import random
 import test_tabs { BrowserTab, css, open_blank_tab, open_tab, role }
 import ../link { fragment_for }
-import ../looking { open_with, saved_design, swap_dye }
 import ../rules/design { Band }
 import ../rules/dye { Dye }
-import ../rules/samples { band_of, design_of }
+import ../testing/page { open_with, saved_design, swap_dye }
+import ../testing/samples { band_of, design_of }
 
 with test_tabs
 

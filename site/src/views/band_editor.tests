@@ -1,7 +1,8 @@
 import test_tabs { BrowserTab, css }
-import ../looking { egg_shows, open_with, saved_design }
 import ../rules/design { Design, numbered }
 import ../starters { fill, ribbon }
+import ../testing/page { open_with, saved_design }
+import ../testing/pictures { egg_shows }
 
 with test_tabs
 

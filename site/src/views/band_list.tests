@@ -1,8 +1,9 @@
 import test_tabs { BrowserTab, css }
-import ../looking { color_in, egg_shows, looks_like, open_with, saved_design }
 import ../rules/design { Design, numbered }
 import ../rules/dye { Dye }
 import ../starters { Starter, fill, ribbon }
+import ../testing/page { open_with, saved_design }
+import ../testing/pictures { color_in, egg_shows, looks_like }
 
 with test_tabs
 

@@ -1,7 +1,8 @@
 import test_tabs { BrowserTab, css, role, wait }
-import ../looking { egg_shows, open_with, saved_design, swap_dye }
-import ../rules/samples { design_of }
 import ../starters { Starter, divided, fill }
+import ../testing/page { open_with, saved_design, swap_dye }
+import ../testing/pictures { egg_shows }
+import ../testing/samples { design_of }
 
 with test_tabs
 

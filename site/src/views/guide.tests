@@ -1,10 +1,11 @@
 import test_tabs { BrowserTab, css, role }
 import ../art/palette { under_wax }
-import ../looking { color_in, dabbed_rose, looks_like, open_with }
 import ../rules/design { Design }
 import ../rules/dye { Dye }
-import ../rules/samples { design_of }
 import ../starters { divided, fill, ribbon }
+import ../testing/page { open_with }
+import ../testing/pictures { color_in, looks_like }
+import ../testing/samples { dabbed_rose, design_of }
 
 with test_tabs
 

@@ -1,9 +1,10 @@
 import test_tabs { BrowserTab, css, wait }
-import ../looking { color_in, egg_shows, looks_like, open_with, rainbow }
 import ../rules/design { Design }
 import ../rules/dye { Dye }
-import ../rules/samples { design_of }
 import ../starters { divided, fill }
+import ../testing/page { open_with }
+import ../testing/pictures { color_in, egg_shows, looks_like }
+import ../testing/samples { design_of, rainbow }
 
 with test_tabs
 

@@ -1,19 +1,19 @@
 import test_tabs { css }
-import ../looking { egg_shows, open_with, saved_design }
 import ../rules/design { Band, Design, Height, numbered }
-import ../rules/samples { design_of }
 import ../starters { Starter, divided, fill, ribbon }
+import ../testing/page { open_with, saved_design }
+import ../testing/pictures { egg_shows }
+import ../testing/samples { belted }
 
 with test_tabs
 
 // The belt is 7.93 mm tall, of which a heavy tool's lines leave 6.93.
-fn belted() -> Design {
-  cap = ribbon(18, fill(:plain, :black, :black, :black))
-  design_of([cap, ribbon(4, fill(:petal, :black, :scarlet, :yellow), repeats: 8), cap])
+fn petal_belt() -> Design {
+  belted(ribbon(4, fill(:petal, :black, :scarlet, :yellow), repeats: 8))
 }
 
 test "a heavier tool simplifies a motif and says so, and a finer one brings it back" {
-  tab = open_with(belted())
+  tab = open_with(petal_belt())
   expect egg_shows(tab, 0.5, 0.6, :yellow) and tab.count(css(".too-fine")) == 0
   tab.click("Heavy tool")
   expect egg_shows(tab, 0.5, 0.6, :scarlet)
@@ -25,7 +25,7 @@ test "a heavier tool simplifies a motif and says so, and a finer one brings it b
 }
 
 test "the list counts what's really drawn, and the editor explains just its own band" {
-  tab = open_with(Design { ..belted(), tool: :heavy })
+  tab = open_with(Design { ..petal_belt(), tool: :heavy })
   tab.click("Bands")
   expect tab.texts(css(".band")) == ["Band 1 Plain", "Band 2 8 × Leaf Simpler", "Band 3 Plain"]
   expect tab.count(css(".too-fine")) == 0

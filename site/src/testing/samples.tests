@@ -1,0 +1,48 @@
+// The bands and eggs that more than one file of tests starts from.
+import ../rules/design { Band, Design, Fill, Height, most_bands, numbered }
+import ../rules/dye { Dye }
+import ../rules/egg { Egg }
+import ../rules/motif { Motif }
+import ../rules/tool { Tool }
+import ../starters { Starter, fill, ribbon }
+
+pub fn fill_of(motif: Motif) -> Fill {
+  Fill { motif, ground: :black, main: :scarlet, accent: :yellow }
+}
+
+pub fn band_of(height: Height, motif: Motif) -> Band {
+  Band { height, first: fill_of(motif), second: fill_of(:plain) }
+}
+
+pub fn design_of(bands: List<Band>) -> Design {
+  Design { bands: numbered(bands), is_mirrored: false }
+}
+
+// A generated Design rarely has distinct ids, so tests generate bands and stack them with this.
+pub fn design_from(bands: [Band], egg: Egg, tool: Tool) -> Design {
+  stacked = if bands.is_empty() {
+    List.filled(1, band_of(8, :star))
+  } else {
+    bands[..min(bands.size, most_bands)]
+  }
+
+  Design { ..design_of(stacked), egg, tool }
+}
+
+// The belt goes round the middle, between two plain black caps.
+pub fn belted(belt: Band, cap_height: Height = 18, tool: Tool = :fine) -> Design {
+  cap = band_of(cap_height, :plain)
+  Design { ..design_of([cap, belt, cap]), tool }
+}
+
+// It has a plain ribbon in each dye, all of one height.
+pub fn rainbow() -> Design {
+  design_of(Dye.all[1..].map(dye => ribbon(4, fill(:plain, dye, dye, dye))))
+}
+
+// Rose star, with green in place of its orange, and that green dabbed.
+pub fn dabbed_rose() -> Design {
+  var design = Starter.rose.design()
+  design.swap_dyes(:orange, :green)
+  Design { ..design, dabs: [:green] }
+}
