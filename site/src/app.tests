@@ -2,7 +2,7 @@ import test_tabs { css, open_tab, wait }
 import ./rules/design { Design }
 import ./rules/dye { Dye }
 import ./starters { Starter, divided, fill, ribbon }
-import ./testing/page { open_with, saved_design }
+import ./testing/page { highlighted, open_at, open_with, saved_design }
 import ./testing/pictures { egg_shows }
 import ./testing/samples { design_of }
 
@@ -106,8 +106,7 @@ test "a click on the egg chooses the band and the fill under it" {
     tab.point_at(css("#egg"), x * box.width, y * box.height)
     tab.pointer_down()
     tab.pointer_up()
-    expect tab.texts(css(".band[aria-pressed=true] strong"))
-      == [if x == 0.5 { "Band 1" } else { "Band 2" }]
+    expect highlighted(tab) == if x == 0.5 { "Band 1" } else { "Band 2" }
   }
 
   expect tab.attribute("Second panels", "aria-pressed") == "true"
@@ -181,8 +180,11 @@ test "the most crowded egg has a picture for each of its steps" {
     )
   })
 
-  tab = open_with(Design { ..design_of(bands), tool: :extra_fine, dye_order: dyes.reversed() })
-  tab.click("Guide")
+  tab = open_at("Guide", Design {
+    ..design_of(bands),
+    tool: :extra_fine,
+    dye_order: dyes.reversed(),
+  })
 
   // Eleven baths and twelve waxings, ten washes, the pencil and the flame.
   expect tab.count(css(".step")) == 35 and tab.count(css(".frames button")) == 35

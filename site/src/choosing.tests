@@ -1,23 +1,21 @@
 // Which band is highlighted, as the egg changes under it.
 import random
-import test_tabs { BrowserTab, css, open_tab }
+import test_tabs { BrowserTab, open_tab }
 import ./rules/design { BandId }
 import ./starters { Starter }
-import ./testing/page { open_with, saved_design, swap_dye }
+import ./testing/page { band_names, dye_names, highlighted, open_with, saved_design, swap_dye }
 
 with test_tabs
 
-fn names_in(tab: BrowserTab) -> List<Text> { tab.texts(css(".band strong")) }
-
-fn highlighted(tab: BrowserTab) -> BandId {
-  [name] = tab.texts(css(".band[aria-pressed=true] strong")) else panic("one band is highlighted")
-  saved_design(tab).bands[names_in(tab).find(name) else panic("it's in the list")].id
+fn highlighted_id(tab: BrowserTab) -> BandId {
+  place = band_names(tab).find(highlighted(tab)) else panic("it's in the list")
+  saved_design(tab).bands[place].id
 }
 
 type Move = drag | mirror | edit_band | swap_colors | add | remove | undo | redo
 
 fn make(tab: BrowserTab, move: Move, edit dice: random.Rng) {
-  var names = names_in(tab)
+  var names = band_names(tab)
   match move {
     :drag => if names.size > 1 {
       dice.shuffle(edit names)
@@ -27,7 +25,7 @@ fn make(tab: BrowserTab, move: Move, edit dice: random.Rng) {
     :edit_band => tab.click("Flip")
     :swap_colors => {
       tab.click("Dyes")
-      first = tab.texts(css(".bath strong"))[0]
+      first = dye_names(tab)[0]
       swap_dye(tab, first, if first == "Pink" { "Yellow" } else { "Pink" })
       tab.click("Bands")
     }
@@ -54,11 +52,11 @@ test "whatever either tab changes, a highlight stays until its band goes or that
 
   for _ in 0..16 {
     (mover, move) = (dice.below(2), Move.all[dice.below(Move.all.size)])
-    before = tabs.map(highlighted)
+    before = tabs.map(highlighted_id)
     make(tabs[mover], move, edit dice)
     for at, tab in tabs {
       is_listed = saved_design(tab).bands.any(band => band.id == before[at])
-      if is_listed and (at, move) != (mover, :add) { expect highlighted(tab) == before[at] }
+      if is_listed and (at, move) != (mover, :add) { expect highlighted_id(tab) == before[at] }
     }
   }
 }
@@ -66,7 +64,7 @@ test "whatever either tab changes, a highlight stays until its band goes or that
 test "a band that stands in keeps the highlight when the one that it stood in for comes back" {
   tab = open_with(Starter.triangles.design())
   for name in ["Bands", "Add a band", "Undo", "Redo"] { tab.click(name) }
-  expect tab.texts(css(".band[aria-pressed=true] strong")) == ["Band 4"]
+  expect highlighted(tab) == "Band 4"
 }
 
 test "until she chooses a band, each new egg opens at its middle one" {
@@ -78,6 +76,6 @@ test "until she chooses a band, each new egg opens at its middle one" {
     ("Undo", "Band 6"),
   ] {
     for name in ["Start", button, "Bands"] { tab.click(name) }
-    expect tab.texts(css(".band[aria-pressed=true] strong")) == [middle]
+    expect highlighted(tab) == middle
   }
 }

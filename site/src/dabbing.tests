@@ -1,31 +1,27 @@
 // Switching dyes between Dip and Dab, on the eggs that the owner tried.
-import test_tabs { BrowserTab, css, open_tab }
+import test_tabs { BrowserTab, css }
 import ./rules/design { Design }
 import ./starters { Starter }
-import ./testing/page { open_with, order_in, saved_design, swap_dye }
+import ./testing/page {
+  dye_rows, open_at, open_with, order_in, saved_design, send_to_friend, swap_dye,
+}
 import ./testing/samples { dabbed_rose }
 
 with test_tabs
-
-fn open_dyes(design: Design) -> BrowserTab {
-  tab = open_with(design)
-  tab.click("Dyes")
-  tab
-}
 
 fn switches(tab: BrowserTab) -> Text { tab.texts(css(".bath [aria-pressed=true]")).join(" ") }
 
 fn reasons(tab: BrowserTab) -> List<Text> { tab.texts(css(".dipped-instead li")) }
 
 test "dyes start as dips, and one that's over a fifth of the egg can't be dabbed" {
-  tab = open_dyes(Starter.rose.design())
+  tab = open_at("Dyes", Starter.rose.design())
   expect switches(tab) == "Dip Dip Dip Dip" and reasons(tab) == []
   expect tab.texts(css(".bath .name"))[3] == "Black 51% of the egg"
   expect tab.is_disabled("Dab Black") and tab.is_enabled("Dab Scarlet")
 }
 
 test "a dab of orange strips nothing, so Highland then needs a wash" {
-  tab = open_dyes(Starter.highland.design())
+  tab = open_at("Dyes", Starter.highland.design())
   tab.click("Dab Orange")
   expect order_in(tab) == "yellow, orange (dab), green, wash, scarlet, walnut"
   expect switches(tab) == "Dip Dab Dip Dip Dip"
@@ -34,7 +30,7 @@ test "a dab of orange strips nothing, so Highland then needs a wash" {
 }
 
 test "by keyboard, the focus stays on the switch while its row moves up or down" {
-  tab = open_dyes(Starter.highland.design())
+  tab = open_at("Dyes", Starter.highland.design())
   tab.focus("Dip Orange")
   tab.press("tab")
   tab.press(each("enter", "space"))
@@ -45,18 +41,18 @@ test "by keyboard, the focus stays on the switch while its row moves up or down"
 }
 
 test "a swapped dye is still dabbed, and has a place in the order" {
-  tab = open_dyes(dabbed_rose())
+  tab = open_at("Dyes", dabbed_rose())
   swap_dye(tab, "Green", "Blue")
   expect order_in(tab) == "blue (dab), yellow, scarlet, black"
   tab.drag("Move Blue", "Move Yellow")
   expect order_in(tab) == "yellow, wash, blue (dab), scarlet, black"
-  expect tab.texts(css(".bath strong, .bath .badge"))[1..3] == ["Blue", "Wash first"]
+  expect dye_rows(tab)[1..3] == ["Blue", "Wash first"]
   tab.click("Let the page choose the order")
   expect order_in(tab) == "blue (dab), yellow, scarlet, black"
 }
 
 test "the lines' color is dipped, and its dab comes back with white lines" {
-  tab = open_dyes(dabbed_rose())
+  tab = open_at("Dyes", dabbed_rose())
   tab.click("Lines: Green")
   expect order_in(tab) == "yellow, green, wash, scarlet, black"
   expect reasons(tab) == ["Green is dipped, since it's the lines' color."]
@@ -66,7 +62,7 @@ test "the lines' color is dipped, and its dab comes back with white lines" {
 }
 
 test "she can take back a choice that's only being remembered" {
-  tab = open_dyes(Design { ..dabbed_rose(), line: :green })
+  tab = open_at("Dyes", Design { ..dabbed_rose(), line: :green })
   tab.click("Dip Green")
   expect reasons(tab) == []
   tab.click("Lines: White")
@@ -91,7 +87,7 @@ test "a dab that grows past a fifth of the egg is dipped, and every tab says why
 fn offers(tab: BrowserTab) -> List<Text> { tab.texts(css(".offer span")) }
 
 test "of two dabs that would each save the wash, the smaller is offered" {
-  tab = open_dyes(Starter.rose.design())
+  tab = open_at("Dyes", Starter.rose.design())
   swap_dye(tab, "Orange", "Green")
   expect order_in(tab) == "yellow, green, wash, scarlet, black"
   expect offers(tab) == ["Dabbing Green (7%) would save 1 wash."]
@@ -107,21 +103,19 @@ test "an offer of two dabs is one step, which a reload and a link both keep" {
   set_time_limit(2m)
   (washed, dabbed) =
     ("yellow, green, wash, pink, violet", "yellow (dab), green (dab), pink, violet")
-  tab = open_dyes(Starter.meadow.design())
+  tab = open_at("Dyes", Starter.meadow.design())
   expect order_in(tab) == washed
   tab.click("Dab on Yellow and Green")
   expect order_in(tab) == dabbed
   tab.reload()
   expect order_in(tab) == dabbed
-  tab.click("Copy link")
-  (_, fragment) = (tab.copied() else "").cut('#')
-  expect order_in(open_tab("/#{fragment else ""}", browser: "friend")) == dabbed
+  expect order_in(send_to_friend(tab)) == dabbed
   tab.click("Undo")
   expect order_in(tab) == washed and tab.is_disabled("Undo")
 }
 
 test "an offer keeps her order, her other dabs and the choices that are only remembered" {
-  tab = open_dyes(Design {
+  tab = open_at("Dyes", Design {
     ..Starter.highland.design(),
     dye_order: [:yellow, :orange, :green, :scarlet, :walnut],
     dabs: [:orange, :blue],
@@ -134,7 +128,7 @@ test "an offer keeps her order, her other dabs and the choices that are only rem
 }
 
 test "a dye that can't be dabbed isn't offered" {
-  tab = open_dyes(Design { ..dabbed_rose(), line: :green })
+  tab = open_at("Dyes", Design { ..dabbed_rose(), line: :green })
   expect offers(tab) == ["Dabbing Scarlet (12%) would save 1 wash."]
 }
 

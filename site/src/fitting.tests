@@ -5,7 +5,7 @@ import ./rules/design { Design, numbered }
 import ./rules/dye { Dye }
 import ./starters { Starter, divided, fill }
 import ./testing/page { open_with }
-import ./testing/samples { rainbow }
+import ./testing/samples { longest }
 
 with test_tabs
 
@@ -16,9 +16,6 @@ fn open_in(design: Design, width: Int, height: Int, is_touch: Bool = false) -> B
   tab.resize(width, height)
   tab
 }
-
-// It has 35 steps, and an offer of ten dabs.
-fn longest() -> Design { Design { ..rainbow(), dye_order: Dye.all[1..].reversed() } }
 
 // The egg fills all but a fiftieth of its picture's height.
 fn egg_height(tab: BrowserTab) -> F64 { tab.bounding_box(css("#egg")).height / 1.02 }

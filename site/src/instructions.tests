@@ -6,7 +6,7 @@ import ./rules/layout { lay_out }
 import ./rules/repeats { Repeats, full_turn }
 import ./rules/tool { Tool }
 import ./starters { Starter, divided, fill, ribbon }
-import ./testing/samples { band_of, design_from, design_of, fill_of }
+import ./testing/samples { band_of, design_from, design_of, fill_of, plain_ribbon }
 
 fn guide_to(design: Design) -> List<List<Text>> {
   pattern = Pattern(design, 400)
@@ -67,7 +67,7 @@ test "one motif in two colors is told apart by its fields" {
 }
 
 fn panels_of(first: Fill, second: Fill) -> Design {
-  edge = ribbon(10, fill(:plain, :black, :black, :black))
+  edge = plain_ribbon(10, :black)
   design_of([edge, divided(14, :panels, first, second, repeats: 4), edge])
 }
 
@@ -261,7 +261,7 @@ test "she pencils as many fields as the finished egg has" (repeats: Repeats?) {
 
 // A heavy tool has 12.3 mm for each emblem in the panels, and under 2 in the thin band.
 test "the guide names the form that's drawn, and passes over a motif that's left out" {
-  cap = ribbon(16, fill(:plain, :black, :black, :black))
+  cap = plain_ribbon(16, :black)
   panels = divided(
     8,
     :panels,
@@ -283,7 +283,7 @@ test "the guide names the form that's drawn, and passes over a motif that's left
 }
 
 test "a wash says what would turn muddy, and a bath of orange what it strips" {
-  bands = [Dye.sky, :orange, :green].map(dye => ribbon(5, fill(:plain, dye, dye, dye)))
+  bands = [Dye.sky, :orange, :green].map(dye => plain_ribbon(5, dye))
   (wash, dip) = (
     "Wash the bare shell in cool, soapy water.",
     "Leave it until the color is even, and pat it dry.",
@@ -298,8 +298,7 @@ test "a wash says what would turn muddy, and a bath of orange what it strips" {
 }
 
 fn advice_with_rinses(dye_order: List<Dye>, wants_rinses: Bool = true) -> Text {
-  bands =
-    dye_order.map(dye => ribbon(if dye == :scarlet { 2 } else { 20 }, fill(:plain, dye, dye, dye)))
+  bands = dye_order.map(dye => plain_ribbon(if dye == :scarlet { 2 } else { 20 }, dye))
   design = Design { ..design_of(bands), dye_order, dabs: [:scarlet], wants_rinses }
   instruction_for(Pattern(design, 200), 4).advice
 }

@@ -3,8 +3,8 @@ import test_tabs { css, open_tab }
 import ./rules/design { Design }
 import ./rules/dye { Dye }
 import ./starters { Starter }
-import ./testing/page { open_with, order_in, saved_design }
-import ./testing/samples { rainbow }
+import ./testing/page { open_at, open_with, order_in, saved_design }
+import ./testing/samples { longest, rainbow }
 
 with test_tabs
 
@@ -29,8 +29,7 @@ test "each starter goes in the order with the fewest washes" {
 }
 
 test "Highland's bath of orange says that it strips the green" {
-  tab = open_with(Starter.highland.design())
-  tab.click("Guide")
+  tab = open_at("Guide", Starter.highland.design())
   expect tab.texts(css(".step h3"))[6] == "7 Dip in orange"
   expect tab.has_text(css(".step:nth-child(7) p"), "This bath strips the green.")
 }
@@ -46,12 +45,11 @@ test "an old link opens the same egg in her order, with the washes that it now n
 }
 
 test "a dye that's new to her order goes where it needs no wash" {
-  tab = open_with(Design {
+  tab = open_at("Bands", Design {
     ..Starter.rose.design(),
     dye_order: [:yellow, :orange, :scarlet, :black],
   })
 
-  tab.click("Bands")
   tab.click(css(".band", showing: "Bands 4 and 6"))
   tab.click("Ground: Green")
   expect order_in(tab) == "yellow, green, orange, scarlet, black"
@@ -59,8 +57,7 @@ test "a dye that's new to her order goes where it needs no wash" {
 
 test "all eleven dyes need two washes, and ten if she goes from dark to light" {
   set_time_limit(2m)
-  tab = open_with(Design { ..rainbow(), dye_order: Dye.all[1..].reversed() })
-  tab.click("Dyes")
+  tab = open_at("Dyes", longest())
   expect tab.count(css(".frames button")) == 35 and tab.count(css(".bath .badge")) == 10
   expect tab.texts(css(".washes span"))
     == ["This egg needs 10 washes in your order, and 2 washes in the page's."]
@@ -71,12 +68,11 @@ test "all eleven dyes need two washes, and ten if she goes from dark to light" {
 }
 
 test "an order of hers that costs no extra wash has no button to hand it back" {
-  tab = open_with(Design {
+  tab = open_at("Dyes", Design {
     ..Starter.meadow.design(),
     dye_order: [:pink, :violet, :yellow, :green],
   })
 
-  tab.click("Dyes")
   expect order_in(tab) == "pink, violet, wash, yellow, green" and not tab.is_visible(hand_back)
   expect tab.has_text(
     css(".washes"),
@@ -85,8 +81,7 @@ test "an order of hers that costs no extra wash has no button to hand it back" {
 }
 
 test "Meadow's note speaks only of reordering, since the offer under it saves the wash" {
-  tab = open_with(Starter.meadow.design())
-  tab.click("Dyes")
+  tab = open_at("Dyes", Starter.meadow.design())
   expect tab.texts(css(".note span")) == [
     "This order needs 1 wash, and reordering alone wouldn't save a step.",
     "Dabbing Yellow (7%) and Green (19%) would save 1 wash.",

@@ -1,12 +1,14 @@
 // Rinsing in orange instead of washing, on the eggs that the owner tried.
 import codec
-import test_tabs { BrowserTab, css, open_blank_tab, open_tab, role, wait }
+import test_tabs { BrowserTab, css, open_blank_tab, role, wait }
 import ./rules/design { Design, Height }
 import ./rules/dye { Dye }
-import ./starters { Starter, fill, ribbon }
-import ./testing/page { open_with, order_in, saved_design, swap_dye }
+import ./starters { Starter }
+import ./testing/page {
+  dye_rows, open_at, open_with, order_in, saved_design, send_to_friend, swap_dye,
+}
 import ./testing/pictures { color_in, looks_like }
-import ./testing/samples { dabbed_rose, design_of, rainbow }
+import ./testing/samples { design_of, green_rose, plain_ribbon, rainbow }
 
 with test_tabs
 
@@ -15,23 +17,14 @@ const rinsed = "yellow, green, rinse, scarlet, black"
 const washed = "yellow, green, wash, scarlet, black"
 
 fn open_rinsing(design: Design) -> BrowserTab {
-  tab = open_with(design)
-  tab.click("Dyes")
+  tab = open_at("Dyes", design)
   tab.click(switch)
   tab
 }
 
-// Rose star, with green in place of its orange.
-fn green_rose() -> Design { Design { ..dabbed_rose(), dabs: [] } }
-
 fn green_over_scarlet(top: Height, bottom: Height) -> Design {
-  design_of([
-    ribbon(top, fill(:plain, :green, :green, :green)),
-    ribbon(bottom, fill(:plain, :scarlet, :scarlet, :scarlet)),
-  ])
+  design_of([plain_ribbon(top, :green), plain_ribbon(bottom, :scarlet)])
 }
-
-fn rows(tab: BrowserTab) -> List<Text> { tab.texts(css(".bath strong, .bath .badge")) }
 
 fn notes(tab: BrowserTab) -> List<Text> { tab.texts(css(".note span")) }
 
@@ -41,13 +34,12 @@ fn heading(tab: BrowserTab) -> Text {
 }
 
 test "green is rinsed off before scarlet, and the rinse isn't one of the dyes" {
-  tab = open_with(Starter.rose.design())
-  tab.click("Dyes")
+  tab = open_at("Dyes", Starter.rose.design())
   expect not tab.is_checked(switch)
   swap_dye(tab, "Orange", "Green")
   tab.click(switch)
   expect order_in(tab) == rinsed
-  expect rows(tab) == ["Yellow", "Green", "Scarlet", "Rinse first", "Black"]
+  expect dye_rows(tab) == ["Yellow", "Green", "Scarlet", "Rinse first", "Black"]
   expect heading(tab) == "4 baths and 1 rinse" and tab.count(css(".step")) == 12
   expect tab.texts(css(".step h3"))[6..8] == ["7 Rinse in orange", "8 Dip in scarlet"]
   expect tab.has_text(css(".step:nth-child(7) p"), "This rinse strips the green.")
@@ -81,9 +73,7 @@ test "a reload and a link both keep the rinse, and one Undo takes it back" {
   tab = open_rinsing(green_rose())
   tab.reload()
   expect order_in(tab) == rinsed
-  tab.click("Copy link")
-  (_, fragment) = (tab.copied() else "").cut('#')
-  expect order_in(open_tab("/#{fragment else ""}", browser: "friend")) == rinsed
+  expect order_in(send_to_friend(tab)) == rinsed
   tab.click("Dyes")
   expect tab.is_checked(switch)
   tab.click("Undo")
@@ -114,8 +104,7 @@ test "an egg that was saved before opens with the switch off" {
 }
 
 test "the switch works by keyboard, and keeps the focus" {
-  tab = open_with(green_rose())
-  tab.click("Dyes")
+  tab = open_at("Dyes", green_rose())
   tab.focus("Swap Black")
   tab.press("tab")
   tab.press("space")
@@ -152,7 +141,7 @@ test "a wash of any other color stays" {
   tab = open_rinsing(green_rose())
   tab.drag("Move Black", "Move Yellow")
   expect order_in(tab) == "black, wash, yellow, green, rinse, scarlet"
-  expect rows(tab) == ["Black", "Yellow", "Wash first", "Green", "Scarlet", "Rinse first"]
+  expect dye_rows(tab) == ["Black", "Yellow", "Wash first", "Green", "Scarlet", "Rinse first"]
   expect notes(tab)[0]
     == "This egg needs 1 wash and 1 rinse in your order, and 1 rinse in the page's."
   tab.click("Let the page choose the order")
@@ -162,7 +151,7 @@ test "a wash of any other color stays" {
 test "Meadow keeps its wash, since pink can't cover orange" {
   tab = open_rinsing(Starter.meadow.design())
   expect order_in(tab) == "yellow, green, wash, pink, violet"
-  expect rows(tab) == ["Yellow", "Green", "Pink", "Wash first", "Violet"]
+  expect dye_rows(tab) == ["Yellow", "Green", "Pink", "Wash first", "Violet"]
   expect heading(tab) == "4 baths"
   expect tab.has_text(css(".step:nth-child(7) p"), "pink can't go on an orange shell.")
 }

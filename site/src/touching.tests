@@ -7,7 +7,7 @@ import ./testing/page { saved_design }
 with test_tabs
 
 // It's her first visit, so the egg is Rose star. The sliders are in view, with room to scroll.
-fn open_bands() -> BrowserTab {
+fn open_on_phone() -> BrowserTab {
   tab = open_blank_tab()
   tab.add_touch_screen()
   tab.set_reduced_motion(true)
@@ -33,7 +33,7 @@ fn swipe(tab: BrowserTab, slider: Str, x: F64, right: F64, down: F64) -> Bool {
 
 test "a swipe up from a slider only scrolls, and a sideways drag is one step" {
   set_time_limit(2m)
-  tab = open_bands()
+  tab = open_on_phone()
   expect swipe(tab, "Height", 20.0, 0.0, -120.0)
   expect tab.value("Height") == "34" and tab.is_disabled("Undo")
 
@@ -61,7 +61,7 @@ fn work_in(tab: BrowserTab) -> List<Text?> {
 
 // There's a step to undo, and one to redo.
 fn open_with_steps() -> BrowserTab {
-  tab = open_bands()
+  tab = open_on_phone()
   for name in ["Flip", "Ground: Blue", "Undo"] { tab.tap(name) }
   tab
 }
@@ -134,7 +134,7 @@ test "after a scroll, each tap, drag and key sets the slider, as a step of its o
 
 test "the egg follows a sideways drag while the finger is still down" {
   set_time_limit(2m)
-  tab = open_bands()
+  tab = open_on_phone()
   tab.finger_down("Height", 20.0, 12.0)
   for x in [60.0, 150.0, 20.0] {
     tab.finger_move("Height", x, 12.0)
@@ -144,7 +144,7 @@ test "the egg follows a sideways drag while the finger is still down" {
 
 test "a tap sets a slider that has just been scrolled into view" {
   set_time_limit(2m)
-  tab = open_bands()
+  tab = open_on_phone()
   tab.scroll_by(css(".sheet"), 0.0, -150.0)
   tab.finger_down("Repeats", tab.bounding_box("Repeats").width / 2.0, 12.0)
   tab.finger_up()

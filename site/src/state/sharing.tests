@@ -1,26 +1,21 @@
 import test_tabs { becomes_true, css, open_tab, role }
 import ../starters { Starter }
-import ../testing/page { open_with, saved_design }
+import ../testing/page { link_to, open_with, saved_design, send_to_friend }
 
 with test_tabs
-
-fn link_to(starter: Starter) -> Text { "/#{fragment_for(starter.design())}" }
 
 test "a copied link opens the same egg in a friend's browser" {
   hers = open_with(Starter.meadow.design())
   hers.click("Goose egg")
-  hers.click("Copy link")
-  (_, fragment) = (hers.copied() else "").cut('#')
-  theirs = open_tab("/#{fragment else ""}", browser: "friend")
-  expect saved_design(theirs) == saved_design(hers)
+  expect saved_design(send_to_friend(hers)) == saved_design(hers)
 }
 
 test "a link asks before it replaces her own egg" {
   tab = open_with(Starter.meadow.design())
-  tab.visit(link_to(:winter))
+  tab.visit(link_to(Starter.winter.design()))
   tab.click("Keep mine")
   expect saved_design(tab) == Starter.meadow.design()
-  tab.visit(link_to(:winter))
+  tab.visit(link_to(Starter.winter.design()))
   tab.click("Open it")
   expect saved_design(tab) == Starter.winter.design()
   tab.click("Undo")
@@ -28,7 +23,7 @@ test "a link asks before it replaces her own egg" {
 }
 
 test "a reload doesn't open the link again over her changes" {
-  tab = open_tab(link_to(:winter))
+  tab = open_tab(link_to(Starter.winter.design()))
   tab.click("Quail egg")
   tab.reload()
   expect tab.count(role(:dialog)) == 0 and saved_design(tab).egg == :quail
@@ -36,7 +31,7 @@ test "a reload doesn't open the link again over her changes" {
 
 test "a damaged link says so, and leaves her egg alone" {
   tab = open_with(Starter.meadow.design())
-  tab.visit(link_to(:winter).first_bytes(90))
+  tab.visit(link_to(Starter.winter.design()).first_bytes(90))
   expect tab.has_text(css(".toast"), "That link is damaged")
   expect saved_design(tab) == Starter.meadow.design()
 }

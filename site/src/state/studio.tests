@@ -1,10 +1,9 @@
 import json
 import random
 import test_tabs { BrowserTab, css, open_blank_tab, open_tab, role }
-import ../link { fragment_for }
 import ../rules/design { Band }
 import ../rules/dye { Dye }
-import ../testing/page { open_with, saved_design, swap_dye }
+import ../testing/page { dye_names, link_to, open_at, open_with, saved_design, swap_dye }
 import ../testing/samples { band_of, design_of }
 
 with test_tabs
@@ -15,15 +14,14 @@ fn shows(tab: BrowserTab, starter: Starter) -> Bool {
 
 test "Undo and Redo outlast a reload, and take back another tab's change" {
   set_time_limit(2m)
-  tab = open_with(Starter.rose.design())
-  tab.click("Dyes")
+  tab = open_at("Dyes", Starter.rose.design())
   swap_dye(tab, "Orange", "Green")
   tab.click("Start")
   tab.click("Start from Winter")
   tab.reload()
   tab.click("Undo")
   tab.click("Dyes")
-  expect tab.texts(css(".bath strong")) == ["Yellow", "Green", "Scarlet", "Black"]
+  expect dye_names(tab) == ["Yellow", "Green", "Scarlet", "Black"]
   tab.reload()
   tab.click("Redo")
   expect shows(tab, :winter)
@@ -62,7 +60,7 @@ fn check_visit(moves: [(Who, Move)]) {
         tab.click("Start")
       }
       :link => {
-        tab.visit("/#{fragment_for(Starter.clay.design())}")
+        tab.visit(link_to(Starter.clay.design()))
         if tab.count(role(:dialog)) == 1 { tab.click("Open it") }
       }
       :undo => if place > 0 {
@@ -176,7 +174,7 @@ test "she's told of an unreadable egg even if a link takes its place at once" {
   set_time_limit(2m)
   tab = open_blank_tab()
   tab.store(:local, "egg", `{"bands":[]}`)
-  tab.visit("/#{fragment_for(Starter.clay.design())}")
+  tab.visit(link_to(Starter.clay.design()))
   expect shows(tab, :clay) and tab.has_text(css("body"), "Your saved egg couldn't be read")
 }
 

@@ -4,7 +4,7 @@ import ../rules/dye { Dye }
 import ../rules/egg { Egg }
 import ../rules/motif { Motif }
 import ../rules/tool { Tool }
-import ../starters { Starter, fill, ribbon }
+import ../starters { Starter, divided, fill, ribbon }
 
 pub fn fill_of(motif: Motif) -> Fill {
   Fill { motif, ground: :black, main: :scarlet, accent: :yellow }
@@ -35,14 +35,27 @@ pub fn belted(belt: Band, cap_height: Height = 18, tool: Tool = :fine) -> Design
   Design { ..design_of([cap, belt, cap]), tool }
 }
 
-// It has a plain ribbon in each dye, all of one height.
-pub fn rainbow() -> Design {
-  design_of(Dye.all[1..].map(dye => ribbon(4, fill(:plain, dye, dye, dye))))
+pub fn plain_ribbon(height: Height, dye: Dye) -> Band {
+  ribbon(height, fill(:plain, dye, dye, dye))
 }
 
-// Rose star, with green in place of its orange, and that green dabbed.
-pub fn dabbed_rose() -> Design {
+// Each color has half of the egg, but for four white lines that take 2% of it.
+pub fn two_toned(front: Dye, sides: Dye) -> Design {
+  (first, second) = (fill(:plain, front, :pink, :pink), fill(:plain, sides, :pink, :pink))
+  design_of([divided(10, :panels, first, second, repeats: 2)])
+}
+
+// It has a plain ribbon in each dye, all of one height.
+pub fn rainbow() -> Design { design_of(Dye.all[1..].map(dye => plain_ribbon(4, dye))) }
+
+// It has 35 steps, and an offer of ten dabs.
+pub fn longest() -> Design { Design { ..rainbow(), dye_order: Dye.all[1..].reversed() } }
+
+// Rose star, with green in place of its orange.
+pub fn green_rose() -> Design {
   var design = Starter.rose.design()
   design.swap_dyes(:orange, :green)
-  Design { ..design, dabs: [:green] }
+  design
 }
+
+pub fn dabbed_rose() -> Design { Design { ..green_rose(), dabs: [:green] } }

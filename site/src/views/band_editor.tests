@@ -1,24 +1,19 @@
 import test_tabs { BrowserTab, css }
 import ../rules/design { Design, numbered }
 import ../starters { fill, ribbon }
-import ../testing/page { open_with, saved_design }
+import ../testing/page { open_at, saved_design }
 import ../testing/pictures { egg_shows }
 
 with test_tabs
 
 // The middle band is chosen, and is half of the 79.3 mm from the tip to the base.
-fn open_editor() -> BrowserTab {
+fn blue_middle() -> Design {
   cap = ribbon(10, fill(:plain, :green, :black, :black))
-  tab = open_with(Design {
-    bands: numbered([cap, ribbon(20, fill(:plain, :blue, :pink, :yellow))]),
-  })
-
-  tab.click("Bands")
-  tab
+  Design { bands: numbered([cap, ribbon(20, fill(:plain, :blue, :pink, :yellow))]) }
 }
 
 test "a motif and its colors go onto the egg" {
-  tab = open_editor()
+  tab = open_at("Bands", blue_middle())
   tab.click("Ring")
   expect egg_shows(tab, 0.5, 0.58, :yellow) and egg_shows(tab, 0.65, 0.58, :pink)
   tab.click("Accent: Scarlet")
@@ -29,7 +24,7 @@ test "a motif and its colors go onto the egg" {
 }
 
 test "only the parts that a motif has can be colored" {
-  tab = open_editor()
+  tab = open_at("Bands", blue_middle())
   expect tab.texts(css(".dyes > span")) == ["Ground"]
   tab.click("Net")
   expect tab.texts(css(".dyes > span")) == ["Ground", "Motif"]
@@ -38,7 +33,7 @@ test "only the parts that a motif has can be colored" {
 }
 
 test "panels take two fills, and a ribbon goes back to the first" {
-  tab = open_editor()
+  tab = open_at("Bands", blue_middle())
   tab.click("Panels")
   tab.type("Repeats", "3")
   tab.click("Sun")
@@ -52,7 +47,7 @@ test "panels take two fills, and a ribbon goes back to the first" {
 }
 
 test "the count follows the band's height until she sets it" {
-  tab = open_editor()
+  tab = open_at("Bands", blue_middle())
   tab.click("Dot")
   expect tab.texts(css("output")) == ["39.6 mm", "4"]
   tab.type("Height", "4")
@@ -65,7 +60,7 @@ test "the count follows the band's height until she sets it" {
 }
 
 test "each drag of a slider is one step to undo" {
-  tab = open_editor()
+  tab = open_at("Bands", blue_middle())
   for stops in [[140.0, 200.0, 260.0], [260.0, 100.0, 40.0]] {
     tab.point_at("Height", stops[0], 8.0)
     tab.pointer_down()
@@ -92,7 +87,7 @@ fn drag_through(tab: BrowserTab, slider: Str, values: [Int]) {
 }
 
 test "a count that she drags away and back is kept when she undoes the next drag" {
-  tab = open_editor()
+  tab = open_at("Bands", blue_middle())
   drag_through(tab, "Repeats", [20, 4])
   drag_through(tab, "Height", [30])
   tab.click("Undo")
@@ -101,7 +96,7 @@ test "a count that she drags away and back is kept when she undoes the next drag
 
 test "after a drag that ends where it began, any change is a step of its own" {
   set_time_limit(2m)
-  tab = open_editor()
+  tab = open_at("Bands", blue_middle())
   tab.set_frame_rate(2)
   (slider, start) = each(("Height", 20), ("Repeats", 4))
   for (next, is_dragged) in [("Height", true), ("Repeats", true), ("Height", false)] {
@@ -115,7 +110,7 @@ test "after a drag that ends where it began, any change is a step of its own" {
 }
 
 test "flipping a band of triangles swaps which of them point up" {
-  tab = open_editor()
+  tab = open_at("Bands", blue_middle())
   tab.click("Triangles")
   expect tab.texts(css("[aria-label='Fields to fill'] [aria-pressed=true]")) == ["Up triangles"]
   tab.click("Flip")

@@ -1,42 +1,35 @@
-import test_tabs { BrowserTab, css, role, wait }
-import ../starters { Starter, divided, fill }
-import ../testing/page { open_with, saved_design, swap_dye }
+import test_tabs { css, role, wait }
+import ../starters { Starter }
+import ../testing/page { dye_names, dye_rows, open_at, saved_design, swap_dye }
 import ../testing/pictures { egg_shows }
-import ../testing/samples { design_of }
+import ../testing/samples { two_toned }
 
 with test_tabs
 
-// Half of the egg is yellow and half is walnut, but for four white lines that take 2% of it.
-fn open_dyes() -> BrowserTab {
-  (yellow, walnut) = (fill(:plain, :yellow, :pink, :pink), fill(:plain, :walnut, :pink, :pink))
-  tab = open_with(design_of([divided(10, :panels, yellow, walnut, repeats: 2)]))
-  tab.click("Dyes")
-  tab
-}
-
 test "only the colors that show get a bath, from light to dark" {
-  expect open_dyes().texts(css(".bath .name")) == ["Yellow 49% of the egg", "Walnut 49% of the egg"]
+  expect open_at("Dyes", two_toned(:yellow, :walnut)).texts(css(".bath .name"))
+    == ["Yellow 49% of the egg", "Walnut 49% of the egg"]
 }
 
 test "a light dye after a dark one needs a wash, and the egg comes out the same" {
-  tab = open_dyes()
+  tab = open_at("Dyes", two_toned(:yellow, :walnut))
   tab.drag("Move Yellow", "Move Walnut")
-  expect tab.texts(css(".bath strong, .bath .badge")) == ["Walnut", "Yellow", "Wash first"]
+  expect dye_rows(tab) == ["Walnut", "Yellow", "Wash first"]
   expect tab.has_text(css(".note"), "needs 1 wash in your order, and no wash in the page's.")
     and egg_shows(tab, 0.5, 0.5, :yellow)
   tab.click("Let the page choose the order")
-  expect tab.texts(css(".bath strong, .bath .badge")) == ["Yellow", "Walnut"]
+  expect dye_rows(tab) == ["Yellow", "Walnut"]
   expect tab.count(css(".note")) == 0 and tab.is_focused(css("#baths"))
 }
 
 test "swapping a dye recolors the egg, and its bath finds its own place" {
-  tab = open_dyes()
+  tab = open_at("Dyes", two_toned(:yellow, :walnut))
   swap_dye(tab, "Yellow", "Black")
-  expect tab.texts(css(".bath strong")) == ["Walnut", "Black"] and egg_shows(tab, 0.5, 0.5, :black)
+  expect dye_names(tab) == ["Walnut", "Black"] and egg_shows(tab, 0.5, 0.5, :black)
 }
 
 test "two dyes that the egg has trade places, and can trade back" {
-  tab = open_dyes()
+  tab = open_at("Dyes", two_toned(:yellow, :walnut))
   swap_dye(tab, "Yellow", "Walnut")
   expect egg_shows(tab, 0.5, 0.5, :walnut) and tab.texts("Swap Yellow") == ["Swap"]
   swap_dye(tab, "Yellow", "Walnut")
@@ -44,42 +37,33 @@ test "two dyes that the egg has trade places, and can trade back" {
 }
 
 test "colored lines need a bath too" {
-  tab = open_dyes()
+  tab = open_at("Dyes", two_toned(:yellow, :walnut))
   tab.click("Lines: Green")
   expect tab.texts(css(".bath .name"))[1] == "Green 2% of the egg"
 }
 
 test "a white egg has no baths" {
-  tab = open_with(Starter.blank.design())
-  tab.click("Dyes")
+  tab = open_at("Dyes", Starter.blank.design())
   expect tab.count(css(".bath")) == 0 and tab.has_text(css(".sheet"), "needs no dye")
 }
 
-fn open_rose() -> BrowserTab {
-  tab = open_with(Starter.rose.design())
-  tab.click("Dyes")
-  tab
-}
-
-fn baths_in(tab: BrowserTab) -> List<Text> { tab.texts(css(".bath strong, .bath .badge")) }
-
 test "once she has ordered the baths, a new dye takes the old one's place" {
-  tab = open_rose()
+  tab = open_at("Dyes", Starter.rose.design())
   tab.drag("Move Black", "Move Yellow")
   swap_dye(tab, "Black", "Walnut")
-  expect baths_in(tab) == ["Walnut", "Yellow", "Wash first", "Orange", "Scarlet"]
+  expect dye_rows(tab) == ["Walnut", "Yellow", "Wash first", "Orange", "Scarlet"]
   swap_dye(tab, "Yellow", "Blue")
-  expect baths_in(tab) == ["Walnut", "Blue", "Wash first", "Orange", "Wash first", "Scarlet"]
+  expect dye_rows(tab) == ["Walnut", "Blue", "Wash first", "Orange", "Wash first", "Scarlet"]
 }
 
 test "with no order of hers, the page still chooses the order after a swap" {
-  tab = open_rose()
+  tab = open_at("Dyes", Starter.rose.design())
   swap_dye(tab, "Yellow", "Blue")
-  expect baths_in(tab) == ["Orange", "Scarlet", "Blue", "Wash first", "Black"]
+  expect dye_rows(tab) == ["Orange", "Scarlet", "Blue", "Wash first", "Black"]
 }
 
 test "by keyboard, the egg doesn't change until she picks a dye, and the focus follows it" {
-  tab = open_rose()
+  tab = open_at("Dyes", Starter.rose.design())
   tab.focus("Swap Black")
   for _ in ["Walnut", "Wine", "Violet", "Blue"] {
     tab.press("up")
@@ -87,7 +71,7 @@ test "by keyboard, the egg doesn't change until she picks a dye, and the focus f
   }
 
   tab.press("enter")
-  expect baths_in(tab) == ["Yellow", "Orange", "Scarlet", "Blue", "Wash first"]
+  expect dye_rows(tab) == ["Yellow", "Orange", "Scarlet", "Blue", "Wash first"]
   expect tab.is_focused("Swap Blue")
   tab.click("Undo")
   expect saved_design(tab) == Starter.rose.design() and tab.is_disabled("Undo")
@@ -95,7 +79,7 @@ test "by keyboard, the egg doesn't change until she picks a dye, and the focus f
 
 test "no key that only moves among the choices swaps a dye, or loses her place" {
   set_time_limit(2m)
-  tab = open_rose()
+  tab = open_at("Dyes", Starter.rose.design())
   tab.set_frame_rate(2)
   for key in ["up", "down", "left", "right", "home", "end", "pageup", "pagedown", "w", "s"] {
     for swap in ["Swap Yellow", "Swap Black"] {
@@ -110,7 +94,7 @@ test "no key that only moves among the choices swaps a dye, or loses her place" 
 
 test "whichever dye she picks, it's one step, and the focus goes to its bath if it has one" {
   set_time_limit(2m)
-  tab = open_rose()
+  tab = open_at("Dyes", Starter.rose.design())
   tab.set_frame_rate(2)
   for other in Dye.all.filter(it => it != :orange) {
     swap_dye(tab, "Orange", other.title)
@@ -123,15 +107,15 @@ test "whichever dye she picks, it's one step, and the focus goes to its bath if 
 }
 
 test "if a swap for white takes the bath away, the focus goes to the heading" {
-  tab = open_dyes()
+  tab = open_at("Dyes", two_toned(:yellow, :walnut))
   tab.click("Lines: Green")
   swap_dye(tab, "Yellow", "White")
-  expect baths_in(tab) == ["Green", "Walnut"] and tab.is_focused(css("#baths"))
+  expect dye_rows(tab) == ["Green", "Walnut"] and tab.is_focused(css("#baths"))
 }
 
 // The menu lies inside a row that can be dragged.
 test "a press that slips or lingers on a choice picks it, and moves no bath" {
-  tab = open_rose()
+  tab = open_at("Dyes", Starter.rose.design())
   tab.click("Swap Yellow")
   choice = role(:menuitem, "Green")
   if each(false, true) {
@@ -145,12 +129,12 @@ test "a press that slips or lingers on a choice picks it, and moves no bath" {
     tab.pointer_up()
   }
 
-  expect baths_in(tab) == ["Green", "Orange", "Scarlet", "Black"]
+  expect dye_rows(tab) == ["Green", "Orange", "Scarlet", "Black"]
   expect saved_design(tab).dye_order == []
 }
 
 test "a press outside the menu closes it, and swaps nothing" {
-  tab = open_rose()
+  tab = open_at("Dyes", Starter.rose.design())
   tab.click("Swap Black")
   expect tab.count(role(:menu)) == 1
   tab.point_at(css(".floating-backdrop"), 20.0, 200.0)

@@ -2,31 +2,19 @@ import test_tabs { BrowserTab, css, role }
 import ../art/palette { under_wax }
 import ../rules/design { Design }
 import ../rules/dye { Dye }
-import ../starters { divided, fill, ribbon }
-import ../testing/page { open_with }
+import ../starters { fill, ribbon }
+import ../testing/page { open_at }
 import ../testing/pictures { color_in, looks_like }
-import ../testing/samples { dabbed_rose, design_of }
+import ../testing/samples { dabbed_rose, design_of, plain_ribbon, two_toned }
 
 with test_tabs
-
-// The front is yellow, and the sides are wine.
-fn open_guide(dye_order: List<Dye>) -> BrowserTab {
-  (yellow, wine) = (fill(:plain, :yellow, :pink, :pink), fill(:plain, :wine, :pink, :pink))
-  tab = open_with(Design {
-    ..design_of([divided(10, :panels, yellow, wine, repeats: 2)]),
-    dye_order,
-  })
-
-  tab.click("Guide")
-  tab
-}
 
 fn shows(tab: BrowserTab, step: Int, side: Str, rgb: Int) -> Bool {
   looks_like(color_in(tab, role(:img, "Step {step}, from the {side}"), 0.5, 0.5), rgb)
 }
 
 test "each step's pictures show the front and the side as they are by then" {
-  tab = open_guide([])
+  tab = open_at("Guide", two_toned(:yellow, :wine))
   (white, yellow, wine) = (Dye.white.rgb, Dye.yellow.rgb, Dye.wine.rgb)
   fronts = [white, white, yellow, 0x1d1209, under_wax(:yellow), under_wax(:yellow), yellow]
   sides = [white, white, yellow, yellow, wine, 0xffe2a0, wine]
@@ -41,8 +29,7 @@ test "each step's pictures show the front and the side as they are by then" {
 // The cap is the last 8 mm of the shell, and is all that's waxed in step 4.
 test "what's waxed round the blunt end is in one of its step's pictures" {
   (wine, yellow) = (fill(:plain, :wine, :pink, :pink), fill(:plain, :yellow, :pink, :pink))
-  tab = open_with(design_of([ribbon(45, wine), ribbon(5, yellow)]))
-  tab.click("Guide")
+  tab = open_at("Guide", design_of([ribbon(45, wine), ribbon(5, yellow)]))
   var shows_wax = false
   for number in 1..=tab.count(css(".step:nth-child(4) canvas")) {
     picture = css(".step:nth-child(4) canvas:nth-child({number})")
@@ -56,7 +43,7 @@ test "what's waxed round the blunt end is in one of its step's pictures" {
 }
 
 test "the guide follows her order of dyes" {
-  tab = open_guide([:wine, :yellow])
+  tab = open_at("Guide", Design { ..two_toned(:yellow, :wine), dye_order: [:wine, :yellow] })
   expect tab.texts(css(".step h3")) == [
     "1 Pencil the guidelines",
     "2 Wax what stays white",
@@ -72,8 +59,7 @@ test "the guide follows her order of dyes" {
 
 test "a dab is counted apart, names its parts and is shown from all four sides" {
   // Her choices for black, which is too large, and blue, which doesn't show, aren't counted.
-  tab = open_with(dabbed_rose().with_dabbing([:black, :blue], true))
-  tab.click("Guide")
+  tab = open_at("Guide", dabbed_rose().with_dabbing([:black, :blue], true))
   expect tab.texts(css(".needs")) == ["Hen egg · Fine tool, 0.45 mm · 3 baths and 1 dab"]
   expect tab.texts(css(".step h3"))[4..6] == ["5 Dab on green", "6 Wax what stays green"]
   expect tab.texts(css(".step:nth-child(5) li"))
@@ -86,11 +72,10 @@ test "a dab is counted apart, names its parts and is shown from all four sides" 
 // From the tip, the bands are scarlet, green, yellow and scarlet.
 test "a dab colors only its own parts, in the guide and on the large egg" {
   bands = [(18, Dye.scarlet), (4, :green), (4, :yellow), (14, :scarlet)].map(((height, dye)) => {
-    ribbon(height, fill(:plain, dye, dye, dye))
+    plain_ribbon(height, dye)
   })
 
-  tab = open_with(Design { ..design_of(bands), dabs: [:green] })
-  tab.click("Guide")
+  tab = open_at("Guide", Design { ..design_of(bands), dabs: [:green] })
   tab.click("Step 5: Dab on green")
   for picture in [role(:img, "Step 5, from the front"), css("#egg")] {
     expect looks_like(color_in(tab, picture, 0.5, 0.59), Dye.green.rgb)
@@ -99,7 +84,7 @@ test "a dab colors only its own parts, in the guide and on the large egg" {
 }
 
 test "the guide follows an undo while it's open" {
-  tab = open_guide([])
+  tab = open_at("Guide", two_toned(:yellow, :wine))
   tab.click("Start")
   tab.click("Start from Highland")
   tab.click("Guide")
@@ -109,7 +94,7 @@ test "the guide follows an undo while it's open" {
 }
 
 test "on paper, the guide has the whole sheet and isn't cut off" {
-  tab = open_guide([])
+  tab = open_at("Guide", two_toned(:yellow, :wine))
   tab.set_printing(true)
   expect not tab.is_visible(css("#egg")) and not tab.is_visible("Print")
   (sheet, last) = (tab.bounding_box(css(".sheet")), tab.bounding_box(css(".step:last-child")))

@@ -1,17 +1,15 @@
 import test_tabs { BrowserTab, css, wait }
 import ../rules/design { Design }
 import ../rules/dye { Dye }
-import ../starters { divided, fill }
 import ../testing/page { open_with }
 import ../testing/pictures { color_in, egg_shows, looks_like }
-import ../testing/samples { design_of, rainbow }
+import ../testing/samples { rainbow, two_toned }
 
 with test_tabs
 
 // The front is wine, so it goes through the yellow bath too.
 fn open_egg() -> BrowserTab {
-  (wine, yellow) = (fill(:plain, :wine, :pink, :pink), fill(:plain, :yellow, :pink, :pink))
-  tab = open_with(design_of([divided(10, :panels, wine, yellow, repeats: 2)]))
+  tab = open_with(two_toned(:wine, :yellow))
   tab.set_frame_rate(20)
   tab
 }

@@ -1,9 +1,9 @@
 import test_tabs { css }
 import ../rules/design { Band, Design, Height, numbered }
 import ../starters { Starter, divided, fill, ribbon }
-import ../testing/page { open_with, saved_design }
+import ../testing/page { dye_names, open_at, open_with, saved_design }
 import ../testing/pictures { egg_shows }
-import ../testing/samples { belted }
+import ../testing/samples { belted, plain_ribbon }
 
 with test_tabs
 
@@ -25,8 +25,7 @@ test "a heavier tool simplifies a motif and says so, and a finer one brings it b
 }
 
 test "the list counts what's really drawn, and the editor explains just its own band" {
-  tab = open_with(Design { ..petal_belt(), tool: :heavy })
-  tab.click("Bands")
+  tab = open_at("Bands", Design { ..petal_belt(), tool: :heavy })
   expect tab.texts(css(".band")) == ["Band 1 Plain", "Band 2 8 × Leaf Simpler", "Band 3 Plain"]
   expect tab.count(css(".too-fine")) == 0
   tab.click("Band 2")
@@ -36,7 +35,7 @@ test "the list counts what's really drawn, and the editor explains just its own 
 }
 
 fn capped(cap_height: Height, middle: Band) -> Design {
-  Design { bands: numbered([ribbon(cap_height, fill(:plain, :black, :black, :black)), middle]) }
+  Design { bands: numbered([plain_ribbon(cap_height, :black), middle]) }
 }
 
 test "a petal that leaves a hairline of its diamond is warned of, and the baths stay" {
@@ -51,7 +50,7 @@ test "a petal that leaves a hairline of its diamond is warned of, and the baths 
   }
 
   tab.click("Dyes")
-  expect tab.texts(css(".bath strong")) == ["Yellow", "Green", "Scarlet", "Black"]
+  expect dye_names(tab) == ["Yellow", "Green", "Scarlet", "Black"]
   tab.click("Start")
   tab.click("Fine tool")
   expect tab.count(css(".too-fine")) == 0
@@ -61,8 +60,7 @@ test "crowded panels are all dividing line, then hairlines, and then wide enough
   (scarlet, yellow) =
     (fill(:plain, :scarlet, :black, :black), fill(:plain, :yellow, :black, :black))
   design = capped(30, divided(12, :panels, scarlet, yellow, repeats: 48))
-  tab = open_with(Design { ..design, egg: :quail, tool: :heavy })
-  tab.click("Bands")
+  tab = open_at("Bands", Design { ..design, egg: :quail, tool: :heavy })
   expect tab.texts(css(".too-fine li")) == [
     "Band 2: the dividing lines fill the first panels.",
     "Band 2: the dividing lines fill the second panels.",
