@@ -1,6 +1,10 @@
-import test_tabs { becomes_true, css, open_tab, role }
+import codec
+import test_tabs { becomes_true, css, open_blank_tab, open_tab, role }
+import ../rules/design { Design }
+import ../rules/dye { Dye }
 import ../starters { Starter }
-import ../testing/page { link_to, open_with, saved_design, send_to_friend }
+import ../testing/page { link_to, open_at, open_with, order_in, saved_design, send_to_friend }
+import ../testing/samples { green_rose }
 
 with test_tabs
 
@@ -43,4 +47,39 @@ test "the saved picture is a PNG of 800 by 1000, with something in it" {
   picture = tab.downloads()[0].body
   expect picture[1..4] == "PNG".bytes and picture.be32(16) == 800 and picture.be32(20) == 1000
   expect picture.size > 100_000
+}
+
+// The page made this link while it still took any darker dye to cover a lighter one.
+const old_highland: [u8] = embed "../golden/old_highland.txt"
+
+test "an old link opens the same egg in her order, with the washes that it now needs" {
+  tab = open_tab("/#{old_highland.utf8_lossy()}")
+  dye_order: List<Dye> = [:yellow, :orange, :green, :scarlet, :walnut]
+  expect saved_design(tab) == Design { ..Starter.highland.design(), dye_order }
+  expect order_in(tab) == "yellow, orange, wash, green, wash, scarlet, walnut"
+}
+
+// The page made this link before it had "Rinse in orange".
+const old_green_rose: [u8] = embed "../golden/old_green_rose.txt"
+
+test "an old link opens with rinsing off, even if she had it on" {
+  tab = open_at("Dyes", Starter.rose.design())
+  tab.click("Rinse in orange")
+  tab.visit("/#{old_green_rose.utf8_lossy()}")
+  tab.click("Open it")
+  tab.click("Dyes")
+  expect saved_design(tab) == green_rose()
+    and order_in(tab) == "yellow, green, wash, scarlet, black"
+    and not tab.is_checked("Rinse in orange")
+}
+
+test "an egg that was saved before there were rinses opens with rinsing off" {
+  old_egg =
+    codec.from_base64(old_green_rose.utf8_lossy().replace("egg=", "")) else panic("it's a link")
+  tab = open_blank_tab()
+  tab.store(:local, "egg", old_egg.utf8_lossy())
+  tab.visit("/")
+  tab.click("Dyes")
+  expect order_in(tab) == "yellow, green, wash, scarlet, black"
+    and not tab.is_checked("Rinse in orange")
 }

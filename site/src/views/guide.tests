@@ -1,8 +1,8 @@
-import test_tabs { BrowserTab, css, role }
+import test_tabs { BrowserTab, css, role, wait }
 import ../art/palette { under_wax }
 import ../rules/design { Design }
 import ../rules/dye { Dye }
-import ../starters { fill, ribbon }
+import ../starters { Starter, fill, ribbon }
 import ../testing/page { open_at }
 import ../testing/pictures { color_in, looks_like }
 import ../testing/samples { dabbed_rose, design_of, plain_ribbon, two_toned }
@@ -99,4 +99,33 @@ test "on paper, the guide has the whole sheet and isn't cut off" {
   expect not tab.is_visible(css("#egg")) and not tab.is_visible("Print")
   (sheet, last) = (tab.bounding_box(css(".sheet")), tab.bounding_box(css(".step:last-child")))
   expect last.y + last.height <= sheet.y + sheet.height
+}
+
+test "Highland's bath of orange says that it strips the green" {
+  tab = open_at("Guide", Starter.highland.design())
+  expect tab.texts(css(".step h3"))[6] == "7 Dip in orange"
+  expect tab.has_text(css(".step:nth-child(7) p"), "This bath strips the green.")
+}
+
+// The front is scarlet, under a cap of green.
+test "the bare shell is orange in the guide, in the strip and as it's made, but not at the end" {
+  tab = open_at("Dyes", design_of([plain_ribbon(4, :green), plain_ribbon(20, :scarlet)]))
+  tab.click("Rinse in orange")
+  tab.set_frame_rate(20)
+  tab.click("Guide")
+  tab.click("Step 4: Wax what stays green")
+  tab.click("Watch it made")
+  expect tab.has_text(css(".caption p"), "Rinse in orange")
+  pictures = [
+    role(:img, "Step 5, from the front"),
+    css(".frames button:nth-child(5) canvas"),
+    css("#egg"),
+  ]
+  for picture in pictures {
+    expect looks_like(color_in(tab, picture, 0.5, 0.5), Dye.orange.rgb)
+  }
+
+  wait(8s)
+  expect tab.has_text(css(".caption p"), "The finished egg")
+  expect looks_like(color_in(tab, css("#egg"), 0.5, 0.5), Dye.scarlet.rgb)
 }
