@@ -1,8 +1,12 @@
-import test_tabs { css }
-import ../rules/design { Design, numbered }
+// The list under Bands, in two sections: the bands, and the highlight.
+import random
+import test_tabs { BrowserTab, css, open_tab }
+import ../rules/design { BandId, Design, numbered }
 import ../rules/dye { Dye }
 import ../starters { Starter, fill, ribbon }
-import ../testing/page { band_names, highlighted, open_at, saved_design }
+import ../testing/page {
+  band_names, dye_names, highlighted, open_at, open_with, saved_design, swap_dye,
+}
 import ../testing/pictures { color_in, egg_shows, looks_like }
 
 with test_tabs
@@ -16,6 +20,8 @@ fn striped() -> Design {
     ]),
   }
 }
+
+// The list, and adding, removing and moving bands.
 
 test "each band is listed with its numbers, its picture and what it holds" {
   tab = open_at("Bands", striped())
@@ -52,18 +58,20 @@ test "an egg has from one band to thirteen" {
   expect band_names(tab) == ["Band 1"]
 }
 
-test "undoing a new band leaves another one chosen" {
-  tab = open_at("Bands", striped())
-  tab.click("Add a band")
-  tab.click("Undo")
-  expect highlighted(tab) == "Band 3"
-}
-
 test "dragging a band to the end of the list puts it round the middle of the egg" {
   tab = open_at("Bands", striped())
   expect egg_shows(tab, 0.5, 0.55, :yellow)
   tab.drag("Bands 1 and 5", "Band 3")
   expect egg_shows(tab, 0.5, 0.55, :green)
+}
+
+// Which band is highlighted, as the egg changes under it.
+
+test "undoing a new band leaves another one chosen" {
+  tab = open_at("Bands", striped())
+  tab.click("Add a band")
+  tab.click("Undo")
+  expect highlighted(tab) == "Band 3"
 }
 
 test "the band that's highlighted from the start stays chosen when it's dragged" {
@@ -83,4 +91,77 @@ test "turning Mirror off leaves the highlight where it is, even on a band that s
   expect highlighted(tab) == "Band 4"
   tab.click("Mirror top and bottom")
   expect highlighted(tab) == "Band 4"
+}
+
+test "a band that stands in keeps the highlight when the one that it stood in for comes back" {
+  tab = open_with(Starter.triangles.design())
+  for name in ["Bands", "Add a band", "Undo", "Redo"] { tab.click(name) }
+  expect highlighted(tab) == "Band 4"
+}
+
+test "until she chooses a band, each new egg opens at its middle one" {
+  set_time_limit(2m)
+  tab = open_with(Starter.rose.design())
+  for (button, middle) in [
+    ("Start from Highland", "Band 6"),
+    ("Start from Blank egg", "Band 1"),
+    ("Undo", "Band 6"),
+  ] {
+    for name in ["Start", button, "Bands"] { tab.click(name) }
+    expect highlighted(tab) == middle
+  }
+}
+
+fn highlighted_id(tab: BrowserTab) -> BandId {
+  place = band_names(tab).find(highlighted(tab)) else panic("it's in the list")
+  saved_design(tab).bands[place].id
+}
+
+type Move = drag | mirror | edit_band | swap_colors | add | remove | undo | redo
+
+fn make(tab: BrowserTab, move: Move, edit dice: random.Rng) {
+  var names = band_names(tab)
+  match move {
+    :drag => if names.size > 1 {
+      dice.shuffle(edit names)
+      tab.drag("Move {names[0]}", "Move {names[1]}")
+    }
+    :mirror => tab.click("Mirror top and bottom")
+    :edit_band => tab.click("Flip")
+    :swap_colors => {
+      tab.click("Dyes")
+      first = dye_names(tab)[0]
+      swap_dye(tab, first, if first == "Pink" { "Yellow" } else { "Pink" })
+      tab.click("Bands")
+    }
+    :add => press_if_enabled(tab, "Add a band")
+    :remove => press_if_enabled(tab, "Remove")
+    :undo => press_if_enabled(tab, "Undo")
+    :redo => press_if_enabled(tab, "Redo")
+  }
+}
+
+fn press_if_enabled(tab: BrowserTab, button: Str) {
+  if tab.is_enabled(button) { tab.click(button) }
+}
+
+// She never clicks a band here, and every change is to the one egg, so an id tells its bands apart.
+test "whatever either tab changes, a highlight stays until its band goes or that tab adds one" {
+  set_time_limit(4m)
+  var dice = random.new(each(1, 2, 3))
+  tabs = [open_with(Starter.triangles.design()), open_tab("/")]
+  for tab in tabs {
+    tab.set_frame_rate(2)
+    tab.click("Bands")
+  }
+
+  for _ in 0..16 {
+    (mover, move) = (dice.below(2), Move.all[dice.below(Move.all.size)])
+    before = tabs.map(highlighted_id)
+    make(tabs[mover], move, edit dice)
+    for at, tab in tabs {
+      is_listed = saved_design(tab).bands.any(band => band.id == before[at])
+      if is_listed and (at, move) != (mover, :add) { expect highlighted_id(tab) == before[at] }
+    }
+  }
 }
