@@ -134,21 +134,6 @@ test "the keys undo and redo" {
   expect saved_design(tab).egg == :quail
 }
 
-test "every tab fits a phone, with the egg in view" {
-  tab = open_with(Design {
-    ..Starter.highland.design(),
-    tool: :heavy,
-    dye_order: [:walnut, :yellow],
-  })
-
-  tab.resize(360, 700)
-  for name in ["Start", "Bands", "Dyes", "Guide"] {
-    tab.click(name)
-    expect not tab.overflows_horizontally(css("html, .sheet, .frames"))
-    expect tab.bounding_box(css("#egg")).height > 150.0
-  }
-}
-
 test "she can go on designing when the browser has no room to save" {
   tab = open_with(quartered())
   tab.set_storage_full(true)

@@ -27,6 +27,21 @@ fn is_inside(inner: BoundingBox, outer: BoundingBox) -> Bool {
     and inner.y + inner.height <= outer.y + outer.height
 }
 
+test "every tab fits a phone, with the egg in view" {
+  tab = open_with(Design {
+    ..Starter.highland.design(),
+    tool: :heavy,
+    dye_order: [:walnut, :yellow],
+  })
+
+  tab.resize(360, 700)
+  for name in ["Start", "Bands", "Dyes", "Guide"] {
+    tab.click(name)
+    expect not tab.overflows_horizontally(css("html, .sheet, .frames"))
+    expect tab.bounding_box(css("#egg")).height > 150.0
+  }
+}
+
 test "at 400% zoom the egg is large enough, its buttons cover nothing, and every tab opens" {
   set_time_limit(2m)
   tab = open_in(Starter.rose.design(), 320, 256)
@@ -59,6 +74,23 @@ test "on a small phone on its side, an egg with 35 steps shows, and each can be 
     tab.click(frame)
     expect tab.attribute(frame, "aria-pressed") == "true"
     expect tab.bounding_box(frame).width >= 24.0 and egg_height(tab) >= 120.0
+  }
+}
+
+test "each of 35 steps is 24 pixels wide or more, in view and can be chosen, on any screen" {
+  set_time_limit(3m)
+  (width, height) = each((390, 800), (320, 568), (700, 360), (1280, 800))
+  tab = open_in(longest(), width, height)
+  stage = tab.bounding_box(css(".stage"))
+  expect stage.x + stage.width <= F64(width) and stage.y + stage.height <= F64(height)
+  for step in 1..=35 {
+    frame = css(".frames button:nth-child({step})")
+    box = tab.bounding_box(frame)
+    expect box.width >= 24.0 and box.height >= 24.0
+    expect stage.x <= box.x and box.x + box.width <= stage.x + stage.width
+    expect stage.y <= box.y and box.y + box.height <= stage.y + stage.height
+    tab.click(frame)
+    expect tab.attribute(frame, "aria-pressed") == "true"
   }
 }
 

@@ -1,9 +1,7 @@
 import test_tabs { BrowserTab, css, wait }
-import ../rules/design { Design }
-import ../rules/dye { Dye }
 import ../testing/page { open_with }
 import ../testing/pictures { color_in, egg_shows, looks_like }
-import ../testing/samples { rainbow, two_toned }
+import ../testing/samples { two_toned }
 
 with test_tabs
 
@@ -58,23 +56,4 @@ test "the dye climbs the egg" {
   expect egg_shows(tab, 0.5, 0.7, :yellow) and egg_shows(tab, 0.5, 0.2, :white)
   wait(600ms)
   expect egg_shows(tab, 0.5, 0.2, :yellow)
-}
-
-test "each of 35 steps is 24 pixels wide or more, in view and can be chosen, on any screen" {
-  set_time_limit(3m)
-  (width, height) = each((390, 800), (320, 568), (700, 360), (1280, 800))
-  tab = open_with(Design { ..rainbow(), dye_order: Dye.all.reversed() })
-  tab.set_frame_rate(2)
-  tab.resize(width, height)
-  stage = tab.bounding_box(css(".stage"))
-  expect stage.x + stage.width <= F64(width) and stage.y + stage.height <= F64(height)
-  for step in 1..=35 {
-    frame = css(".frames button:nth-child({step})")
-    box = tab.bounding_box(frame)
-    expect box.width >= 24.0 and box.height >= 24.0
-    expect stage.x <= box.x and box.x + box.width <= stage.x + stage.width
-    expect stage.y <= box.y and box.y + box.height <= stage.y + stage.height
-    tab.click(frame)
-    expect tab.attribute(frame, "aria-pressed") == "true"
-  }
 }
