@@ -4,7 +4,8 @@ import test_tabs { BrowserTab, css, open_blank_tab, open_tab, role }
 import ../rules/design { Band }
 import ../rules/dye { Dye }
 import ../testing/page { dye_names, link_to, open_at, open_with, saved_design, swap_dye }
-import ../testing/samples { band_of, design_of }
+import ../testing/pictures { egg_shows }
+import ../testing/samples { band_of, design_of, quartered }
 
 with test_tabs
 
@@ -31,6 +32,15 @@ test "Undo and Redo outlast a reload, and take back another tab's change" {
   expect shows(tab, :blank)
   tab.click("Undo")
   expect shows(tab, :winter) and shows(second, :winter)
+}
+
+test "another tab's change is shown, and can be undone from here" {
+  first = open_with(quartered())
+  first.click("Quail egg")
+  open_tab("/").click("Start from Blank egg")
+  expect egg_shows(first, 0.5, 0.5, :white)
+  first.click("Undo")
+  expect saved_design(first) == Design { ..quartered(), egg: :quail }
 }
 
 test "she's told if her saved egg can't be read, but not on a first visit" {
@@ -224,6 +234,16 @@ test "a change in one tab, in the middle of a drag in another, loses neither" {
   }
 
   expect tab.is_disabled("Undo")
+}
+
+test "she can go on designing when the browser has no room to save" {
+  tab = open_with(quartered())
+  tab.set_storage_full(true)
+  tab.click("Start from Winter")
+  tab.click("Start from Blank egg")
+  expect egg_shows(tab, 0.5, 0.5, :white)
+  tab.click("Undo")
+  expect tab.attribute("Start from Winter", "aria-pressed") == "true"
 }
 
 test "with no room to save, each change can still be undone" {

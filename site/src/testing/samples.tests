@@ -45,6 +45,20 @@ pub fn two_toned(front: Dye, sides: Dye) -> Design {
   design_of([divided(10, :panels, first, second, repeats: 2)])
 }
 
+// The front is yellow and the sides are blue, under a green cap.
+pub fn quartered() -> Design {
+  design_of([
+    ribbon(4, fill(:plain, :green, :white, :white)),
+    divided(
+      20,
+      :panels,
+      fill(:plain, :yellow, :white, :white),
+      fill(:plain, :blue, :white, :white),
+      repeats: 2,
+    ),
+  ])
+}
+
 // It has a plain ribbon in each dye, all of one height.
 pub fn rainbow() -> Design { design_of(Dye.all[1..].map(dye => plain_ribbon(4, dye))) }
 

@@ -2,7 +2,7 @@ import test_tabs { BrowserTab, css, role, wait }
 import ../art/palette { under_wax }
 import ../rules/design { Design }
 import ../rules/dye { Dye }
-import ../starters { Starter, fill, ribbon }
+import ../starters { Starter, divided, fill, ribbon }
 import ../testing/page { open_at }
 import ../testing/pictures { color_in, looks_like }
 import ../testing/samples { dabbed_rose, design_of, plain_ribbon, two_toned }
@@ -128,4 +128,28 @@ test "the bare shell is orange in the guide, in the strip and as it's made, but 
   wait(8s)
   expect tab.has_text(css(".caption p"), "The finished egg")
   expect looks_like(color_in(tab, css("#egg"), 0.5, 0.5), Dye.scarlet.rgb)
+}
+
+test "the most crowded egg has a picture for each of its steps" {
+  set_time_limit(2m)
+  dyes = Dye.all
+  bands = List.filled_by(13, at => {
+    first = fill(:rose, dyes[at % 12], dyes[(at + 1) % 12], dyes[(at + 2) % 12])
+    divided(
+      if at == 6 { 48 } else { 2 },
+      :diamonds,
+      first,
+      fill(:sieve, :black, :white, :white),
+      repeats: 48,
+    )
+  })
+
+  tab = open_at("Guide", Design {
+    ..design_of(bands),
+    tool: :extra_fine,
+    dye_order: dyes.reversed(),
+  })
+
+  // Eleven baths and twelve waxings, ten washes, the pencil and the flame.
+  expect tab.count(css(".step")) == 35 and tab.count(css(".frames button")) == 35
 }
