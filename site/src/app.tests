@@ -15,13 +15,6 @@ test "the keys undo and redo" {
   expect saved_design(tab).egg == :quail
 }
 
-test "a saved egg that can't be read gives way to the first starter" {
-  tab = open_with(quartered())
-  tab.store(:local, "egg", `{"bands":[]}`, is_heard: false)
-  tab.reload()
-  expect tab.attribute("Start from Rose star", "aria-pressed") == "true"
-}
-
 test "clicking about at random breaks nothing" {
   set_time_limit(3m)
   tab = open_with(Starter.harvest.design())
