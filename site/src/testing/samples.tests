@@ -59,6 +59,12 @@ pub fn quartered() -> Design {
   ])
 }
 
+// The middle band is half of the 79.3 mm from the tip to the base.
+pub fn blue_middle() -> Design {
+  cap = ribbon(10, fill(:plain, :green, :black, :black))
+  Design { bands: numbered([cap, ribbon(20, fill(:plain, :blue, :pink, :yellow))]) }
+}
+
 // It has a plain ribbon in each dye, all of one height.
 pub fn rainbow() -> Design { design_of(Dye.all[1..].map(dye => plain_ribbon(4, dye))) }
 

@@ -1,10 +1,65 @@
-// Fingers on a phone's screen, where a touch on a control may be the start of a scroll.
+// The sliders, in two sections: with a mouse, and with fingers.
 import random
 import test_tabs { BrowserTab, css, open_blank_tab }
-import ./rules/design { Design, Height }
-import ./testing/page { saved_design }
+import ../rules/design { Design, Height }
+import ../testing/page { open_at, saved_design }
+import ../testing/samples { blue_middle }
 
 with test_tabs
+
+// With a mouse, a drag is one step.
+
+test "each drag of a slider is one step to undo" {
+  tab = open_at("Bands", blue_middle())
+  for stops in [[140.0, 200.0, 260.0], [260.0, 100.0, 40.0]] {
+    tab.point_at("Height", stops[0], 8.0)
+    tab.pointer_down()
+    for x in stops[1..] { tab.point_at("Height", x, 8.0) }
+    tab.pointer_up()
+  }
+
+  expect saved_design(tab).bands[1].height < 20
+  tab.click("Undo")
+  expect saved_design(tab).bands[1].height > 20
+  tab.click("Undo")
+  expect saved_design(tab).bands[1].height == 20 and tab.is_disabled("Undo")
+}
+
+// Drags a slider's thumb to each of these values in turn, and lets go.
+fn drag_through(tab: BrowserTab, slider: Str, values: [Int]) {
+  track = tab.bounding_box(slider).width - 16.0
+  for at, value in [tab.value(slider).to_int() else panic("a slider has a number")] + values {
+    tab.point_at(slider, 8.0 + track * F64(value - 2) / 46.0, 8.0)
+    if at == 0 { tab.pointer_down() }
+  }
+
+  tab.pointer_up()
+}
+
+test "a count that she drags away and back is kept when she undoes the next drag" {
+  tab = open_at("Bands", blue_middle())
+  drag_through(tab, "Repeats", [20, 4])
+  drag_through(tab, "Height", [30])
+  tab.click("Undo")
+  expect saved_design(tab).bands[1].height == 20 and saved_design(tab).bands[1].repeats == 4
+}
+
+test "after a drag that ends where it began, any change is a step of its own" {
+  set_time_limit(2m)
+  tab = open_at("Bands", blue_middle())
+  tab.set_frame_rate(2)
+  (slider, start) = each(("Height", 20), ("Repeats", 4))
+  for (next, is_dragged) in [("Height", true), ("Repeats", true), ("Height", false)] {
+    drag_through(tab, slider, [40, start])
+    before = saved_design(tab)
+    if is_dragged { drag_through(tab, next, [30]) } else { tab.press_in(next, "right") }
+    expect saved_design(tab) != before
+    tab.click("Undo")
+    expect saved_design(tab) == before
+  }
+}
+
+// On a phone's screen, a touch on a control may be the start of a scroll.
 
 // It's her first visit, so the egg is Rose star. The sliders are in view, with room to scroll.
 fn open_on_phone() -> BrowserTab {
