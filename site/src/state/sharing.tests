@@ -4,7 +4,7 @@ import ../rules/design { Design }
 import ../rules/dye { Dye }
 import ../starters { Starter }
 import ../testing/page { link_to, open_at, open_with, order_in, saved_design, send_to_friend }
-import ../testing/samples { green_rose }
+import ../testing/samples { green_rose, ribbons_of }
 
 with test_tabs
 
@@ -24,6 +24,17 @@ test "a link asks before it replaces her own egg" {
   expect saved_design(tab) == Starter.winter.design()
   tab.click("Undo")
   expect saved_design(tab) == Starter.meadow.design()
+}
+
+test "a link doesn't ask if she's back at Rose star, and it clears Redo" {
+  tab = open_tab("/")
+  for name in ["Start from Meadow", "Undo"] { tab.click(name) }
+  expect tab.is_enabled("Redo")
+  tab.visit(link_to(ribbons_of([:yellow, :black])))
+  expect tab.count(role(:dialog)) == 0 and saved_design(tab) == ribbons_of([:yellow, :black])
+  expect tab.is_disabled("Redo")
+  tab.click("Undo")
+  expect saved_design(tab) == Starter.rose.design() and tab.is_disabled("Undo")
 }
 
 test "a reload doesn't open the link again over her changes" {

@@ -39,6 +39,9 @@ pub fn plain_ribbon(height: Height, dye: Dye) -> Band {
   ribbon(height, fill(:plain, dye, dye, dye))
 }
 
+// From the tip down, and all of one height.
+pub fn ribbons_of(dyes: [Dye]) -> Design { design_of(dyes.map(dye => plain_ribbon(4, dye))) }
+
 // Each color has half of the egg, but for four white lines that take 2% of it.
 pub fn two_toned(front: Dye, sides: Dye) -> Design {
   (first, second) = (fill(:plain, front, :pink, :pink), fill(:plain, sides, :pink, :pink))
@@ -66,7 +69,7 @@ pub fn blue_middle() -> Design {
 }
 
 // It has a plain ribbon in each dye, all of one height.
-pub fn rainbow() -> Design { design_of(Dye.all[1..].map(dye => plain_ribbon(4, dye))) }
+pub fn rainbow() -> Design { ribbons_of(Dye.all[1..]) }
 
 // It has 35 steps, and an offer of ten dabs.
 pub fn longest() -> Design { Design { ..rainbow(), dye_order: Dye.all[1..].reversed() } }

@@ -5,9 +5,10 @@ import ../rules/design { BandId, Design, numbered }
 import ../rules/dye { Dye }
 import ../starters { Starter, fill, ribbon }
 import ../testing/page {
-  band_names, dye_names, highlighted, open_at, open_with, saved_design, swap_dye,
+  band_names, dye_names, highlighted, open_at, open_with, order_in, saved_design, swap_dye,
 }
 import ../testing/pictures { color_in, egg_shows, looks_like }
+import ../testing/samples { ribbons_of }
 
 with test_tabs
 
@@ -110,6 +111,28 @@ test "until she chooses a band, each new egg opens at its middle one" {
     for name in ["Start", button, "Bands"] { tab.click(name) }
     expect highlighted(tab) == middle
   }
+}
+
+test "a band that she clicked has its match in a new egg, until a reload forgets it" {
+  set_time_limit(2m)
+  tab = open_at("Bands", Starter.rose.design())
+  for name in ["Bands 2 and 8", "Start", "Start from Winter", "Bands"] { tab.click(name) }
+  expect highlighted(tab) == "Bands 2 and 6"
+  tab.reload()
+  tab.click("Bands")
+  expect highlighted(tab) == "Band 4"
+  for name in ["Bands 1 and 7", "Remove"] { tab.click(name) }
+  expect highlighted(tab) == "Bands 1 and 5" and tab.texts(css(".line h2")) == ["Fir"]
+}
+
+test "if Mirror takes her band away, the last one is highlighted, and stays so after Undo" {
+  tab = open_at("Bands", ribbons_of([:yellow, :orange, :scarlet, :black]))
+  for name in ["Band 4", "Mirror top and bottom"] { tab.click(name) }
+  expect band_names(tab) == ["Bands 1 and 5", "Bands 2 and 4", "Band 3"]
+  expect highlighted(tab) == "Band 3" and order_in(tab) == "yellow, orange, scarlet"
+  tab.click("Undo")
+  expect band_names(tab) == ["Band 1", "Band 2", "Band 3", "Band 4"]
+  expect highlighted(tab) == "Band 3" and order_in(tab) == "yellow, orange, scarlet, black"
 }
 
 fn highlighted_id(tab: BrowserTab) -> BandId {

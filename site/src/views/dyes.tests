@@ -1,12 +1,12 @@
 // The Dyes tab, in six sections: the list, the order, swaps, dabs, offers and rinses.
 import test_tabs { BrowserTab, css, role, wait }
-import ../starters { Starter }
+import ../starters { Starter, fill, ribbon }
 import ../testing/page {
   dye_names, dye_rows, open_at, open_with, order_in, saved_design, send_to_friend, swap_dye,
 }
 import ../testing/pictures { egg_shows }
 import ../testing/samples {
-  dabbed_rose, design_of, green_rose, longest, plain_ribbon, rainbow, two_toned,
+  dabbed_rose, design_of, green_rose, longest, plain_ribbon, rainbow, ribbons_of, two_toned,
 }
 
 with test_tabs
@@ -20,6 +20,12 @@ fn reasons_for_dipping(tab: BrowserTab) -> List<Text> { tab.texts(css(".dipped-i
 fn offers(tab: BrowserTab) -> List<Text> { tab.texts(css(".offer span")) }
 
 fn notes(tab: BrowserTab) -> List<Text> { tab.texts(css(".note span")) }
+
+// Opens the guide, whose heading counts the baths, dabs and rinses.
+fn guide_counts(tab: BrowserTab) -> Text {
+  tab.click("Guide")
+  tab.texts(css(".needs"))[0].replace("Hen egg · Fine tool, 0.45 mm · ", "")
+}
 
 // The list of dyes.
 
@@ -79,6 +85,22 @@ test "a dye that's new to her order goes where it needs no wash" {
   tab.click(css(".band", showing: "Bands 4 and 6"))
   tab.click("Ground: Green")
   expect order_in(tab) == "yellow, green, orange, scarlet, black"
+}
+
+test "a dye that isn't showing keeps its place in her order, until she drags another" {
+  set_time_limit(2m)
+  tab = open_at("Bands", Design {
+    ..ribbons_of([:yellow, :orange, :scarlet]),
+    dye_order: [:black, :yellow, :orange, :scarlet],
+  })
+
+  for name in ["Band 3", "Ground: Black"] { tab.click(name) }
+  expect order_in(tab) == "black, wash, yellow, orange"
+  for name in ["Undo", "Dyes"] { tab.click(name) }
+  tab.drag("Move Orange", "Move Yellow")
+  expect order_in(tab) == "orange, wash, yellow, scarlet"
+  for name in ["Bands", "Ground: Black"] { tab.click(name) }
+  expect order_in(tab) == "orange, wash, yellow, black"
 }
 
 test "all eleven dyes need two washes, and ten if she goes from dark to light" {
@@ -276,6 +298,26 @@ test "the lines' color is dipped, and its dab comes back with white lines" {
   expect order_in(tab) == "yellow, green (dab), scarlet, black" and reasons_for_dipping(tab) == []
 }
 
+test "the lines' color can't be dabbed even on an egg of one band, where no line shows" {
+  set_time_limit(2m)
+  dots = ribbon(12, fill(:dot, :black, :yellow, :yellow), repeats: 12)
+  tab = open_at("Dyes", Design { ..design_of([dots]), line: :yellow })
+  expect tab.texts(css(".bath .name"))[0] == "Yellow 3% of the egg"
+    and tab.is_disabled("Dab Yellow")
+  for name in ["Lines: White", "Dab Yellow"] { tab.click(name) }
+  expect guide_counts(tab) == "1 bath and 1 dab"
+  expect tab.texts(css(".step h3")) == [
+    "1 Pencil the guidelines",
+    "2 Dab on yellow",
+    "3 Wax what stays yellow",
+    "4 Dip in black",
+    "5 Wax what stays black",
+    "6 Melt off the wax",
+  ]
+  tab.click("Bands")
+  expect tab.is_disabled("Height") and tab.is_disabled("Remove")
+}
+
 test "she can take back a choice that's only being remembered" {
   tab = open_at("Dyes", Design { ..dabbed_rose(), line: :green })
   tab.click("Dip Green")
@@ -360,11 +402,6 @@ fn open_rinsing(design: Design) -> BrowserTab {
   tab
 }
 
-fn guide_counts(tab: BrowserTab) -> Text {
-  tab.click("Guide")
-  tab.texts(css(".needs"))[0].replace("Hen egg · Fine tool, 0.45 mm · ", "")
-}
-
 test "green is rinsed off before scarlet, and the rinse isn't one of the dyes" {
   tab = open_at("Dyes", Starter.rose.design())
   expect not tab.is_checked(switch)
@@ -442,6 +479,22 @@ test "Meadow keeps its wash, since pink can't cover orange" {
   expect dye_rows(tab) == ["Yellow", "Green", "Pink", "Wash first", "Violet"]
   expect guide_counts(tab) == "4 baths"
   expect tab.has_text(css(".step:nth-child(7) p"), "pink can't go on an orange shell.")
+}
+
+test "a dab of her own orange keeps its wash, and a bath of it needs none" {
+  tab = open_at("Guide", Design {
+    ..design_of([plain_ribbon(20, :green), plain_ribbon(2, :orange), plain_ribbon(20, :black)]),
+    dye_order: [:green, :orange, :black],
+    dabs: [:orange],
+    wants_rinses: true,
+  })
+
+  expect tab.texts(css(".step:nth-child(5) :is(h3, p)")) == [
+    "5 Wash back to white",
+    "Orange over green would turn muddy. A rinse won't do, since orange can't go on an orange shell. Wash the bare shell in cool, soapy water.",
+  ]
+  for name in ["Dyes", "Dip Orange"] { tab.click(name) }
+  expect order_in(tab) == "green, orange, black"
 }
 
 test "the switch stays on for Winter, whose sky blue is rinsed off before wine" {

@@ -83,6 +83,19 @@ test "a dab colors only its own parts, in the guide and on the large egg" {
   }
 }
 
+// The lower half diamonds are narrower, and only have room for a sun's simpler form.
+test "two forms of one fill are both named, with no word on which is where" {
+  (black, suns) = (fill(:plain, :black, :black, :black), fill(:sun, :black, :yellow, :scarlet))
+  diamonds = divided(30, :diamonds, black, suns, repeats: 6)
+  tab = open_at("Bands", design_of([plain_ribbon(20, :black), diamonds, plain_ribbon(4, :black)]))
+  expect tab.texts(css(".contents"))[1] == "6 × Sun, 6 × Ring"
+  tab.click("Guide")
+  expect tab.texts(css(".step:nth-child(4) .words li"))
+    == ["Band 2: the suns' rays and centers; the rings"]
+  expect tab.texts(css(".step:nth-child(6) .words li"))
+    == ["Band 2: the suns' rings; the rings' centers"]
+}
+
 test "the guide follows an undo while it's open" {
   tab = open_at("Guide", two_toned(:yellow, :wine))
   tab.click("Start")
