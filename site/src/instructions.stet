@@ -1,6 +1,7 @@
 // The words of the guide, for each step of a pattern.
 import ./art/figures { has_part }
-import ./art/pattern { Pattern, Place }
+import ./art/numbering { Place }
+import ./art/pattern { Pattern }
 import ./rules/covering { Dyeing }
 import ./rules/design { Part }
 import ./rules/dye { Dye }

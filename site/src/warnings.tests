@@ -1,8 +1,8 @@
 // Compares the warnings with what the guide has her wax, and with a slow search for room in it.
 import math { tau }
+import ./art/numbering { Place, code_of }
 import ./art/painter { paint }
-import ./art/pattern { Place }
-import ./art/surface { Surface, code_of }
+import ./art/surface { Surface }
 import ./rules/design { Band, Cut, Design, Part, Slot }
 import ./rules/egg { Egg }
 import ./rules/motif { Motif }

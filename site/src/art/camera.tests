@@ -2,7 +2,7 @@ import math { pi, tau }
 import ../rules/design { Band, Design, Fill }
 import ../rules/repeats { Repeats }
 import ../testing/samples { band_of, design_of }
-import ./surface { code_count, code_of }
+import ./numbering { code_count, code_of }
 
 // Only the first fill's ground has any red in it, and so it's told from the rest under any light.
 fn marking(ring: Int) -> List<Int> {

@@ -8,8 +8,9 @@ import ../rules/repeats { Repeats, full_turn }
 import ../rules/tool { Tool, to_millimeters }
 import ../testing/samples { band_of, belted, design_of, fill_of }
 import ./figures { has_part }
+import ./numbering { code_of }
 import ./painter { paint }
-import ./surface { Surface, code_of }
+import ./surface { Surface }
 
 // On a hen's egg, a row is a fifteenth of a millimeter.
 const row_count = 1200

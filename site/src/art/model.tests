@@ -12,8 +12,9 @@ import ../starters { Starter }
 import ../testing/samples { band_of, design_from, design_of }
 import ./figures { marks_of }
 import ./marks { Mark, Point, at }
+import ./numbering { Place }
 import ./palette { palette_after }
-import ./pattern { Pattern, Place }
+import ./pattern { Pattern }
 import ./tracing { distance_to_path, is_inside }
 
 // A band where it lies on the egg. Lengths are in millimeters.

@@ -5,8 +5,9 @@ import ../rules/motif { Fit }
 import ../rules/tool { Microns, to_microns, to_millimeters }
 import ./figures { marks_of, tiles_across }
 import ./marks { Mark, Point, at, tiled }
+import ./numbering { code_of, codes_for, outline_code }
 import ./scan { Span, row_from }
-import ./surface { Surface, code_of, outline_code }
+import ./surface { Surface }
 
 // `row_count` rows reach from the tip to the base, and the cells are about as wide as they're tall.
 pub fn paint(design: Design, rings: [Ring], row_count: Int) -> Surface {
@@ -72,7 +73,7 @@ fn Stencil.paint(self, edit map: Surface, spans: [Span], code: u8) {
 }
 
 fn paint_field(edit map: Surface, index: Int, ring: Ring, placed: Placed, stencil: Stencil) {
-  claim every cell in map.cells { cell < 2 + (index + 1) * 6 or (old map.cells).has(cell) }
+  claim every cell in map.cells { cell < codes_for(index + 1) or (old map.cells).has(cell) }
 
   slot = placed.field.slot
   ground = List.filled_by(stencil.rows.size, down => {

@@ -6,7 +6,7 @@ import ../rules/repeats { Repeats, full_turn }
 import ../rules/tool { Tool }
 import ../testing/samples { band_of, belted, design_from, design_of, fill_of }
 import ./marks { polar }
-import ./surface { divider_code }
+import ./numbering { divider_code }
 
 const test_rows = 800
 

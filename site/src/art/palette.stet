@@ -1,8 +1,8 @@
 // The color that each region is shown in, after each step.
 import ../rules/dye { Dye }
 import ../rules/shell { bare_after, spot_after }
+import ./numbering { code_count, divider_code }
 import ./pattern { Pattern }
-import ./surface { code_count, divider_code }
 
 // Colors are written 0xRRGGBB.
 const graphite = 0x8d8a88

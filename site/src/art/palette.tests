@@ -1,6 +1,6 @@
 import ../rules/design { Band, Design }
 import ../testing/samples { band_of, design_from, design_of }
-import ./surface { code_of }
+import ./numbering { code_of }
 
 test "each stage shows the lines, the dots and the ground as they are by then" {
   pattern = Pattern(design_of([band_of(10, :dot), band_of(10, :plain)]), 200)

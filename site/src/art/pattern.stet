@@ -1,7 +1,7 @@
 // A design, worked out in full: its layout, the map of its shell, its regions and its steps.
 import math
 import ../rules/dabs { Obstacle, Patch, dabs_worth_adding, obstacle_to_dab, whole_percent }
-import ../rules/design { BandId, Design, Part, Slot, most_bands }
+import ../rules/design { BandId, Design, Slot }
 import ../rules/dye { Dye }
 import ../rules/layout { Ring, lay_out }
 import ../rules/order { has_fewest_washes, has_no_repeats, keeps_order, order_after_swap }
@@ -9,11 +9,10 @@ import ../rules/plan {
   Cleanings, cleanings_in, could_be_rinse, dyes_in, is_needed_wash, is_source, plan, waxings,
 }
 import ../rules/shell { Spot, Step, spot_after }
+import ./numbering { Place, code_count, codes_for, place_of }
 import ./painter { paint }
 import ./scan { row_from }
-import ./surface { Rows, Surface, code_count, code_of, divider_code, outline_code }
-
-pub type Place = dividers | outlines | part(ring: Int, slot: Slot, part: Part)
+import ./surface { Rows, Surface }
 
 // `share` is how much of the shell it covers, from 0 to 1.
 pub data Region { place: Place, code: u8, color: Dye, share: F64 }
@@ -140,7 +139,7 @@ fn regions_of(design: Design, rings: [Ring], map: Surface) -> List<Region> {
   areas = areas_of(map, design)
   whole = math.sum_of(areas, area => area)
   var regions = List<Region>()
-  for code in 0..2 + rings.size * 6 {
+  for code in 0..codes_for(rings.size) {
     invariant every cell: u8 {
       (cell < code and map.shows(cell)) == regions.any(region => region.code == cell)
     }
@@ -156,20 +155,6 @@ fn regions_of(design: Design, rings: [Ring], map: Surface) -> List<Region> {
   }
 
   regions
-}
-
-fn place_of(code: u8) -> Place {
-  if code == divider_code { return :dividers }
-  if code == outline_code { return :outlines }
-  number = Int(code) - 2
-  :part(number / 6, Slot.all[number / 3 % 2], Part.all[number % 3])
-}
-
-// The code that the painter marks a place with is read back as that place.
-pub proof fn codes_read_back(ring: Int, slot: Slot, part: Part) {
-  require 0 <= ring < most_bands
-  claim place_of(code_of(ring, slot, part)) == :part(ring, slot, part)
-  claim place_of(divider_code) == :dividers and place_of(outline_code) == :outlines
 }
 
 // How much of the shell has each code. A cell counts for its width in nanometers, and for at least

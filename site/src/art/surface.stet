@@ -1,21 +1,11 @@
 // A map of the whole shell, which says what region each point of it is in. Since a point is in just
 // one, a picture of any stage only has to choose a color for each region.
-import ../rules/design { Part, Slot, most_bands }
 import ../rules/repeats { Repeats, full_turn, phase }
-
-// A region is one part of one fill of a ring, all the way round the egg. The dividing lines and the
-// outlines are two more.
-pub const divider_code: u8 = 0
-pub const outline_code: u8 = 1
-pub const code_count = 2 + most_bands * 6
-
-pub fn code_of(ring: Int, slot: Slot, part: Part) -> u8 {
-  u8(2 + ring * 6 + Int(slot) * 3 + Int(part))
-}
+import ./numbering { codes_for, divider_code }
 
 // Every point is in a region that an egg with this many rings can have.
 pub spec fn Surface.is_within(self, ring_count: Int) -> Bool {
-  every code in @cells { code < 2 + ring_count * 6 }
+  every code in @cells { code < codes_for(ring_count) }
 }
 
 // A row goes round the egg at one depth, and holds the cells of just one repeat.

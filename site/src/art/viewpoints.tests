@@ -1,8 +1,8 @@
 import ../rules/design { Band }
 import ../testing/samples { design_from }
 import ./camera { Framing, point_under }
+import ./numbering { code_count }
 import ./pattern { Pattern }
-import ./surface { code_count }
 
 // A hen's egg has 7,179 square millimeters of shell, and its picture is 58.1 mm tall.
 const shell_area = 7_179.0
