@@ -1,9 +1,9 @@
 // A design, worked out in full: its layout, the map of its shell, its regions and its steps.
-import ../rules/dabs { Obstacle, Patch, dabs_worth_adding, obstacle_to_dab, whole_percent }
+import ../rules/dabs { Obstacle, obstacle_to_dab, whole_percent }
 import ../rules/design { BandId, Design, Slot }
 import ../rules/dye { Dye }
 import ../rules/layout { Ring, lay_out }
-import ../rules/order { has_fewest_washes, has_no_repeats, keeps_order, order_after_swap }
+import ../rules/order { has_fewest_washes, has_no_repeats, keeps_order }
 import ../rules/plan {
   Cleanings, cleanings_in, could_be_rinse, dyes_in, is_needed_wash, is_source, plan, waxings,
 }
@@ -104,33 +104,8 @@ pub fn Pattern.dyes(self) -> List<Dye> {
   @steps.filter_map(step => step.dyeing()?.dye)
 }
 
-// The design that she gets by swapping the dye of one of these baths for another color.
-pub fn Pattern.swapping(self, bath: Dye, other: Dye) -> Design {
-  var next = copy @design
-  next.swap_dyes(bath, other)
-  is_new_bath = other != :white and not @dyes().has(other)
-  if is_new_bath and not next.dye_order.is_empty() {
-    next.dye_order = order_after_swap(@dyes(), next.dye_order, bath, other)
-  }
-
-  next
-}
-
 pub fn Pattern.obstacle_to_dab(self, dye: Dye) -> Obstacle? {
   obstacle_to_dab(dye, @design.line, @share_of(dye))
-}
-
-// The dyes that would save washes if she dabbed them too.
-pub fn Pattern.offer(self) -> List<Dye> {
-  spare = @dyes().filter(dye => not @dabs.has(dye) and @obstacle_to_dab(dye) is none)
-  patches = spare.map(dye => Patch { dye, share: @share_of(dye) })
-  dabs_worth_adding(@dyes(), @design.dye_order, @dabs, patches)
-}
-
-// What the egg would need with these dabs as well, in an order that keeps `preferred`.
-pub fn Pattern.cleanings_with(self, preferred: [Dye], more_dabs: [Dye]) -> Cleanings {
-  dabs = @dabs + more_dabs
-  cleanings_in(plan(@dyes(), preferred, dabs, wants_rinses: @design.wants_rinses))
 }
 
 pub fn Pattern.cleanings(self) -> Cleanings { cleanings_in(@steps) }

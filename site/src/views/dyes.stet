@@ -2,6 +2,9 @@
 import icons { Icon }
 import extra/sortable { Sortable }
 import widgets/menus
+import ../alternatives {
+  cleanings_in_pages_order, cleanings_with_dabs, dabs_to_offer, design_after_swap,
+}
 import ../rules/dabs { most_dab_percent }
 import ../rules/design { Design }
 import ../rules/dye { Dye }
@@ -22,7 +25,7 @@ fn swap_id(dye: Dye) -> HtmlName { "swap-{dye.name}" }
 
 // White has no bath, so then the focus stays where it was, unless that bath has gone.
 fn swap(bath: Dye, other: Dye) {
-  studio.replace_design(studio.pattern.swapping(bath, other))
+  studio.replace_design(design_after_swap(studio.pattern, bath, other))
   Window.focus([other, bath].first_where(dye => @dyes.has(dye)).map(swap_id) else "baths")
 }
 
@@ -101,7 +104,7 @@ view RinseSwitch() {
 }
 
 view Washes() {
-  live fewest = studio.pattern.cleanings_with([], [])
+  live fewest = cleanings_in_pages_order(studio.pattern)
 
   hers = studio.pattern.cleanings()
 
@@ -127,8 +130,8 @@ view Washes() {
 }
 
 view Offer() {
-  live offered = studio.pattern.offer()
-  live after = studio.pattern.cleanings_with(studio.design.dye_order, @offered)
+  live offered = dabs_to_offer(studio.pattern)
+  live after = cleanings_with_dabs(studio.pattern, @offered)
 
   if @offered.is_empty() { return }
 
