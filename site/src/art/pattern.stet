@@ -110,14 +110,6 @@ pub fn Pattern.obstacle_to_dab(self, dye: Dye) -> Obstacle? {
 
 pub fn Pattern.cleanings(self) -> Cleanings { cleanings_in(@steps) }
 
-pub fn Pattern.is_washed_before(self, dye: Dye) -> Bool { @step_before(dye) == :wash }
-
-pub fn Pattern.is_rinsed_before(self, dye: Dye) -> Bool { @step_before(dye) == :rinse }
-
-fn Pattern.step_before(self, dye: Dye) -> Step? {
-  @steps.find_where(step => step.dyeing()?.dye == dye).map(at => @steps[at - 1])
-}
-
 pub fn Pattern.share_of(self, color: Dye) -> F64 { share_in(@regions, color) }
 
 pub fn Pattern.last_step(self) -> Int { @steps.size - 1 }

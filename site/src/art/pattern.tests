@@ -1,5 +1,6 @@
 import ../rules/design { Band }
 import ../rules/egg { Egg }
+import ../rules/plan { cleaning_before }
 import ../rules/shell { Spot, spot_after }
 import ../rules/tool { Tool }
 import ../testing/samples { band_of, belted, design_from, design_of }
@@ -39,6 +40,6 @@ test "every point of any egg is waxed once, and ends with its color" (
 test "only a bath that can't cover the one before is marked as needing a wash" {
   design = Design { ..belted(band_of(8, :ring)), dye_order: [:scarlet, :yellow, :black] }
   pattern = Pattern(design, 400)
-  expect pattern.dyes().map(dye => (dye, pattern.is_washed_before(dye)))
-    == [(:scarlet, false), (:yellow, true), (:black, false)]
+  expect pattern.dyes().map(dye => (dye, cleaning_before(pattern.steps, dye)))
+    == [(:scarlet, none), (:yellow, some(:wash)), (:black, none)]
 }

@@ -169,6 +169,21 @@ pub proof fn rinsing_changes_no_dye(colors: [Dye], preferred: [Dye], dabs: [Dye]
   }
 }
 
+// The two ways to take a color off the bare shell.
+pub table Cleaning | title: Str {
+  wash             | "Wash"
+  rinse            | "Rinse"
+}
+
+pub fn cleaning_before(steps: [Step], dye: Dye) -> Cleaning? {
+  at = try steps.find_where(step => step.dyeing()?.dye == dye)
+  match steps[at - 1] {
+    :wash => Cleaning.wash
+    :rinse => Cleaning.rinse
+    else => none
+  }
+}
+
 // How many washes and rinses some steps have. In comparing orders, only the total counts.
 pub data Cleanings { washes: Int, rinses: Int }
 

@@ -8,6 +8,7 @@ import ../alternatives {
 import ../rules/dabs { most_dab_percent }
 import ../rules/design { Design }
 import ../rules/dye { Dye }
+import ../rules/plan { cleaning_before }
 import ../state/studio
 import ../wording { cleanings_named, listed, percent, saving_named }
 import ./dipped_instead { DippedInstead }
@@ -154,10 +155,8 @@ view Bath(dye: Dye) {
       <strong>{dye.title}</strong>" "
       <small>"{percent(studio.pattern.share_of(dye))} of the egg"</small>
     </span>
-    if studio.pattern.is_washed_before(dye) {
-      <span class="badge warning"><Icon name={icons.droplets}/>"Wash first"</span>
-    } else if studio.pattern.is_rinsed_before(dye) {
-      <span class="badge warning"><Icon name={icons.droplets}/>"Rinse first"</span>
+    if cleaning_before(studio.pattern.steps, dye) is some(cleaning) {
+      <span class="badge warning"><Icon name={icons.droplets}/>"{cleaning.title} first"</span>
     }
     <DipOrDab dye={dye}/>
     <SwapMenu dye={dye}/>
