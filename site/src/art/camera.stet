@@ -40,7 +40,7 @@ pub fn Camera.new(framing: Framing) -> Camera {
       // The egg is the same on both sides, so each line of sight serves two pixels.
       seen =
         hit((F64(x) + 0.5) * pixel, (F64(height) / 2.0 - F64(y) - 0.5) * pixel, tilt) else break
-      (row, angle) = (row_at(seen.depth, framing), angle_of(seen.turns))
+      (row, angle) = (row_at(seen.depth, framing.row_count), angle_of(seen.turns))
       camera.aim(middle + x, row, angle, seen.normal)
       camera.aim(middle - x - 1, row, 0 -% angle, Direction { ..seen.normal, x: -seen.normal.x })
     }
@@ -85,15 +85,15 @@ pub fn Camera.shoot(self, map: Surface, coat: Coat, turns: F64) -> List<u32> {
   pixels
 }
 
-// The row and the angle of the map that a point of the picture shows. `x` and `y` are from its
-// center, in shares of its height, with y going down.
-pub fn point_under(framing: Framing, x: F64, y: F64, turns: F64) -> (u16, u16)? {
-  seen = try hit(x * frame_height, -y * frame_height, tilt_of(framing.tilt))
-  (row_at(seen.depth, framing), angle_of(seen.turns + turns))
+// The row and the angle of the map that a point of the picture shows, whatever the picture's size.
+// `x` and `y` are from its center, in shares of its height, with y going down.
+pub fn point_under(map: Surface, tilt: F64, turns: F64, x: F64, y: F64) -> (u16, u16)? {
+  seen = try hit(x * frame_height, -y * frame_height, tilt_of(tilt))
+  (row_at(seen.depth, map.rows.size), angle_of(seen.turns + turns))
 }
 
-fn row_at(depth: F64, framing: Framing) -> u16 {
-  u16((depth * F64(framing.row_count)).to_int_clamped(0, framing.row_count - 1))
+fn row_at(depth: F64, row_count: Int) -> u16 {
+  u16((depth * F64(row_count)).to_int_clamped(0, row_count - 1))
 }
 
 fn angle_of(turns: F64) -> u16 { u16.wrap((turns * F64(full_turn)).to_int_clamped()) }

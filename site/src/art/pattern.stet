@@ -1,6 +1,6 @@
 // A design, worked out in full: its layout, the map of its shell, its regions and its steps.
 import ../rules/dabs { Obstacle, obstacle_to_dab, whole_percent }
-import ../rules/design { BandId, Design, Slot }
+import ../rules/design { Design }
 import ../rules/dye { Dye }
 import ../rules/layout { Ring, lay_out }
 import ../rules/order { has_fewest_washes, has_no_repeats, keeps_order }
@@ -117,12 +117,4 @@ pub fn Pattern.last_step(self) -> Int { @steps.size - 1 }
 pub fn Pattern.rows_of(self, ring: Ring) -> Rows {
   scale = F64(@surface.rows.size) / @design.egg.tip_to_base()
   Rows { from: row_from(ring.top * scale), to: row_from(ring.bottom * scale) }
-}
-
-// The band and the fill at a point of the map. A line counts as part of the band's first fill.
-pub fn Pattern.fill_at(self, row: u16, angle: u16) -> (BandId, Slot) {
-  ring = @rings.first_where(it => row < @rows_of(it).to) else panic("the rings cover the map")
-  code = @surface.code_at(row, angle)
-  is_second = @regions.any(region => region.code == code and region.place is :part(_, :second, _))
-  (ring.band.id, if is_second { :second } else { :first })
 }

@@ -1,6 +1,6 @@
 import ../rules/design { Band }
 import ../testing/samples { design_from }
-import ./camera { Framing, point_under }
+import ./camera { point_under }
 import ./numbering { code_count }
 import ./pattern { Pattern }
 
@@ -10,11 +10,10 @@ const picture_area = 58.1 * 58.1
 
 // How many square millimeters of the picture each code of the map takes.
 fn areas_seen(pattern: Pattern, from: Viewpoint) -> List<F64> {
-  framing = Framing { height: 0, tilt: from.tilt, row_count: pattern.surface.rows.size }
   var areas = List.filled(code_count, 0.0)
   for pixel in 0..100 * 100 {
     (x, y) = (F64(pixel % 100) / 100.0 - 0.495, F64(pixel / 100) / 100.0 - 0.495)
-    (row, angle) = point_under(framing, x, y, from.turns) else continue
+    (row, angle) = point_under(pattern.surface, from.tilt, from.turns, x, y) else continue
     areas[pattern.surface.code_at(row, angle)] += picture_area / (100.0 * 100.0)
   }
 

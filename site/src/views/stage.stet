@@ -2,8 +2,9 @@
 import browser
 import icons { Icon }
 import extra/gestures
-import ../art/camera { Camera, Coat, Framing, point_under }
+import ../art/camera { Camera, Coat, Framing }
 import ../art/coats { during, spotlit }
+import ../art/pointing { fill_under }
 import ../state/player
 import ../state/bench
 import ../rules/design { Design }
@@ -25,10 +26,8 @@ live coat = if bench.point_out.running {
 }
 
 fn choose_band_under(event: PointerEvent) {
-  framing = Framing { height: 0, tilt: turntable.tilt, row_count: studio.map_rows }
   (x, y) = ((event.x - event.width / 2.0) / event.height, event.y / event.height - 0.5)
-  (row, angle) = point_under(framing, x, y, turntable.turns) else return
-  (id, slot) = studio.pattern.fill_at(row, angle)
+  (id, slot) = fill_under(studio.pattern, turntable.tilt, turntable.turns, x, y) else return
   bench.point_out(id, slot)
 }
 
