@@ -128,13 +128,13 @@ h2 { font-size: 1.15rem }
 }
 
 /* The rows of both sortable lists. */
-:is(.bands, .baths) {
+:is(.bands, .dye-list) {
   display: grid;
   grid-template-columns: minmax(0, 1fr);
   gap: 2px;
 }
 
-:is(.bands, .baths) > li {
+:is(.bands, .dye-list) > li {
   min-height: 0;
   padding: 2px 0.5rem 2px 0;
   border: 1px solid transparent;

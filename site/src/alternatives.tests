@@ -11,7 +11,7 @@ fn striped(grounds: [Dye], line: Dye, dye_order: List<Dye>) -> Pattern {
 }
 
 // Her order may name a dye twice, name one that doesn't show, or leave out one that does.
-test "whatever her order, a swap moves no bath, and a new dye has the old one's place" (
+test "whatever her order, a swap moves no other dye, and a new one has the old one's place" (
   grounds: List<Dye>,
   line: Dye,
   dye_order: List<Dye>,
@@ -19,10 +19,10 @@ test "whatever her order, a swap moves no bath, and a new dye has the old one's 
   set_time_limit(2m)
   pattern = striped(grounds, line, dye_order)
   before = pattern.dyes()
-  for bath in before {
+  for dye in before {
     for other in Dye.all.filter(it => it != :white) {
-      after = Pattern(design_after_swap(pattern, bath, other), 120).dyes()
-      replaced = before.map(dye => if dye == bath { other } else { dye })
+      after = Pattern(design_after_swap(pattern, dye, other), 120).dyes()
+      replaced = before.map(it => if it == dye { other } else { it })
       if before.has(other) {
         expect after == before
       } else if dye_order.is_empty() {
@@ -34,7 +34,7 @@ test "whatever her order, a swap moves no bath, and a new dye has the old one's 
   }
 }
 
-test "a swap with white, or with another bath, leaves her order as it was" {
+test "a swap with white, or with another of the egg's dyes, leaves her order as it was" {
   pattern = striped([:black, :yellow, :green], :white, [:black, :blue, :yellow])
   expect design_after_swap(pattern, :black, each(Dye.white, Dye.green)).dye_order
     == [:black, :blue, :yellow]

@@ -17,19 +17,19 @@ pub fn spotlit(pattern: Pattern, id: BandId) -> Coat {
   }
 }
 
-// A step that's `progress` of the way done. A bath rises up the egg, and handwork goes down it.
+// A step that's `progress` of the way done. A soak rises up the egg, and handwork goes down it.
 pub fn during(pattern: Pattern, step: Int, progress: F64) -> Coat {
   after = palette_after(pattern, step)
   if step == 0 or progress >= 1.0 { return Coat { colors: after } }
 
   rows = pattern.surface.rows.size
   done = (progress * F64(rows)).to_int_clamped(0, rows)
-  is_bath = pattern.steps[step] is :dip(_) | :wash | :rinse
+  is_rising = pattern.steps[step].soaks_egg()
   Coat {
     colors: palette_after(pattern, step - 1),
     belt_colors: after,
     belts: [
-      if is_bath { Rows { from: rows - done, to: rows } } else { Rows { from: 0, to: done } },
+      if is_rising { Rows { from: rows - done, to: rows } } else { Rows { from: 0, to: done } },
     ],
   }
 }

@@ -5,7 +5,7 @@ import ../rules/dye { Dye }
 import ../rules/layout { Ring, lay_out }
 import ../rules/order { has_fewest_washes, has_no_repeats, keeps_order }
 import ../rules/plan {
-  Cleanings, cleanings_in, could_be_rinse, dyes_in, is_needed_wash, is_source, plan, waxings,
+  Cleanings, cleanings_in, could_be_rinse, dyes_in, is_needed_cleaning, is_source, plan, waxings,
 }
 import ../rules/shell { Spot, Step, spot_after }
 import ./numbering { place_of }
@@ -43,7 +43,7 @@ pub type Pattern {
   claim has_no_repeats(dyes_in(@steps))
   claim keeps_order(dyes_in(@steps), @design.dye_order)
   claim every at in 0..@steps.size {
-    if @steps[at].is_cleaning() { is_needed_wash(@steps, at) }
+    if @steps[at].is_cleaning() { is_needed_cleaning(@steps, at) }
   }
   claim every at in 0..@steps.size {
     if @steps[at].is_cleaning() {

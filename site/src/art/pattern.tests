@@ -11,7 +11,7 @@ test "an egg that's one plain band is one region" {
   expect pattern.steps == [:pencil, :dip(:black), :wax([0]), :melt]
 }
 
-test "a color that's lost with a motif's detail gets no bath" {
+test "a color that's lost with a motif's detail needs no dye" {
   design = belted(band_of(4, :star))
   expect Pattern(design, 600).dyes() == [:yellow, :scarlet, :black]
   expect Pattern(Design { ..design, tool: :medium }, 600).dyes() == [:scarlet, :black]
@@ -37,7 +37,7 @@ test "every point of any egg is waxed once, and ends with its color" (
   }
 }
 
-test "only a bath that can't cover the one before is marked as needing a wash" {
+test "only a dye that can't cover the one before is marked as needing a wash" {
   design = Design { ..belted(band_of(8, :ring)), dye_order: [:scarlet, :yellow, :black] }
   pattern = Pattern(design, 400)
   expect pattern.dyes().map(dye => (dye, cleaning_before(pattern.steps, dye)))

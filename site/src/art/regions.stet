@@ -37,7 +37,7 @@ pub spec fn Region.is_as_designed(self, design: Design) -> Bool {
   @place == place_of(@code) and @color == chosen_color(design, @place)
 }
 
-// These are read from the map, so a color that was simplified away or covered up gets no bath.
+// These are read from the map, so a color that was simplified away or covered up needs no dye.
 pub fn regions_of(design: Design, rings: [Ring], map: Surface) -> List<Region> {
   proved require rings.size == design.band_count() and map.is_within(rings.size)
   proved require every index, ring in rings { ring.band == design.band_at(index) }

@@ -12,8 +12,8 @@ pub fn viewpoints_for(rings: [Ring], step: Step) -> List<Viewpoint> {
   turns = 0.5 / F64(divided.map(ring => Int(ring.repeats)).min() else 2)
   round: List<Viewpoint> = [Viewpoint { name: "front" }, Viewpoint { name: "side", turns }]
 
-  // A bath does the same to all of the bare shell, so it needs no pictures of the ends.
-  if step is :dip(_) | :wash | :rinse { return round }
+  // A soak does the same to all of the bare shell, so it needs no pictures of the ends.
+  if step.soaks_egg() { return round }
   round
     + [Viewpoint { name: "tip", tilt: pi / 2.0 }, Viewpoint { name: "blunt end", tilt: -pi / 2.0 }]
 }

@@ -1,7 +1,7 @@
 // The colors that an egg can have.
 import json { Json }
 
-// The rows run from light to dark. The first is the shell's own color, which needs no bath.
+// The rows run from light to dark. The first is the shell's own color, which needs no dye.
 pub table Dye | title: Str | rgb: Int {
   white       | "White"    | 0xf7f1e3
   yellow      | "Yellow"   | 0xf8ca28

@@ -18,18 +18,19 @@ pub spec fn is_order_of(order: [Dye], colors: [Dye]) -> Bool {
 
 // No two dyes that she has placed are the other way round. A dye that she names twice has the
 // earlier of its places.
-pub spec fn keeps_order(baths: [Dye], preferred: [Dye]) -> Bool {
-  every later in 0..baths.size {
+pub spec fn keeps_order(order: [Dye], preferred: [Dye]) -> Bool {
+  every later in 0..order.size {
     every earlier in 0..later {
-      if preferred.find(baths[earlier]) is some(first)
-          and preferred.find(baths[later]) is some(second) {
+      if preferred.find(order[earlier]) is some(first)
+          and preferred.find(order[later]) is some(second) {
         first < second
       }
     }
   }
 }
 
-// How many washes these dyes need, on a shell that starts out as `bare`.
+// How many washes these dyes need, on a shell that starts out as `bare`. The order is chosen before
+// any wash is turned into a rinse, so this file knows nothing of those.
 pub spec fn washes_for(order: [Dye], dabs: [Dye], bare: Dye) -> Int {
   dye = order.first() else return 0
   dyeing = dyeing_of(dye, dabs)
@@ -60,21 +61,21 @@ pub fn order_for(colors: [Dye], preferred: [Dye], dabs: [Dye]) -> List<Dye> {
   best.map(it => it.dyeing.dye)
 }
 
-// Her order, once `fresh` has taken the place of `bath`. It names all of the baths, since one that
-// she hasn't placed goes where it needs the fewest washes, and so could move.
-pub fn order_after_swap(baths: [Dye], preferred: [Dye], bath: Dye, fresh: Dye) -> List<Dye> {
-  // With the swap undone, it has the baths just as they were.
-  claim result.map(dye => dye.swapped(bath, fresh)).filter(dye => baths.has(dye)) == baths
+// Her order, once `fresh` has taken the place of `replaced`. It names all of the egg's `dyes`,
+// since one that she hasn't placed goes where it needs the fewest washes, and so could move.
+pub fn order_after_swap(dyes: [Dye], preferred: [Dye], replaced: Dye, fresh: Dye) -> List<Dye> {
+  // With the swap undone, it has the dyes just as they were.
+  claim result.map(dye => dye.swapped(replaced, fresh)).filter(dye => dyes.has(dye)) == dyes
 
   // The dyes that aren't showing keep their places too.
-  var order: List<Dye> = copy baths
+  var order: List<Dye> = copy dyes
   for at, dye in preferred {
-    invariant order.filter(other => baths.has(other)) == baths
+    invariant order.filter(other => dyes.has(other)) == dyes
 
     if order.has(dye) { continue }
     next = order.find_where(other => preferred[at..].has(other) and not preferred[..at].has(other))
     order.insert(next else order.size, dye)
   }
 
-  order.map(dye => dye.swapped(bath, fresh))
+  order.map(dye => dye.swapped(replaced, fresh))
 }

@@ -43,7 +43,7 @@ test "left alone, any four dyes go in the best of their orders, with or without 
 
 // Green was added after she gave her order, and blue and pink no longer show.
 test "a swap keeps the places of the dyes that don't show" {
-  (baths, hers) = ([Dye.green, :black, :yellow], [Dye.black, :blue, :yellow, :pink])
-  expect order_after_swap(baths, hers, :black, :sky) == [:green, :sky, :blue, :yellow, :pink]
-  expect order_after_swap(baths, hers, :black, :pink) == [:green, :pink, :blue, :yellow, :black]
+  (dyes, hers) = ([Dye.green, :black, :yellow], [Dye.black, :blue, :yellow, :pink])
+  expect order_after_swap(dyes, hers, :black, :sky) == [:green, :sky, :blue, :yellow, :pink]
+  expect order_after_swap(dyes, hers, :black, :pink) == [:green, :pink, :blue, :yellow, :black]
 }

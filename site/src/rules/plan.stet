@@ -23,7 +23,7 @@ pub spec fn dyes_in(steps: [Step]) -> [Dye] {
   steps.flat_map(step => if step.dyeing() is some(it) { [it.dye] } else { [] })
 }
 
-pub spec fn is_needed_wash(steps: [Step], at: Int) -> Bool {
+pub spec fn is_needed_cleaning(steps: [Step], at: Int) -> Bool {
   0 <= at < steps.size - 1
     and steps[at + 1].dyeing() is some(next)
     and not next.can_go_on(bare_after(steps[..at]))
@@ -85,7 +85,7 @@ pub fn plan(
 
   // She washes or rinses the egg only before a dye that can't cover the bare shell.
   claim every at in 0..result.size {
-    if result[at].is_cleaning() { is_needed_wash(result, at) }
+    if result[at].is_cleaning() { is_needed_cleaning(result, at) }
   }
 
   // It's a rinse just if she wants those, and this could be one.
@@ -118,7 +118,7 @@ pub fn plan(
     invariant steps.count(step => step.is_cleaning()) + washes_for(order[done..], dabs, bare)
       == washes_for(order, dabs, :white)
     invariant every at in 0..steps.size {
-      if steps[at].is_cleaning() { is_needed_wash(steps, at) }
+      if steps[at].is_cleaning() { is_needed_cleaning(steps, at) }
     }
 
     invariant every at in 0..steps.size {

@@ -19,6 +19,9 @@ pub fn Step.waxes(self, region: Int) -> Bool { self is :wax(regions) and regions
 // A rinse counts as the wash that it replaces.
 pub fn Step.is_cleaning(self) -> Bool { self is :wash | :rinse }
 
+// These reach all of the bare shell at once. The other steps are done by hand, a part at a time.
+pub fn Step.soaks_egg(self) -> Bool { self is :dip(_) | :wash | :rinse }
+
 // A rinse isn't one of the egg's dyes, so it has none.
 pub fn Step.dyeing(self) -> Dyeing? {
   match self {

@@ -4,14 +4,14 @@ test "wax keeps the color that's under it, through a bath and a wash" {
   expect spot_after(steps, 1) == Spot { color: :white }
 }
 
-test "a light dye over a dark one makes mud, unless the shell is washed between them" {
+test "a dye on a color that it can't cover makes mud, unless the shell is washed between them" {
   expect spot_after([:dip(:scarlet), :dip(:yellow)], 0).is_muddy
   expect spot_after([:dip(:scarlet), :wash, :dip(:yellow)], 0) == Spot { color: :yellow }
 }
 
 expect spot_after([:dip(:green), :wax([0]), :melt], 0) == Spot { color: :green }
 
-test "a darker dye makes mud too if it can't cover, and a later wash doesn't excuse it" {
+test "green on orange makes mud too, and a later wash doesn't excuse it" {
   expect spot_after([:dip(:orange), :dip(:green)], 0).is_muddy
   expect spot_after([:dip(:orange), :dip(:green), :wash, :dip(:black)], 0).is_muddy
 }

@@ -50,9 +50,11 @@ pub fn order_in(tab: BrowserTab) -> Text {
 }
 
 // The list under Dyes, where a badge comes after its dye's name.
-pub fn dye_rows(tab: BrowserTab) -> List<Text> { tab.texts(css(".bath strong, .bath .badge")) }
+pub fn dye_rows(tab: BrowserTab) -> List<Text> {
+  tab.texts(css(".dye-row strong, .dye-row .badge"))
+}
 
-pub fn dye_names(tab: BrowserTab) -> List<Text> { tab.texts(css(".bath strong")) }
+pub fn dye_names(tab: BrowserTab) -> List<Text> { tab.texts(css(".dye-row strong")) }
 
 pub fn swap_dye(tab: BrowserTab, dye: Str, other: Str) {
   tab.click("Swap {dye}")

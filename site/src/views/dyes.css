@@ -1,4 +1,4 @@
-.bath {
+.dye-row {
   display: flex;
   flex: 1;
   align-items: center;
@@ -7,11 +7,11 @@
   padding-block: 0.3rem;
 }
 
-.bath :global(.blot) { width: 2rem }
+.dye-row :global(.blot) { width: 2rem }
 
 .name { flex: 1 }
 
-.bath :global([role="menuitem"] .blot) { width: 1.25rem }
+.dye-row :global([role="menuitem"] .blot) { width: 1.25rem }
 
 .segmented { flex: none }
 
@@ -19,7 +19,7 @@
 
 /* There's no room for the badge in the row, so it goes above, where the wash comes. */
 @container bench (width < 35rem) {
-  .bath {
+  .dye-row {
     display: grid;
     grid-template-columns: auto minmax(0, 1fr) auto auto;
     gap: 0 0.4rem;
@@ -33,17 +33,17 @@
   }
 
   .name small { display: block }
-  .bath :global(button:not([role="menuitem"])) { padding-inline: 0.5rem }
+  .dye-row :global(button:not([role="menuitem"])) { padding-inline: 0.5rem }
 }
 
 @container bench (width < 24rem) {
-  .bath :global(.blot) { width: 1.5rem }
-  .bath :global(button > svg) { display: none }
+  .dye-row :global(.blot) { width: 1.5rem }
+  .dye-row :global(button > svg) { display: none }
 }
 
 /* Now there's no room for the buttons either, so they go under the name. */
 @container bench (width < 22rem) {
-  .bath { grid-template-columns: auto minmax(0, 1fr) auto; row-gap: 0.2rem }
+  .dye-row { grid-template-columns: auto minmax(0, 1fr) auto; row-gap: 0.2rem }
   .name { grid-column: 2 / -1 }
   .name small { display: inline }
   .segmented { grid-column: 2; justify-self: start }

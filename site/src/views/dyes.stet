@@ -16,7 +16,7 @@ import ./pickers { Blot, DyePicker }
 
 live dyes = studio.pattern.dyes()
 
-fn move_bath(move: sortable.Move<Dye>) {
+fn move_dye(move: sortable.Move<Dye>) {
   var order = copy @dyes
   move.apply(edit order, dye => dye)
   studio.replace_design(Design { ..studio.design, dye_order: order })
@@ -24,10 +24,11 @@ fn move_bath(move: sortable.Move<Dye>) {
 
 fn swap_id(dye: Dye) -> HtmlName { "swap-{dye.name}" }
 
-// White has no bath, so then the focus stays where it was, unless that bath has gone.
-fn swap(bath: Dye, other: Dye) {
-  studio.replace_design(design_after_swap(studio.pattern, bath, other))
-  Window.focus([other, bath].first_where(dye => @dyes.has(dye)).map(swap_id) else "baths")
+// The focus goes to the new dye's row. White has none, so then it stays where it was, unless that
+// row has gone.
+fn swap(dye: Dye, other: Dye) {
+  studio.replace_design(design_after_swap(studio.pattern, dye, other))
+  Window.focus([other, dye].first_where(it => @dyes.has(it)).map(swap_id) else "dye-order")
 }
 
 fn set_dabbing(chosen: [Dye], is_dab: Bool) {
@@ -37,17 +38,17 @@ fn set_dabbing(chosen: [Dye], is_dab: Bool) {
 // These two buttons go once they're pressed, so the focus moves to the heading.
 fn take_offer(offered: [Dye]) {
   set_dabbing(offered, true)
-  Window.focus("baths")
+  Window.focus("dye-order")
 }
 
 fn hand_back_order() {
   studio.replace_design(Design { ..studio.design, dye_order: [] })
-  Window.focus("baths")
+  Window.focus("dye-order")
 }
 
 pub view Dyes() {
   <section>
-    <h2 id="baths" tabindex="-1">"Order of the dyes"</h2>
+    <h2 id="dye-order" tabindex="-1">"Order of the dyes"</h2>
     if @dyes.is_empty() {
       <p class="muted">
         "This egg is all white, so it needs no dye. Give it some color under Bands."
@@ -58,18 +59,18 @@ pub view Dyes() {
         "A dye that's {most_dab_percent}% of the egg or less, and isn't the lines' color, can be dabbed on with a swab."
       </p>
       <Sortable
-        class="baths"
+        class="dye-list"
         items={@dyes}
         id={dye => dye}
         name={dye => dye.title}
         label="Order of the dyes"
-        on.move={move_bath(value)}
+        on.move={move_dye(value)}
       >
-        view row(dye) { <Bath dye={dye}/> }
+        view row(dye) { <DyeRow dye={dye}/> }
       </Sortable>
     }
     <RinseSwitch/>
-    <Washes/>
+    <OrderNote/>
     <Offer/>
     <DippedInstead/>
   </section>
@@ -104,14 +105,14 @@ view RinseSwitch() {
   </div>
 }
 
-view Washes() {
+view OrderNote() {
   live fewest = cleanings_in_pages_order(studio.pattern)
 
   hers = studio.pattern.cleanings()
 
   if hers.total() == 0 { return }
 
-  <aside class="note washes">
+  <aside class="note order-note">
     if @fewest.total() < hers.total() {
       pages = if @fewest.total() == 0 and hers.rinses > 0 {
         "none"
@@ -148,8 +149,8 @@ view Offer() {
   </aside>
 }
 
-view Bath(dye: Dye) {
-  <div class="bath">
+view DyeRow(dye: Dye) {
+  <div class="dye-row">
     <Blot rgb={dye.rgb}/>
     <span class="name">
       <strong>{dye.title}</strong>" "

@@ -13,7 +13,9 @@ with test_tabs
 
 const hand_back = "Let the page choose the order"
 
-fn dips_and_dabs(tab: BrowserTab) -> Text { tab.texts(css(".bath [aria-pressed=true]")).join(" ") }
+fn dips_and_dabs(tab: BrowserTab) -> Text {
+  tab.texts(css(".dye-row [aria-pressed=true]")).join(" ")
+}
 
 fn reasons_for_dipping(tab: BrowserTab) -> List<Text> { tab.texts(css(".dipped-instead li")) }
 
@@ -29,25 +31,25 @@ fn guide_counts(tab: BrowserTab) -> Text {
 
 // The list of dyes.
 
-test "only the colors that show get a bath, from light to dark" {
-  expect open_at("Dyes", two_toned(:yellow, :walnut)).texts(css(".bath .name"))
+test "only the colors that show are listed, each with its share of the egg" {
+  expect open_at("Dyes", two_toned(:yellow, :walnut)).texts(css(".dye-row .name"))
     == ["Yellow 49% of the egg", "Walnut 49% of the egg"]
 }
 
-test "colored lines need a bath too" {
+test "colored lines need a dye too" {
   tab = open_at("Dyes", two_toned(:yellow, :walnut))
   tab.click("Lines: Green")
-  expect tab.texts(css(".bath .name"))[1] == "Green 2% of the egg"
+  expect tab.texts(css(".dye-row .name"))[1] == "Green 2% of the egg"
 }
 
-test "a white egg has no baths" {
+test "a white egg has no dyes" {
   tab = open_at("Dyes", Starter.blank.design())
-  expect tab.count(css(".bath")) == 0 and tab.has_text(css(".sheet"), "needs no dye")
+  expect tab.count(css(".dye-row")) == 0 and tab.has_text(css(".sheet"), "needs no dye")
 }
 
 // The order, and the note on what it costs.
 
-test "a light dye after a dark one needs a wash, and the egg comes out the same" {
+test "a dye after one that it can't cover needs a wash, and the egg comes out the same" {
   tab = open_at("Dyes", two_toned(:yellow, :walnut))
   tab.drag("Move Yellow", "Move Walnut")
   expect dye_rows(tab) == ["Walnut", "Yellow", "Wash first"]
@@ -55,7 +57,7 @@ test "a light dye after a dark one needs a wash, and the egg comes out the same"
     and egg_shows(tab, 0.5, 0.5, :yellow)
   tab.click(hand_back)
   expect dye_rows(tab) == ["Yellow", "Walnut"]
-  expect tab.count(css(".note")) == 0 and tab.is_focused(css("#baths"))
+  expect tab.count(css(".note")) == 0 and tab.is_focused(css("#dye-order"))
 }
 
 test "each starter goes in the order with the fewest washes" {
@@ -103,11 +105,11 @@ test "a dye that isn't showing keeps its place in her order, until she drags ano
   expect order_in(tab) == "orange, wash, yellow, black"
 }
 
-test "all eleven dyes need two washes, and ten if she goes from dark to light" {
+test "all eleven dyes need two washes, and ten if she goes from black back to yellow" {
   set_time_limit(2m)
   tab = open_at("Dyes", longest())
-  expect tab.count(css(".frames button")) == 35 and tab.count(css(".bath .badge")) == 10
-  expect tab.texts(css(".washes span"))
+  expect tab.count(css(".frames button")) == 35 and tab.count(css(".dye-row .badge")) == 10
+  expect tab.texts(css(".order-note span"))
     == ["This egg needs 10 washes in your order, and 2 washes in the page's."]
   tab.click(hand_back)
   expect order_in(tab)
@@ -123,7 +125,7 @@ test "an order of hers that costs no extra wash has no button to hand it back" {
 
   expect order_in(tab) == "pink, violet, wash, yellow, green" and not tab.is_visible(hand_back)
   expect tab.has_text(
-    css(".washes"),
+    css(".order-note"),
     "This order needs 1 wash, and reordering alone wouldn't save a step.",
   )
 }
@@ -138,7 +140,7 @@ test "Meadow's note speaks only of reordering, since the offer under it saves th
 
 // Swapping one dye for another.
 
-test "swapping a dye recolors the egg, and its bath finds its own place" {
+test "swapping a dye recolors the egg, and the new dye finds its own place" {
   tab = open_at("Dyes", two_toned(:yellow, :walnut))
   swap_dye(tab, "Yellow", "Black")
   expect dye_names(tab) == ["Walnut", "Black"] and egg_shows(tab, 0.5, 0.5, :black)
@@ -152,7 +154,7 @@ test "two dyes that the egg has trade places, and can trade back" {
   expect egg_shows(tab, 0.5, 0.5, :yellow)
 }
 
-test "once she has ordered the baths, a new dye takes the old one's place" {
+test "once she has ordered the dyes, a new one takes the old one's place" {
   tab = open_at("Dyes", Starter.rose.design())
   tab.drag("Move Black", "Move Yellow")
   swap_dye(tab, "Black", "Walnut")
@@ -197,29 +199,29 @@ test "no key that only moves among the choices swaps a dye, or loses her place" 
   }
 }
 
-test "whichever dye she picks, it's one step, and the focus goes to its bath if it has one" {
+test "whichever dye she picks, it's one step, and the focus goes to its row if it has one" {
   set_time_limit(2m)
   tab = open_at("Dyes", Starter.rose.design())
   tab.set_frame_rate(2)
   for other in Dye.all.filter(it => it != :orange) {
     swap_dye(tab, "Orange", other.title)
 
-    // The white lines turn orange, so that bath stays.
+    // The white lines turn orange, so that row stays.
     expect tab.is_focused("Swap {if other == :white { "Orange" } else { other.title }}")
     tab.press("ctrl+z")
     expect saved_design(tab) == Starter.rose.design() and tab.is_disabled("Undo")
   }
 }
 
-test "if a swap for white takes the bath away, the focus goes to the heading" {
+test "if a swap for white takes the row away, the focus goes to the heading" {
   tab = open_at("Dyes", two_toned(:yellow, :walnut))
   tab.click("Lines: Green")
   swap_dye(tab, "Yellow", "White")
-  expect dye_rows(tab) == ["Green", "Walnut"] and tab.is_focused(css("#baths"))
+  expect dye_rows(tab) == ["Green", "Walnut"] and tab.is_focused(css("#dye-order"))
 }
 
 // The menu lies inside a row that can be dragged.
-test "a press that slips or lingers on a choice picks it, and moves no bath" {
+test "a press that slips or lingers on a choice picks it, and moves no row" {
   tab = open_at("Dyes", Starter.rose.design())
   tab.click("Swap Yellow")
   choice = role(:menuitem, "Green")
@@ -253,7 +255,7 @@ test "a press outside the menu closes it, and swaps nothing" {
 test "dyes start as dips, and one that's over a fifth of the egg can't be dabbed" {
   tab = open_at("Dyes", Starter.rose.design())
   expect dips_and_dabs(tab) == "Dip Dip Dip Dip" and reasons_for_dipping(tab) == []
-  expect tab.texts(css(".bath .name"))[3] == "Black 51% of the egg"
+  expect tab.texts(css(".dye-row .name"))[3] == "Black 51% of the egg"
   expect tab.is_disabled("Dab Black") and tab.is_enabled("Dab Scarlet")
 }
 
@@ -302,7 +304,7 @@ test "the lines' color can't be dabbed even on an egg of one band, where no line
   set_time_limit(2m)
   dots = ribbon(12, fill(:dot, :black, :yellow, :yellow), repeats: 12)
   tab = open_at("Dyes", Design { ..design_of([dots]), line: :yellow })
-  expect tab.texts(css(".bath .name"))[0] == "Yellow 3% of the egg"
+  expect tab.texts(css(".dye-row .name"))[0] == "Yellow 3% of the egg"
     and tab.is_disabled("Dab Yellow")
   for name in ["Lines: White", "Dab Yellow"] { tab.click(name) }
   expect guide_counts(tab) == "1 bath and 1 dab"
@@ -354,7 +356,7 @@ test "of two dabs that would each save the wash, the smaller is offered" {
   tab.click("Dyes")
   tab.click("Dab on Green")
   expect order_in(tab) == "yellow, green (dab), scarlet, black" and offers(tab) == []
-  expect saved_design(tab) == dabbed_rose() and tab.is_focused(css("#baths"))
+  expect saved_design(tab) == dabbed_rose() and tab.is_focused(css("#dye-order"))
 }
 
 test "an offer of two dabs is one step, which a reload and a link both keep" {

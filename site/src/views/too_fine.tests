@@ -38,7 +38,7 @@ fn capped(cap_height: Height, middle: Band) -> Design {
   Design { bands: numbered([plain_ribbon(cap_height, :black), middle]) }
 }
 
-test "a petal that leaves a hairline of its diamond is warned of, and the baths stay" {
+test "a petal that leaves a hairline of its diamond is warned of, and the dyes stay" {
   set_time_limit(2m)
   (petals, black) = (fill(:petal, :green, :scarlet, :yellow), fill(:plain, :black, :black, :black))
   design = capped(20, divided(16, :diamonds, petals, black, repeats: 8))
