@@ -10,7 +10,7 @@ import ../rules/plan {
 import ../rules/shell { Spot, Step, spot_after }
 import ./numbering { place_of }
 import ./painter { paint }
-import ./regions { Region, chosen_color, covers, regions_of, share_in }
+import ./regions { Region, chosen_color, divide_up, regions_of, share_in }
 import ./scan { row_from }
 import ./surface { Rows, Surface }
 
@@ -25,7 +25,7 @@ pub type Pattern {
 }
   claim @rings.size == @design.band_count()
   claim every index, ring in @rings { ring.follows(@design.band_at(index), @design.tool) }
-  claim covers(@regions, @surface)
+  claim divide_up(@regions, @surface)
   claim every region in @regions { region.is_as_designed(@design) }
   // Each region is waxed once, right after its own bath or dab, and ends with its color.
   claim every index in 0..@regions.size { waxings(@steps, index) == 1 }

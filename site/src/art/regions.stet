@@ -23,7 +23,7 @@ pub spec fn chosen_color(design: Design, place: Place) -> Dye? {
 }
 
 // Every point of the map is in just one region, and every region has a point.
-pub spec fn covers(regions: [Region], map: Surface) -> Bool {
+pub spec fn divide_up(regions: [Region], map: Surface) -> Bool {
   are_distinct = every later in 0..regions.size {
     every earlier in 0..later { regions[earlier].code < regions[later].code }
   }
@@ -41,7 +41,7 @@ pub spec fn Region.is_as_designed(self, design: Design) -> Bool {
 pub fn regions_of(design: Design, rings: [Ring], map: Surface) -> List<Region> {
   proved require rings.size == design.band_count() and map.is_within(rings.size)
   proved require every index, ring in rings { ring.band == design.band_at(index) }
-  claim covers(result, map)
+  claim divide_up(result, map)
   claim every region in result { region.is_as_designed(design) }
 
   areas = areas_of(map, design)

@@ -1,5 +1,5 @@
 // Which tab is open, and which band is being worked on.
-import ../rules/choice { Choice, last_band_of }
+import ../rules/highlight { Highlight, last_band_of }
 import ../rules/design { Band, BandId, Fill, Slot }
 import ./player
 import ./studio
@@ -13,19 +13,19 @@ pub table Tab | title: Str {
 
 pub var tab = Tab.start
 
-var last_choice = last_band_of(studio.design)
+var last_highlight = last_band_of(studio.design)
 
 // That band may have been removed or undone since. Then another takes its place, for good.
-live choice = @last_choice.following(studio.design)
+live highlight = @last_highlight.following(studio.design)
 
-task keep_choice {
+task keep_highlight {
   restart on studio.design
 
-  @last_choice = @choice
+  @last_highlight = @highlight
 }
 
-pub live place =
-  studio.design.bands.find_where(it => it.id == @choice.id) else panic("the choice is in the list")
+pub live place = studio.design.bands.find_where(it => it.id == @highlight.id)
+  else panic("the highlight is in the list")
 
 pub live band = studio.design.bands[@place]
 
@@ -38,7 +38,7 @@ pub live fill = @band.fill(@slot)
 pub fn open(next: Tab) { @tab = next }
 
 pub fn choose(id: BandId, slot_in_band: Slot = :first) {
-  @last_choice = Choice { id, is_hers: true, among: studio.design.bands }
+  @last_highlight = Highlight { id, is_hers: true, among: studio.design.bands }
   @chosen_slot = slot_in_band
 }
 
