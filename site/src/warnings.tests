@@ -5,6 +5,7 @@ import ./art/painter { paint }
 import ./art/surface { Surface }
 import ./rules/design { Band, Cut, Design, Part, Slot }
 import ./rules/egg { Egg }
+import ./rules/layout { lay_out }
 import ./rules/motif { Motif }
 import ./rules/repeats { full_turn }
 import ./rules/tool { Tool, to_millimeters }
@@ -155,4 +156,22 @@ test "a rope covers its ground, so there's none to warn of" {
   bands = [band_of(10, :plain), band_of(10, :rope), band_of(10, :plain)]
   pattern = Pattern(design_of(bands), map_rows)
   expect not is_waxed(pattern, :part(1, :first, :ground)) and warnings_for(pattern, 1) == []
+}
+
+// A half diamond has half of its widest, less a line. That's 2.48 mm in the upper one and 2.66 in
+// the lower, and a rope needs 3.15.
+test "a warning gives the least room, rounded down, and what's needed, rounded up" {
+  belt = Band { ..band_of(20, :plain), cut: :diamonds, repeats: 17, second: fill_of(:rope) }
+  ring = lay_out(design_of([band_of(10, :plain), belt, band_of(10, :plain)]))[1]
+  expect simplifications(2, ring)
+    == ["Band 2: Rope needs 3.2 mm and has 2.4, so it becomes Zigzag."]
+}
+
+// A repeat is 16.85 mm wide where the drop lies. A down triangle has a quarter of that, less a
+// line.
+test "a wave's warning gives the room that its drops have" {
+  belt = Band { ..band_of(10, :plain), cut: :triangles, repeats: 8, second: fill_of(:wave) }
+  ring = lay_out(design_of([band_of(12, :plain), belt, band_of(18, :plain)]))[1]
+  expect simplifications(2, ring)
+    == ["Band 2: Wave needs 4.5 mm and has 3.7, so it becomes Ripple."]
 }

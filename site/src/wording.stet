@@ -2,7 +2,7 @@
 import ./rules/dabs { whole_percent }
 import ./rules/design { Band, BandId, Slot }
 import ./rules/layout { Ring }
-import ./rules/motif { Fit, Motif }
+import ./rules/motif { Motif }
 import ./rules/plan { Cleanings }
 
 // As in "1, 2 and 3".
@@ -54,26 +54,6 @@ pub fn band_contents(id: BandId, rings: [Ring]) -> Text {
   each = rings.filter(ring => ring.band.id == id).map(contents)
   if each.all(it => it == each[0]) { each.first() else "" } else { each.join("; below, ") }
 }
-
-// A sentence for each motif that's too fine in a ring. Of two fields that lose the same detail, the
-// one with less room speaks for both.
-pub fn simplifications(number: Int, ring: Ring) -> List<Text> {
-  var told = List<Fit>()
-  for fit in ring.fields.map(placed => placed.fit).sorted_by(it => it.room.for_form(it.chosen)) {
-    is_told = told.any(it => it.chosen == fit.chosen and it.drawn == fit.drawn)
-    if fit.is_simplified() and not is_told { told.push(fit) }
-  }
-
-  told.map(fit => {
-    // They're rounded away from each other, so that they never look equal.
-    needs = tenths((Int(fit.chosen.needs) * fit.tool.line_width).ceil_div(100))
-    has = tenths(fit.room.for_form(fit.chosen) / 100)
-    outcome = if fit.drawn == :plain { "it's left out" } else { "it becomes {fit.drawn.title}" }
-    "Band {number}: {fit.chosen.title} needs {needs} mm and has {has}, so {outcome}."
-  })
-}
-
-fn tenths(count: Int) -> Text { "{count / 10}.{count % 10}" }
 
 // A share of the shell. A little isn't rounded to nothing, or nearly all of it to all.
 pub fn percent(share: F64) -> Text {

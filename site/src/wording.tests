@@ -23,24 +23,6 @@ test "a mirrored band names both of its counts if the blunt end holds more" {
 
 expect [0.002, 0.126, 0.996, 1.0].map(percent) == ["under 1%", "13%", "over 99%", "100%"]
 
-// A half diamond has half of its widest, less a line. That's 2.48 mm in the upper one and 2.66 in
-// the lower, and a rope needs 3.15.
-test "a warning gives the least room, rounded down, and what's needed, rounded up" {
-  belt = Band { ..band_of(20, :plain), cut: :diamonds, repeats: 17, second: fill_of(:rope) }
-  ring = lay_out(design_of([band_of(10, :plain), belt, band_of(10, :plain)]))[1]
-  expect simplifications(2, ring)
-    == ["Band 2: Rope needs 3.2 mm and has 2.4, so it becomes Zigzag."]
-}
-
-// A repeat is 16.85 mm wide where the drop lies. A down triangle has a quarter of that, less a
-// line.
-test "a wave's warning gives the room that its drops have" {
-  belt = Band { ..band_of(10, :plain), cut: :triangles, repeats: 8, second: fill_of(:wave) }
-  ring = lay_out(design_of([band_of(12, :plain), belt, band_of(18, :plain)]))[1]
-  expect simplifications(2, ring)
-    == ["Band 2: Wave needs 4.5 mm and has 3.7, so it becomes Ripple."]
-}
-
 fn saving(before: (Int, Int), after: (Int, Int)) -> Text {
   saving_named(
     Cleanings { washes: before.0, rinses: before.1 },
