@@ -1,9 +1,9 @@
-// The words that describe a design.
+// Names and figures that several parts of the page use. The sentences are made from them in
+// instructions.stet for the guide, warnings.stet for the tool, and dye_notes.stet for the dyes.
 import ./rules/dabs { whole_percent }
 import ./rules/design { Band, BandId, Slot }
 import ./rules/layout { Ring }
 import ./rules/motif { Motif }
-import ./rules/plan { Cleanings }
 
 // As in "1, 2 and 3".
 pub fn listed(items: [Text]) -> Text {
@@ -60,26 +60,4 @@ pub fn percent(share: F64) -> Text {
   if share < 0.01 { return "under 1%" }
   if 0.99 < share < 0.999999 { return "over 99%" }
   "{whole_percent(share)}%"
-}
-
-// As in "1 wash and 2 rinses".
-pub fn cleanings_named(cleanings: Cleanings) -> Text {
-  var counts = List<Text>()
-  if cleanings.washes > 0 { counts.push(cleanings.washes.with_noun("wash", "washes")) }
-  if cleanings.rinses > 0 { counts.push(cleanings.rinses.with_noun("rinse", "rinses")) }
-  if counts.is_empty() { "no wash" } else { listed(counts) }
-}
-
-// Fewer in all may still be more of one kind, and she'd want to know of a new wash.
-pub fn saving_named(before: Cleanings, after: Cleanings) -> Text {
-  (saved, added) = (excess(before, after), excess(after, before))
-  drawback = if added.total() > 0 { ", but add {cleanings_named(added)}" } else { "" }
-  "save {cleanings_named(saved)}{drawback}"
-}
-
-fn excess(these: Cleanings, over: Cleanings) -> Cleanings {
-  Cleanings {
-    washes: max(these.washes - over.washes, 0),
-    rinses: max(these.rinses - over.rinses, 0),
-  }
 }

@@ -22,18 +22,3 @@ test "a mirrored band names both of its counts if the blunt end holds more" {
 }
 
 expect [0.002, 0.126, 0.996, 1.0].map(percent) == ["under 1%", "13%", "over 99%", "100%"]
-
-fn saving(before: (Int, Int), after: (Int, Int)) -> Text {
-  saving_named(
-    Cleanings { washes: before.0, rinses: before.1 },
-    Cleanings { washes: after.0, rinses: after.1 },
-  )
-}
-
-test saving {
-  (3, 0), (1, 0) => "save 2 washes"
-  (1, 1), (1, 0) => "save 1 rinse"
-  (1, 2), (0, 0) => "save 1 wash and 2 rinses"
-  (2, 0), (0, 1) => "save 2 washes, but add 1 rinse"
-  (0, 2), (1, 0) => "save 2 rinses, but add 1 wash"
-}

@@ -196,6 +196,8 @@ pub fn cleanings_in(steps: [Step]) -> Cleanings {
 
 pub fn Cleanings.total(self) -> Int { @washes + @rinses }
 
+pub fn Cleanings.are_fewer_than(self, other: Cleanings) -> Bool { @total() < other.total() }
+
 // The claims spare the prover from unfolding `spot_after` in the middle of `plan`.
 fn add(edit steps: List<Step>, take step: Step) {
   claim steps == old steps + [step]

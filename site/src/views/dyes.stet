@@ -5,12 +5,13 @@ import widgets/menus
 import ../alternatives {
   cleanings_in_pages_order, cleanings_with_dabs, dabs_to_offer, design_after_swap,
 }
+import ../dye_notes { offer_note, order_note }
 import ../rules/dabs { most_dab_percent }
 import ../rules/design { Design }
 import ../rules/dye { Dye }
 import ../rules/plan { cleaning_before }
 import ../state/studio
-import ../wording { cleanings_named, listed, percent, saving_named }
+import ../wording { listed, percent }
 import ./dipped_instead { DippedInstead }
 import ./pickers { Blot, DyePicker }
 
@@ -106,27 +107,16 @@ view RinseSwitch() {
 }
 
 view OrderNote() {
-  live fewest = cleanings_in_pages_order(studio.pattern)
+  live pages = cleanings_in_pages_order(studio.pattern)
 
   hers = studio.pattern.cleanings()
 
   if hers.total() == 0 { return }
 
   <aside class="note order-note">
-    if @fewest.total() < hers.total() {
-      pages = if @fewest.total() == 0 and hers.rinses > 0 {
-        "none"
-      } else {
-        cleanings_named(@fewest)
-      }
-      <span>
-        "This egg needs {cleanings_named(hers)} in your order, and {pages} in the page's."
-      </span>
+    <span>{order_note(hers, @pages)}</span>
+    if @pages.are_fewer_than(hers) {
       <button class="small" on.click={hand_back_order()}>"Let the page choose the order"</button>
-    } else {
-      <span>
-        "This order needs {cleanings_named(hers)}, and reordering alone wouldn't save a step."
-      </span>
     }
   </aside>
 }
@@ -137,12 +127,8 @@ view Offer() {
 
   if @offered.is_empty() { return }
 
-  with_shares = @offered.map(dye => "{dye.title} ({percent(studio.pattern.share_of(dye))})")
-
   <aside class="note offer">
-    <span>
-      "Dabbing {listed(with_shares)} would {saving_named(studio.pattern.cleanings(), @after)}."
-    </span>
+    <span>{offer_note(studio.pattern, @offered, @after)}</span>
     <button class="small" on.click={take_offer(@offered)}>
       "Dab on {listed(@offered.map(dye => Text(dye.title)))}"
     </button>
