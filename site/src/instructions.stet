@@ -1,15 +1,24 @@
-// The words of the guide, for each step of a pattern.
+// The words of the guide: what an egg takes in all, and what to do at each of its steps.
 import ./art/figures { has_part }
 import ./art/numbering { Place }
 import ./art/pattern { Pattern }
 import ./rules/covering { Dyeing }
-import ./rules/design { Part }
+import ./rules/design { Part, Slot }
 import ./rules/dye { Dye }
 import ./rules/layout { Ring }
 import ./rules/motif { Motif }
 import ./rules/rinse { obstacle_to_rinse, orange_rinse }
 import ./rules/shell { bare_after }
 import ./wording { bands_named, fields_named, listed }
+
+// As in "4 baths, 1 dab and 1 rinse".
+pub fn dyeings_named(pattern: Pattern) -> Text {
+  (dabs, rinses) = (pattern.dabs.size, pattern.cleanings().rinses)
+  var counts: List<Text> = [(pattern.dyes().size - dabs).with_noun("bath", "baths")]
+  if dabs > 0 { counts.push(dabs.with_noun("dab", "dabs")) }
+  if rinses > 0 { counts.push(rinses.with_noun("rinse", "rinses")) }
+  listed(counts)
+}
 
 pub data Instruction { title: Text, advice: Text, items: List<Text> = [] }
 
@@ -106,35 +115,36 @@ fn parts_named(pattern: Pattern, regions: [Int]) -> List<Text> {
   items + by_band(in_bands)
 }
 
-// Names each of `places` that's in this ring.
-fn things_in(ring: Ring, index: Int, places: [Place]) -> List<Text> {
-  var things = List<Text>()
-  for placed in ring.fields {
+// One part of what's drawn in a field, such as a clover's dots in the second panels.
+data Thing { slot: Slot, motif: Motif, part: Part }
+
+fn things_drawn_in(ring: Ring) -> List<Thing> {
+  ring.fields.flat_map(placed => {
     (slot, motif) = (placed.field.slot, placed.fit.drawn)
-    for part in Part.all {
-      if not places.has(:part(index, slot, part)) or not has_part(motif, part) { continue }
-      name = part_name(motif, part)
+    Part.all.filter(part => has_part(motif, part)).map(part => Thing { slot, motif, part })
+  })
+}
 
-      // If the name fits something in the other fill that isn't in this step, this says which is
-      // meant.
-      is_unclear = ring.fields.any(other => {
-        other.field.slot != slot and Part.all.any(other_part => {
-          name_fits(motif, part, other.fit.drawn, other_part)
-            and not places.has(:part(index, other.field.slot, other_part))
-        })
-      })
-
-      thing = if is_unclear {
-        "{name} in the {fields_named(ring.band, slot).lower_ascii()}"
-      } else {
-        name
-      }
-
-      if not things.has(thing) { things.push(thing) }
+// Names each of `places` that's in this ring, and says which fields are meant if that's unclear.
+fn things_in(ring: Ring, index: Int, places: [Place]) -> List<Text> {
+  drawn = things_drawn_in(ring)
+  left_out = drawn.filter(thing => not places.has(:part(index, thing.slot, thing.part)))
+  var names = List<Text>()
+  for thing in drawn.filter(it => not left_out.has(it)) {
+    var name = Text(part_name(thing.motif, thing.part))
+    if is_unclear(thing, left_out) {
+      name += " in the {fields_named(ring.band, thing.slot).lower_ascii()}"
     }
+
+    if not names.has(name) { names.push(name) }
   }
 
-  things
+  names
+}
+
+// A name is unclear if it fits something in the band's other fill that's left out of this step.
+fn is_unclear(thing: Thing, left_out: [Thing]) -> Bool {
+  left_out.any(other => other.slot != thing.slot and name_fits(thing, other))
 }
 
 // Takes a text for each band, and says it once for all the bands that share it.
@@ -156,9 +166,9 @@ fn part_name(motif: Motif, part: Part) -> Str {
 }
 
 // Whether the name of one part is that of another, or describes it too.
-fn name_fits(motif: Motif, part: Part, other: Motif, other_part: Part) -> Bool {
-  part_name(motif, part) == part_name(other, other_part)
-    or also_fits(motif, part, other, other_part)
+fn name_fits(thing: Thing, other: Thing) -> Bool {
+  part_name(thing.motif, thing.part) == part_name(other.motif, other.part)
+    or also_fits(thing.motif, thing.part, other.motif, other.part)
 }
 
 // What to call a motif's main part, and its accent.

@@ -2,25 +2,15 @@
 import icons { Icon }
 import ../art/palette { new_wax, under_wax }
 import ../art/viewpoints { viewpoints_for }
-import ../instructions { instruction_for }
+import ../instructions { dyeings_named, instruction_for }
 import ../rules/shell { bare_after }
 import ../rules/tool { to_millimeters }
 import ../state/player
 import ../state/studio
-import ../wording { listed }
 import ./dipped_instead { DippedInstead }
 import ./pickers { Blot }
 import ./still { Still }
 import ./too_fine { TooFine }
-
-// As in "4 baths, 1 dab and 1 rinse".
-fn dyeings_named() -> Text {
-  (dabs, rinses) = (studio.pattern.dabs.size, studio.pattern.cleanings().rinses)
-  var counts: List<Text> = [(studio.pattern.dyes().size - dabs).with_noun("bath", "baths")]
-  if dabs > 0 { counts.push(dabs.with_noun("dab", "dabs")) }
-  if rinses > 0 { counts.push(rinses.with_noun("rinse", "rinses")) }
-  listed(counts)
-}
 
 pub view Guide() {
   design = studio.design
@@ -31,7 +21,7 @@ pub view Guide() {
         <h2>"How to make this egg"</h2>
         <p class="needs">
           "{design.egg.title} egg · {design.tool.title} tool, {to_millimeters(design.tool.line_width)} mm · "
-          {dyeings_named()}
+          {dyeings_named(studio.pattern)}
         </p>
       </hgroup>
       <button class="screen-only" on.click={Window.print()}>
