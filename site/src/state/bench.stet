@@ -77,6 +77,8 @@ pub fn add_band() {
 
 pub fn remove_band() {
   (id, above) = (@band.id, studio.design.bands[max(@place - 1, 0)].id)
-  studio.change(design => design.remove_band(id))
+  var next = copy studio.design
+  next.remove_band(id)
+  studio.replace_design(next)
   choose(if above == id { studio.design.bands[0].id } else { above })
 }

@@ -37,12 +37,20 @@ task tell_of_unreadable_egg {
   )
 }
 
+// Every control changes the egg with this, as one step to undo, except for a slider, which uses
+// `slide_to`. A drag that's under way ends first, as a step of its own.
 pub fn replace_design(take next: Design) {
   stop_sliding()
-  slide_to(next)
-  stop_sliding()
+  if next == @design { return }
+
+  // Another tab may have saved an egg without its step, and Undo has to bring that one back too.
+  save_steps()
+  @saved.set(next)
+  save_steps()
 }
 
+// One move of a slider. The drag's step is saved by `stop_sliding`, or dropped by
+// `take_back_slide`.
 pub fn slide_to(take next: Design) {
   if next == @design { return }
   if not @is_sliding { save_steps() }
@@ -61,12 +69,7 @@ pub fn take_back_slide() {
   @is_sliding = false
 }
 
-pub fn change(make_change: fn(edit Design)) {
-  var next = copy @design
-  make_change(edit next)
-  replace_design(next)
-}
-
+// Brings the saved steps up to the egg as it is now.
 fn save_steps() {
   read_again()
   if @saved_steps.found != @history { @saved_steps.set(@history) }

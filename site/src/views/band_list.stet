@@ -4,13 +4,19 @@ import icons { Icon }
 import extra/sortable { Sortable }
 import ../art/camera { unrolled }
 import ../art/palette { palette_after }
-import ../rules/design { Band }
+import ../rules/design { Band, BandId }
 import ../state/bench
 import ../state/studio
 import ../wording { band_contents, bands_named, numbers_of }
 import ../canvas { show_pixels }
 
 fn name_of(band: Band) -> Text { bands_named(numbers_of(band.id, studio.pattern.rings)) }
+
+fn move_band(move: sortable.Move<BandId>) {
+  var next = copy studio.design
+  move.apply(edit next.bands, band => band.id)
+  studio.replace_design(next)
+}
 
 pub view BandList() {
   <section>
@@ -38,7 +44,7 @@ pub view BandList() {
       id={band => band.id}
       name={band => name_of(band)}
       label="Bands"
-      on.move={studio.change(design => value.apply(edit design.bands, band => band.id))}
+      on.move={move_band(value)}
     >
       view row(band) { <BandRow band={band}/> }
     </Sortable>
