@@ -5,8 +5,13 @@ import ../state/studio
 // In pixels. A finger may waver this far before the browser decides whether to scroll.
 const most_waver = 15.0
 
-// What a finger on the slider is doing.
-type Finger = away | undecided(x: F64, y: F64, may_tap: Bool) | dragging | scrolling
+// What a finger on the slider is doing. Until that's known, this has where it landed.
+type Finger =
+  | away
+  | undecided(x: F64, y: F64)
+  | braking(x: F64, y: F64)  // It stopped the coasting panel, so it may drag but isn't tapping.
+  | dragging
+  | scrolling
 
 fn touches_in(handle: EventHandle) -> TouchEvent? { browser.event_of(handle)?.as<TouchEvent>() }
 
@@ -18,6 +23,11 @@ pub view Slider(setting: Int, on.slide: Int, ...input) {
   var held: Int? = none
   live shown = @held else setting
 
+  // With no finger on the slider, the value is from a mouse or a key.
+  fn hear_value(number: Int) {
+    if @finger is :away | :dragging { on.slide(number) } else { @held = number }
+  }
+
   fn let_through() {
     if @held.take() is some(number) { on.slide(number) }
   }
@@ -25,16 +35,15 @@ pub view Slider(setting: Int, on.slide: Int, ...input) {
   fn land(touches: TouchEvent) {
     if @finger != :away { return }
     touch = touches.changed_touches[0]
-    @finger = :undecided(touch.client_x, touch.client_y, true)
+    @finger = :undecided(touch.client_x, touch.client_y)
   }
 
-  // A finger that lands to stop the coasting panel isn't tapping.
   fn hear_scroll_end() {
-    if @finger is :undecided(x, y, _) { @finger = :undecided(x, y, false) }
+    if @finger is :undecided(x, y) { @finger = :braking(x, y) }
   }
 
   fn move(touches: TouchEvent) {
-    :undecided(x, y, _) = @finger else return
+    (:undecided(x, y) | :braking(x, y)) = @finger else return
     touch = touches.changed_touches[0]
     is_sideways = (touch.client_x - x).abs() > max((touch.client_y - y).abs(), most_waver)
     if is_sideways and touches.touches.size == 1 {
@@ -43,9 +52,18 @@ pub view Slider(setting: Int, on.slide: Int, ...input) {
     }
   }
 
+  // The browser takes a touch away when it starts to scroll, or when it's interrupted.
+  fn lose_touch() {
+    if @finger == :away { return }
+    @finger = :scrolling
+    @held = none
+    studio.take_back_slide()
+  }
+
+  // A finger that lifts while it's still undecided has tapped.
   fn lift(touches: TouchEvent) {
     if not touches.target_touches.is_empty() { return }
-    if @finger is :undecided(_, _, true) { let_through() }
+    if @finger is :undecided(_, _) { let_through() }
     @finger = :away
     @held = none
     studio.stop_sliding()
@@ -56,17 +74,12 @@ pub view Slider(setting: Int, on.slide: Int, ...input) {
     type="range"
     value={@shown}
     on.mount={document.on_scrollend(_ => hear_scroll_end(), capture: true)}
-    on.input={if @finger is :away | :dragging { on.slide(value) } else { @held = value }}
+    on.input={hear_value(value)}
     on.change={studio.stop_sliding()}
     on.pointerup={studio.stop_sliding()}
     on.touchstart={land(touches_in(event.handle) else return)}
     on.touchmove={move(touches_in(event.handle) else return)}
-    on.pointercancel={
-      if @finger == :away { return }
-      @finger = :scrolling
-      @held = none
-      studio.take_back_slide()
-    }
+    on.pointercancel={lose_touch()}
     on.touchend={lift(touches_in(event.handle) else return)}
     on.touchcancel={lift(touches_in(event.handle) else return)}
     ...
