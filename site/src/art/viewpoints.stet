@@ -3,8 +3,11 @@ import math { pi }
 import ../rules/layout { Ring }
 import ../rules/shell { Step }
 
+// Left alone, an egg leans this far toward her, in the large picture and in the small ones.
+pub const resting_tilt = 0.2
+
 // `tilt` is how far the tip leans toward her, in radians.
-pub data Viewpoint { name: Text, tilt: F64 = 0.2, turns: F64 = 0.0 }
+pub data Viewpoint { name: Text, tilt: F64 = resting_tilt, turns: F64 = 0.0 }
 
 // The side is turned to the middle of the widest field that the front may hide.
 pub fn viewpoints_for(rings: [Ring], step: Step) -> List<Viewpoint> {

@@ -7,6 +7,8 @@ import ./repeats { Repeats }
 import ./tool { Tool }
 
 pub const most_bands = 13
+pub const least_height = 2
+pub const most_height = 48
 
 // The three things in a field that can each have a color. Outlines have the whole egg's line color.
 pub table Part | title: Str {
@@ -44,7 +46,7 @@ pub table Cut | title: Str {
 pub type Slot = first | second
 
 // The bands share the shell in proportion to these, so they always cover it.
-pub type Height = Int where 2 <= it <= 48
+pub type Height = Int where least_height <= it <= most_height
 pub type BandId = Int where 0 <= it < most_bands
 
 pub data Band {

@@ -1,8 +1,9 @@
 // How many times a band's pattern goes round the egg, and where each repeat lies.
 import ./tool { Microns }
 
+pub const least_repeats = 2
 pub const most_repeats = 48
-pub type Repeats = Int where 2 <= it <= most_repeats
+pub type Repeats = Int where least_repeats <= it <= most_repeats
 
 // These can all be marked out on a shell by halving, with at most one split into three or five.
 const easy_counts: [Repeats] = [2, 4, 6, 8, 10, 12, 16, 20, 24, 32, 40, 48]

@@ -1,4 +1,5 @@
 // Which way the large egg is facing.
+import ../art/viewpoints { resting_tilt }
 
 const seconds_a_turn = 26.0
 const most_tilt = 1.45
@@ -7,7 +8,7 @@ const most_tilt = 1.45
 const shortest_move = 0.03
 
 pub var turns = 0.0
-pub var tilt = 0.2
+pub var tilt = resting_tilt
 pub var is_turning = not Window.matches_media("(prefers-reduced-motion: reduce)")
 
 // The egg stands still while it's held.

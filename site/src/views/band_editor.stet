@@ -1,7 +1,7 @@
 // The controls for the chosen band: how it's divided, how large it is and what fills it.
 import ../art/figures { has_part }
-import ../rules/design { Band, Cut, Height, Part, Slot }
-import ../rules/repeats { Repeats, most_repeats }
+import ../rules/design { Band, Cut, Height, Part, Slot, least_height, most_height }
+import ../rules/repeats { Repeats, least_repeats, most_repeats }
 import ../state/bench
 import ../state/studio
 import ../wording { fields_named }
@@ -90,8 +90,8 @@ view Sliders() {
     <label for="height">"Height"</label>
     <Slider
       id="height"
-      min="2"
-      max="48"
+      min={least_height}
+      max={most_height}
       disabled={studio.design.bands.size == 1}
       setting={Int(bench.band.height)}
       on.slide={bench.slide_band(Band { ..bench.band, height: Height.of(value) else return })}
@@ -100,7 +100,7 @@ view Sliders() {
     <label for="repeats">"Repeats"</label>
     <Slider
       id="repeats"
-      min="2"
+      min={least_repeats}
       max={most_repeats}
       setting={Int(ring.repeats)}
       on.slide={bench.slide_band(Band { ..bench.band, repeats: Repeats.of(value) })}

@@ -3,6 +3,7 @@ import browser
 import ../art/camera { Camera, Coat, Framing }
 import ../art/palette { palette_after }
 import ../art/pattern { Pattern }
+import ../art/viewpoints { resting_tilt }
 import ../canvas { show_halved }
 
 // Many pictures have the same framing, and a camera takes longer to make than to use.
@@ -21,7 +22,7 @@ pub view Still(
   step: Int,
   height: Int,
   label: Str,
-  tilt: F64 = 0.2,
+  tilt: F64 = resting_tilt,
   turns: F64 = 0.0,
 ) {
   var canvas: HTMLCanvasElement? = none
