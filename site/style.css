@@ -1,4 +1,5 @@
 @import "stet/look";
+@import "./layouts.css";
 
 @palette { color: #b3261e; gray: warm }
 
@@ -13,12 +14,6 @@
 }
 
 body { background: var(--paper) }
-
-.page {
-  display: grid;
-  grid-template: auto minmax(0, 1fr) / minmax(0, 1fr);
-  height: 100dvh;
-}
 
 /* The lower edge is a row of stitched teeth. */
 .masthead {
@@ -42,11 +37,6 @@ h1 { font-size: 1.55rem }
 h2 { font-size: 1.15rem }
 
 .tools { display: flex }
-
-.workshop {
-  display: grid;
-  grid-template: minmax(0, 1fr) / minmax(0, 1fr) clamp(27rem, 47%, 46rem);
-}
 
 .bench {
   container: bench / inline-size;
@@ -173,38 +163,6 @@ h2 { font-size: 1.15rem }
   list-style: none;
 }
 
-@media screen and (width < 1000px) {
-  .masthead p { display: none }
-}
-
-@media screen and (width < 820px) and (orientation: landscape) {
-  .workshop { grid-template-columns: minmax(15.5rem, 2fr) minmax(0, 3fr) }
-}
-
-/* On a narrow screen the egg stays in view above the controls, which scroll under it. */
-@media screen and (width < 820px) and (orientation: portrait), screen and (width < 568px) {
-  .workshop { grid-template: minmax(min-content, max(15rem, 44%)) minmax(0, 1fr) / minmax(0, 1fr) }
-}
-
-/* If it's low too, that would leave no room for the controls, so the whole page scrolls. */
-@media screen and (width < 568px) and (height < 520px) {
-  .page, .workshop { display: block; height: auto }
-  .sheet { flex: none; overflow: visible }
-}
-
-@media screen and (width < 820px) {
-  .masthead { gap: 0; padding: 0.2rem 0.25rem calc(0.2rem + 7px) 0.9rem }
-  h1 { font-size: 1.2rem }
-  .tools span { display: none }
-  .tools button { padding-inline: 0.6rem }
-  .bench > [role="tablist"] { padding: 0 0.9rem }
-  .sheet { padding-inline: 0.9rem }
-}
-
-@container bench (width < 22rem) {
-  .bench > [role="tablist"] { padding: 0 0.4rem }
-}
-
 /* Whatever is chosen keeps its own colors when the rest are forced, so it has to take the theme's. */
 @media (forced-colors: active) {
   .tile[aria-pressed="true"] {
@@ -220,12 +178,7 @@ h2 { font-size: 1.15rem }
   .bench > [role="tablist"] { gap: 0 }
 }
 
-/* On paper, the open tab has the whole sheet. */
 @media print {
   :root { color-scheme: light }
-  .page, .workshop, .bench { display: block; height: auto }
-  .tools, .stage, .bench > [role="tablist"], .screen-only { display: none !important }
-  .sheet { display: block; padding-inline: 0; overflow: visible }
-  .masthead { padding-inline: 0 }
   body { background: none }
 }

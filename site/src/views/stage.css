@@ -62,14 +62,3 @@ canvas.held { cursor: grabbing }
   top: 0.75rem;
   right: 0.75rem;
 }
-
-@media (width < 820px), (height < 520px) {
-  .stage { padding: 0.6rem 0.5rem 0.4rem }
-  .stand { margin-bottom: 0.3rem }
-  .spin { top: 0.3rem; right: 0.3rem }
-}
-
-/* The whole page scrolls, so there's no set height for the egg to fill. */
-@media (width < 568px) and (height < 520px) {
-  .stand { flex-basis: max(125px, 45dvh) }
-}

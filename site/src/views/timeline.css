@@ -55,19 +55,6 @@ small {
   box-shadow: 0 0 0 2px var(--thread);
 }
 
-@media (width < 820px), (height < 520px) {
-  .timeline { gap: 0.2rem }
-  .caption { flex-wrap: wrap; row-gap: 0.2rem }
-
-  /* Two lines fit beside the button, so the strip doesn't move from one step to the next. */
-  .caption p { flex: 1 1 5.5rem; margin: 0; line-height: 1.05rem }
-  .caption button { height: 2.1rem; min-height: 0; padding-block: 0; font-size: 0.875rem }
-  strong { display: block; font-size: 1rem; line-height: inherit }
-  small { display: none }
-  .frames { --widest: 32px }
-  .frames button { padding-block: 1px }
-}
-
 @media (forced-colors: active) {
   .frames button[aria-pressed="true"] { background: Highlight; box-shadow: 0 0 0 2px Highlight }
 }

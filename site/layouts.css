@@ -1,0 +1,91 @@
+/* Every rule that depends on the size of the window, and the layout on paper.
+
+   Layout     Window, in pixels                    The egg is
+   Wide       820 wide or more                     beside the panel
+   Narrow     568 to 819 wide, and landscape       beside the panel, with less room
+   Stacked    any other that's under 820 wide      above the panel, which scrolls under it
+   Scrolling  under 568 wide and under 520 tall    above the panel, and the whole page scrolls
+   Paper      printed                              left out
+
+   CSS can't name a limit, so 820, 568 and 520 each appear more than once below. To move one, change
+   all of its uses here, `tight_sizes` in src/fitting.tests, and README.md.
+
+   This sheet is loaded before the others. Each selector begins with `body`, so that it outranks
+   the same selector in those. */
+
+/* Wide. The other layouts start from this one. */
+body .page {
+  display: grid;
+  grid-template: auto minmax(0, 1fr) / minmax(0, 1fr);
+  height: 100dvh;
+}
+
+body .workshop {
+  display: grid;
+  grid-template: minmax(0, 1fr) / minmax(0, 1fr) clamp(27rem, 47%, 46rem);
+}
+
+/* Narrow. The panel can't keep its 27rem, so it shares the width with the egg. */
+@media screen and (width < 820px) and (orientation: landscape) {
+  body .workshop { grid-template-columns: minmax(15.5rem, 2fr) minmax(0, 3fr) }
+}
+
+/* Stacked. There's no room for two columns, or there's more to be had in two rows. */
+@media screen and (width < 820px) and (orientation: portrait), screen and (width < 568px) {
+  body .workshop {
+    grid-template: minmax(min-content, max(15rem, 44%)) minmax(0, 1fr) / minmax(0, 1fr);
+  }
+}
+
+/* Scrolling. Two rows would leave no room for the controls. The egg has no set height to fill, so
+   it's given one, and no less than the 125 pixels that it has in src/views/stage.css. */
+@media screen and (width < 568px) and (height < 520px) {
+  body .page, body .workshop { display: block; height: auto }
+  body .sheet { flex: none; overflow: visible }
+  body .stand { flex-basis: max(125px, 45dvh) }
+}
+
+/* Paper. The open tab has the whole sheet. */
+@media print {
+  body .page, body .workshop, body .bench { display: block; height: auto }
+  body :is(.tools, .stage, .bench > [role="tablist"], .screen-only) { display: none !important }
+  body .sheet { display: block; padding-inline: 0; overflow: visible }
+  body .masthead { padding-inline: 0 }
+}
+
+/* The subtitle doesn't fit between the title and the tools. */
+@media screen and (width < 1000px) {
+  body .masthead p { display: none }
+}
+
+/* In all but Wide, the tools' words don't fit either, and the margins shrink. */
+@media screen and (width < 820px) {
+  body .masthead { gap: 0; padding: 0.2rem 0.25rem calc(0.2rem + 7px) 0.9rem }
+  body h1 { font-size: 1.2rem }
+  body .tools span { display: none }
+  body .tools button { padding-inline: 0.6rem }
+  body .bench > [role="tablist"] { padding: 0 0.9rem }
+  body .sheet { padding-inline: 0.9rem }
+}
+
+/* In all but Wide, and in Wide too if it's low, the egg needs the height of what's round it. */
+@media screen and (width < 820px), screen and (height < 520px) {
+  body .stage { padding: 0.6rem 0.5rem 0.4rem }
+  body .stand { margin-bottom: 0.3rem }
+  body .spin { top: 0.3rem; right: 0.3rem }
+  body .timeline { gap: 0.2rem }
+  body .caption { flex-wrap: wrap; row-gap: 0.2rem }
+
+  /* Two lines fit beside the button, so the strip doesn't move from one step to the next. */
+  body .caption p { flex: 1 1 5.5rem; margin: 0; line-height: 1.05rem }
+  body .caption button { height: 2.1rem; min-height: 0; padding-block: 0; font-size: 0.875rem }
+  body .caption strong { display: block; font-size: 1rem; line-height: inherit }
+  body .caption small { display: none }
+  body .frames { --widest: 32px }
+  body .frames button { padding-block: 1px }
+}
+
+/* In a very narrow panel, the four tabs need the margins too. */
+@container bench (width < 22rem) {
+  body .bench > [role="tablist"] { padding: 0 0.4rem }
+}
