@@ -1,4 +1,6 @@
-/* Every rule that depends on the size of the window, and the layout on paper.
+/* How the page fits its window: first the layouts, and then what gives way in a narrow panel. The
+   other sheets have no sizes at which they change, but for the egg's place in its own stand, which
+   is in src/views/stage.css.
 
    Layout     Window, in pixels                    The egg is
    Wide       820 wide or more                     beside the panel
@@ -85,7 +87,83 @@ body .workshop {
   body .frames button { padding-block: 1px }
 }
 
-/* In a very narrow panel, the four tabs need the margins too. */
+/* The panel goes by its own width, in every layout. Its limits run from the widest down, and each
+   adds to those above it. `tight_sizes` has windows in which the panel is just 35rem and 32rem. */
+body .bench { container: bench / inline-size }
+
+/* Fifteen motifs in a row would be too small to tell apart. */
+@container bench (width < 36rem) {
+  body .motifs { grid-template-columns: repeat(10, minmax(0, 1fr)) }
+}
+
+@container bench (width < 35rem) {
+  /* A band's row has no room for a long swatch, or for its badge, which goes under the contents. */
+  body .band { grid-template-columns: 6.6rem 3rem minmax(0, 1fr); grid-auto-flow: row; gap: 0.4rem }
+  body .band .badge { grid-area: 2 / 3; justify-self: start }
+
+  /* "Mirror top and bottom" is cut to its first word, to stay beside Add and Remove. */
+  body .optional { display: none }
+
+  /* A dye's row has no room for its badge either, which goes above, where the wash comes. */
+  body .dye-row {
+    display: grid;
+    grid-template-columns: auto minmax(0, 1fr) auto auto;
+    gap: 0 0.4rem;
+  }
+
+  body .dye-row .badge {
+    order: -1;
+    grid-column: 1 / -1;
+    justify-self: start;
+    margin-bottom: 0.25rem;
+  }
+
+  body .dye-row .name small { display: block }
+  body .dye-row button:not([role="menuitem"]) { padding-inline: 0.5rem }
+}
+
+@container bench (width < 32rem) {
+  /* Four eggs or four tools don't fit in a row with their names. */
+  body .choices { grid-template-columns: 1fr 1fr }
+
+  /* The four cuts don't fit beside Flip with their pictures. */
+  body .segmented svg { display: none }
+
+  /* Twelve colors don't fit beside their label, so that goes above them. */
+  body .dyes { grid-template-columns: repeat(12, minmax(0, 1fr)) }
+  body .dyes > span { grid-column: 1 / -1 }
+}
+
+/* A step's words don't fit beside its pictures. */
+@container bench (width < 30rem) {
+  body .step { flex-direction: column }
+}
+
+@container bench (width < 24rem) {
+  /* The cuts and the fills don't fit in a row with their usual padding. */
+  body .line .segmented button { padding-inline: 0.3rem }
+
+  /* Twelve colors in a row would be too small to press. */
+  body .dyes { grid-template-columns: repeat(6, minmax(0, 1fr)); row-gap: 0.25rem }
+
+  /* A dye's name needs the room of Swap's arrow, and some of its blot's. */
+  body .dye-row .blot { width: 1.5rem }
+  body .dye-row button > svg { display: none }
+}
+
 @container bench (width < 22rem) {
+  /* The four tabs need the margins. */
   body .bench > [role="tablist"] { padding: 0 0.4rem }
+
+  /* Four starters don't fit in a row with their names. */
+  body .starters { grid-template-columns: repeat(3, minmax(0, 1fr)) }
+
+  /* A band's contents need some more of its swatch's room. */
+  body .band { grid-template-columns: 6.6rem 2rem minmax(0, 1fr) }
+
+  /* A dye's buttons don't fit beside its name, so they go under it. */
+  body .dye-row { grid-template-columns: auto minmax(0, 1fr) auto; row-gap: 0.2rem }
+  body .dye-row .name { grid-column: 2 / -1 }
+  body .dye-row .name small { display: inline }
+  body .dye-row .segmented { grid-column: 2; justify-self: start }
 }

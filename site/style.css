@@ -1,4 +1,6 @@
 @import "stet/look";
+
+/* This has whatever changes with the size of the window or the panel, for every view. */
 @import "./layouts.css";
 
 @palette { color: #b3261e; gray: warm }
@@ -39,7 +41,6 @@ h2 { font-size: 1.15rem }
 .tools { display: flex }
 
 .bench {
-  container: bench / inline-size;
   display: flex;
   flex-direction: column;
 }

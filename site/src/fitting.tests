@@ -162,6 +162,7 @@ fn check_fit(tab: BrowserTab, width: Int, height: Int) {
 }
 
 // Each layout is tightest at its least size, and is stretched just before the next one begins.
+// These follow the limits in ../layouts.css.
 const tight_sizes = [
   (320, 256), (320, 519), (320, 520), (567, 256), (567, 520), (568, 256), (568, 569), (819, 256),
   (820, 256), (820, 520), (820, 1100), (1090, 600), (1192, 600),

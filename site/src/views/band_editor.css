@@ -33,11 +33,3 @@ section {
 }
 
 output { font-variant-numeric: tabular-nums }
-
-@container bench (width < 32rem) {
-  .segmented svg { display: none }
-}
-
-@container bench (width < 24rem) {
-  .segmented button { padding-inline: 0.3rem }
-}

@@ -34,16 +34,6 @@ canvas {
   white-space: normal;
 }
 
-@container bench (width < 35rem) {
-  .band { grid-template-columns: 6.6rem 3rem minmax(0, 1fr); grid-auto-flow: row; gap: 0.4rem }
-  .optional { display: none }
-  .badge { grid-area: 2 / 3; justify-self: start }
-}
-
-@container bench (width < 22rem) {
-  .band { grid-template-columns: 6.6rem 2rem minmax(0, 1fr) }
-}
-
 @media (forced-colors: active) {
   .contents { color: inherit }
 }

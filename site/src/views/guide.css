@@ -72,10 +72,6 @@ ul li { margin: 0 }
 
 .key :global(.blot:not(:first-child)) { margin-inline-start: 0.6rem }
 
-@container bench (width < 30rem) {
-  .step { flex-direction: column }
-}
-
 @media (forced-colors: active) {
   .step.current { outline: 3px solid Highlight; outline-offset: -3px }
 }

@@ -71,16 +71,3 @@ polyline {
   .dyes button { border: none }
   .dyes button[aria-pressed="true"] { box-shadow: 0 0 0 3px Highlight }
 }
-
-@container bench (width < 36rem) {
-  .motifs { grid-template-columns: repeat(10, minmax(0, 1fr)) }
-}
-
-@container bench (width < 32rem) {
-  .dyes { grid-template-columns: repeat(12, minmax(0, 1fr)) }
-  .dyes > span { grid-column: 1 / -1 }
-}
-
-@container bench (width < 24rem) {
-  .dyes { grid-template-columns: repeat(6, minmax(0, 1fr)); row-gap: 0.25rem }
-}

@@ -35,11 +35,3 @@ svg {
   stroke: currentColor;
   stroke-linecap: round;
 }
-
-@container bench (width < 32rem) {
-  .choices { grid-template-columns: 1fr 1fr }
-}
-
-@container bench (width < 22rem) {
-  .starters { grid-template-columns: repeat(3, minmax(0, 1fr)) }
-}
